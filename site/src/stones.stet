@@ -1,0 +1,90 @@
+// The plaza's paving stones, and the lines of sight across them. It's all in whole numbers, so
+// nothing is ever rounded.
+
+pub const columns = 9
+pub const rows = 7
+
+pub type Column = Int where 0 <= it < columns
+pub type Row = Int where 0 <= it < rows
+
+// Row 0 is at the back of the plaza.
+pub data Stone { x: Column, y: Row }
+
+pub fn Stone.new(x: Column, y: Row) -> Stone { Stone { x, y } }
+
+pub fn Stone.letter(self) -> Char { Char(u8('a') + u8(@x)) }
+pub fn Stone.number(self) -> Int { rows - @y }
+
+// Stones are named as in chess, from a1 at the front left to i7 at the back right.
+pub fn Stone.name(self) -> Text { "{@letter()}{@number()}" }
+
+// The line from the middle of a camera's stone to the middle of a landmark's.
+pub data Sight { camera: Stone, target: Stone }
+
+// How far a stone is along the line, multiplied by the line's length.
+pub fn Sight.along(self, stone: Stone) -> Int {
+  (stone.x - @camera.x) * (@target.x - @camera.x) + (stone.y - @camera.y) * (@target.y - @camera.y)
+}
+
+// How far a stone is to the camera's right of the line, multiplied by the line's length.
+pub fn Sight.across(self, stone: Stone) -> Int {
+  (stone.y - @camera.y) * (@target.x - @camera.x) - (stone.x - @camera.x) * (@target.y - @camera.y)
+}
+
+// Whether a hand that's raised over a stone seems to touch the top of the landmark. By similar
+// triangles, it has to be exactly hand / height of the way there.
+pub fn Sight.meets_top(self, poser: Stone, hand: u8, height: u8) -> Bool {
+  // The hand is on the line, and it looks just as high as the landmark does.
+  claim if result and height > 0 { @across(poser) == 0 }
+  claim if result { hand * @along(@target) == height * @along(poser) }
+
+  (poser.x - @camera.x) * height == (@target.x - @camera.x) * hand
+    and (poser.y - @camera.y) * height == (@target.y - @camera.y) * hand
+}
+
+// Whether the line passes over a stone between its ends. Touching only a corner doesn't count.
+pub fn Sight.crosses(self, stone: Stone) -> Bool {
+  // From one corner of a stone to the opposite one, `across` changes by at most this much.
+  breadth = (@target.x - @camera.x).abs() + (@target.y - @camera.y).abs()
+  0 < @along(stone) < @along(@target) and 2 * @across(stone).abs() < breadth
+}
+
+// Along one axis, whether part / whole of `length` is less than half a stone from `offset`.
+spec fn lands_on(length: Int, offset: Int, part: Int, whole: Int) -> Bool {
+  0 <= part <= whole and 2 * (length * part - offset * whole).abs() < whole
+}
+
+// No stone is missed: if the point that's part / whole of the way along the line lies inside any
+// stone but those at its ends, then the line crosses that stone.
+pub proof fn crosses_every_stone_under_it(sight: Sight, stone: Stone, part: Int, whole: Int) {
+  spec (dx, dy) = (sight.target.x - sight.camera.x, sight.target.y - sight.camera.y)
+  spec (x, y) = (stone.x - sight.camera.x, stone.y - sight.camera.y)
+
+  require stone != sight.camera and stone != sight.target
+  require lands_on(dx, x, part, whole) and lands_on(dy, y, part, whole)
+
+  claim sight.crosses(stone)
+
+  lands_between_the_ends(dx, x, part, whole)
+  lands_between_the_ends(dy, y, part, whole)
+  scaling_keeps_a_bound(dx * part - x * whole, whole, dy)
+  scaling_keeps_a_bound(dy * part - y * whole, whole, dx)
+  prove (y * dx - x * dy) * whole == (dx * part - x * whole) * dy - (dy * part - y * whole) * dx
+  dividing_keeps_a_bound(y * dx - x * dy, dx.abs() + dy.abs(), whole)
+}
+
+proof fn lands_between_the_ends(length: Int, offset: Int, part: Int, whole: Int) {
+  require lands_on(length, offset, part, whole)
+  claim offset == 0 or offset * length > 0
+  claim offset == length or offset * length < length * length
+}
+
+proof fn scaling_keeps_a_bound(gap: Int, bound: Int, factor: Int) {
+  require 2 * gap.abs() < bound
+  claim factor == 0 or 2 * (gap * factor).abs() < bound * factor.abs()
+}
+
+proof fn dividing_keeps_a_bound(gap: Int, bound: Int, factor: Int) {
+  require factor > 0 and 2 * (gap * factor).abs() < bound * factor
+  claim 2 * gap.abs() < bound
+}
