@@ -1,0 +1,59 @@
+// What makes a trick photograph work.
+import ./crowd { Crowd, Person, Pose, Side, everyone }
+import ./plazas { Landmark, Plaza, site_of }
+import ./stones { Sight, Stone }
+
+// A photograph that a group might try for.
+pub data Shot { side: Side, landmark: Landmark, pose: Pose }
+
+pub fn Shot.photographer(self) -> Person { Person(@side, :photographer) }
+pub fn Shot.poser(self) -> Person { Person(@side, @pose.role) }
+
+// All that a camera could see.
+pub data Scene { plaza: Plaza, crowd: Crowd }
+
+pub fn Scene.is_free(self, stone: Stone) -> Bool {
+  not @crowd.has_someone_on(stone) and not @plaza.has_landmark_on(stone)
+}
+
+pub fn Scene.sight(self, shot: Shot) -> Sight {
+  Sight { camera: @crowd.stone_of(shot.photographer()), target: site_of(@plaza, shot.landmark) }
+}
+
+pub fn Scene.is_lined_up(self, shot: Shot) -> Bool {
+  @sight(shot).meets_top(@crowd.stone_of(shot.poser()), shot.pose.hand, shot.landmark.height)
+}
+
+// Anyone but the poser spoils a shot, even a friend, and even from behind the poser.
+pub fn Scene.is_spoiled_by(self, shot: Shot, person: Person) -> Bool {
+  person != shot.poser() and @sight(shot).crosses(@crowd.stone_of(person))
+}
+
+pub fn Scene.is_hidden_by(self, shot: Shot, landmark: Landmark) -> Bool {
+  @sight(shot).crosses(site_of(@plaza, landmark))
+}
+
+pub fn Scene.is_perfect(self, shot: Shot) -> Bool {
+  claim result
+    == (@is_lined_up(shot)
+      and (every person: Person { not @is_spoiled_by(shot, person) })
+      and (every landmark: Landmark { not @is_hidden_by(shot, landmark) }))
+
+  @is_lined_up(shot)
+    and not everyone.any(person => @is_spoiled_by(shot, person))
+    and not Landmark.all.any(landmark => @is_hidden_by(shot, landmark))
+}
+
+// A photograph keeps the scene as it was, so that it can be drawn again.
+pub type Photo { pub readonly shot: Shot, pub readonly scene: Scene }
+  // No photograph can exist unless the ratio is exact and nobody else is in the line of sight.
+  claim @scene.is_lined_up(@shot)
+  claim every person: Person {
+    person == @shot.poser() or not @scene.sight(@shot).crosses(@scene.crowd.stone_of(person))
+  }
+
+pub fn Photo.new(shot: Shot, scene: Scene) -> Photo {
+  proved require scene.is_perfect(shot)
+
+  Photo { shot, scene }
+}
