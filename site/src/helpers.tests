@@ -1,5 +1,6 @@
-// Short ways for tests to write stones and scenes.
-import ./crowd { Crowd, Group }
+// Short ways for tests to write stones, scenes and games.
+import ./crowd { Crowd, Group, everyone }
+import ./game { Game, Move, Walk }
 import ./plazas { Plaza }
 import ./shots { Scene }
 import ./stones { Stone }
@@ -14,4 +15,21 @@ fn group(names: Str) -> Group {
 
 pub fn scene_of(red: Str, blue: Str = "g1 h1 i1", plaza: Plaza = :noon) -> Scene {
   Scene { plaza, crowd: Crowd { red: group(red), blue: group(blue) } }
+}
+
+// Reads a move such as "Otto e3".
+pub fn move_of(text: Str) -> Move {
+  [name, to] = text.words().list() else panic("a move is a name and a stone")
+  person = everyone.first_where(someone => someone.name() == name) else panic("no such person")
+  :walk(Walk { role: person.role, to: stone(to) })
+}
+
+// Plays moves such as "Otto d3, Vera f2".
+pub fn played(start: Game, moves: Str) -> Game {
+  var current = start
+  for text in moves.split(',') {
+    current = current.try_move(move_of(text)) else panic("{text} isn't legal")
+  }
+
+  current
 }

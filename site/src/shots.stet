@@ -16,6 +16,14 @@ pub fn Scene.is_free(self, stone: Stone) -> Bool {
   not @crowd.has_someone_on(stone) and not @plaza.has_landmark_on(stone)
 }
 
+pub fn Scene.has_room_for_everyone(self) -> Bool {
+  everyone.all(person => {
+    stone = @crowd.stone_of(person)
+    not @plaza.has_landmark_on(stone)
+      and everyone.all(other => other == person or @crowd.stone_of(other) != stone)
+  })
+}
+
 pub fn Scene.sight(self, shot: Shot) -> Sight {
   Sight { camera: @crowd.stone_of(shot.photographer()), target: site_of(@plaza, shot.landmark) }
 }

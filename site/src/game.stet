@@ -1,0 +1,157 @@
+// Taking turns. A shot that's lined up has to survive the rival's next move, and then the shutter
+// clicks by itself.
+import ./album { Album }
+import ./crowd { Person, Role, Side, arrivals }
+import ./plazas { Plaza }
+import ./shots { Photo, Scene, Shot }
+import ./stones { Stone, columns, rows }
+
+pub data Walk { role: Role, to: Stone }
+
+// A group may wait only if it's so hemmed in that nobody can walk.
+pub type Move = walk(Walk) | wait
+
+// Whoever moved last holds still for their group's next turn. Without that, one person could
+// shuffle in and out of a shot for ever.
+pub data Tour { album: Album, resting: Role? }
+
+pub type Game {
+  pub readonly scene: Scene,
+  pub readonly turn: Side,
+  red: Tour,
+  blue: Tour,
+  has_just_clicked: Bool,
+}
+  // Nobody shares a stone with another person, or with a landmark.
+  claim @scene.has_room_for_everyone()
+  // The shutter clicks as a turn begins, and a full album ends the game. So only one can be full.
+  claim not @tour(@turn.rival()).album.is_full()
+
+pub fn Game.new(plaza: Plaza) -> Game { Game.from_scene(Scene { plaza, crowd: arrivals }) }
+
+pub fn Game.from_scene(scene: Scene) -> Game {
+  require scene.has_room_for_everyone()
+
+  tour = Tour { album: Album(), resting: none }
+  Game { scene, turn: :red, red: tour, blue: tour, has_just_clicked: false }
+}
+
+pub fn Game.tour(self, side: Side) -> read Tour {
+  if side == :red { @red } else { @blue }
+}
+
+pub fn Game.winner(self) -> Side? {
+  claim every side: Side {
+    (result == some(side)) == (@tour(side).album.photos.size >= 3)
+  }
+
+  if @tour(@turn).album.is_full() { @turn } else { none }
+}
+
+pub fn Game.is_over(self) -> Bool { @winner() is not none }
+
+// The shot that a side would take if its shutter clicked now.
+pub fn Game.ready_shot(self, side: Side) -> Shot? { @tour(side).album.next_shot(@scene, side) }
+
+// The photograph that was taken as this turn began.
+pub fn Game.new_photo(self) -> Photo? {
+  if @has_just_clicked { @tour(@turn).album.photos.last() } else { none }
+}
+
+// A walk is one or two stones in a straight or diagonal line, and can't pass through anything.
+pub fn Game.can_walk(self, walk: Walk) -> Bool {
+  from = @scene.crowd.stone_of(Person(@turn, walk.role))
+  is_in_reach = match ((walk.to.x - from.x).abs(), (walk.to.y - from.y).abs()) {
+    (0 | 1, 0 | 1) => true
+    (0 | 2, 0 | 2) => @scene.is_free(Stone((from.x + walk.to.x) / 2, (from.y + walk.to.y) / 2))
+    else => false
+  }
+
+  is_in_reach and @tour(@turn).resting != walk.role and @scene.is_free(walk.to)
+}
+
+fn Game.walks_of(self, role: Role) -> List<Move> {
+  claim every move in result { move is :walk(walk) and @can_walk(walk) }
+  claim every to: Stone {
+    if @can_walk(Walk { role, to }) { result.has(:walk(Walk { role, to })) }
+  }
+
+  var found = List<Move>()
+  for index in 0..columns * rows {
+    invariant every move in found { move is :walk(walk) and @can_walk(walk) }
+    invariant every to: Stone {
+      if to.y * columns + to.x < index and @can_walk(Walk { role, to }) {
+        found.has(:walk(Walk { role, to }))
+      }
+    }
+
+    next = Walk { role, to: Stone(index % columns, index / columns) }
+    if @can_walk(next) { found.push(:walk(next)) }
+  }
+
+  found
+}
+
+pub spec fn Game.is_legal(self, move: Move) -> Bool {
+  not @is_over() and match move {
+    :walk(walk) => @can_walk(walk)
+    :wait => every walk: Walk { not @can_walk(walk) }
+  }
+}
+
+pub fn Game.moves(self) -> List<Move> {
+  claim every move in result { @is_legal(move) }
+  claim every move: Move {
+    if @is_legal(move) { result.has(move) }
+  }
+
+  // A game never gets stuck.
+  claim result.is_empty() == @is_over()
+
+  if @is_over() { return [] }
+  walks = @walks_of(:photographer) + @walks_of(:child) + @walks_of(:adult)
+  if walks.is_empty() { [:wait] } else { walks }
+}
+
+// Makes a move, and then lets the rival's shutter click.
+pub fn Game.after(self, move: Move) -> Game {
+  proved require @is_legal(move)
+  spec rival = @turn.rival()
+  claim result.turn == rival and result.scene.plaza == @scene.plaza
+
+  // Only the walker moves.
+  claim every person: Person {
+    result.scene.crowd.stone_of(person) == match move {
+      :walk(walk) if person == Person(@turn, walk.role) => walk.to
+      else => @scene.crowd.stone_of(person)
+    }
+  }
+
+  // The rival scores exactly when it has a perfect shot, with everyone where they now stand.
+  claim result.tour(@turn).album == @tour(@turn).album
+  claim match @tour(rival).album.next_shot(result.scene, rival) {
+    some(shot) =>
+      result.tour(rival).album.photos == @tour(rival).album.photos + [Photo(shot, result.scene)]
+    none => result.tour(rival).album == @tour(rival).album
+  }
+
+  var scene = @scene, mover = copy @tour(@turn), other = copy @tour(@turn.rival())
+  mover.resting = none
+  if move is :walk(walk) {
+    scene.crowd.place(Person(@turn, walk.role), walk.to)
+    mover.resting = walk.role
+  }
+
+  has_just_clicked = other.album.shoot(scene, @turn.rival())
+  match @turn {
+    :red => Game { scene, turn: :blue, red: mover, blue: other, has_just_clicked }
+    :blue => Game { scene, turn: :red, red: other, blue: mover, has_just_clicked }
+  }
+}
+
+// The same, for a move that comes from outside and may not be legal.
+pub fn Game.try_move(self, move: Move) -> Game? {
+  claim (result is not none) == @is_legal(move)
+
+  if @moves().has(move) { @after(move) } else { none }
+}
