@@ -1,0 +1,20 @@
+import ./helpers { move_of, scene_of }
+
+fn moves_with(merit: Merit, game: Game) -> List<Move> {
+  ideas_in(game).filter(idea => idea.merit() == merit).map(idea => idea.move)
+}
+
+test "a pose that doubles as a block is found, and comes first" {
+  // The Blue Caps have the Tower lined up along the e file. From e4, Otto is in their way, and is
+  // also half of the way from Rosa on h1 to the Dome on b7.
+  game = Game.from_scene(scene_of("h1 a1 c4", blue: "e1 i1 e3"))
+  best = ideas_in(game)[0]
+  expect best.lines_up?.landmark == :dome and best.spoils?.landmark == :tower
+  expect moves_with(:double, game) == [move_of("Otto e4")]
+  expect moves_with(:block, game) == [move_of("Otto e6"), move_of("Otto e2")]
+}
+
+test "nothing blocks two shots at once" {
+  game = Game.from_scene(scene_of("a1 b1 d6", blue: "e4 g4 e5"))
+  expect ideas_in(game).all(idea => idea.spoils is none)
+}
