@@ -17,19 +17,25 @@ pub fn Idea.merit(self) -> Merit {
   }
 }
 
-// What each legal move would do, with the doubles first.
-pub fn ideas_in(game: Game) -> List<Idea> {
-  threat = game.ready_shot(game.turn.rival())
-  var found = List<Idea>()
-  for move in game.moves() {
-    next = game.after(move)
-    found.push(Idea {
-      move,
-      lines_up: if next.is_over() { none } else { next.ready_shot(game.turn) },
-      // Stepping into one of two ready shots stops nothing, since the rival takes the other.
-      spoils: if next.new_photo() is none { threat } else { none },
-    })
+fn idea_of(game: Game, move: Move) -> Idea {
+  proved require game.is_legal(move)
+  spec rival = game.turn.rival()
+
+  // A move that's offered as a block never lets the rival score.
+  claim if result.spoils is not none {
+    game.after(move).tour(rival).album == game.tour(rival).album
   }
 
-  found.sorted_by(idea => Int(idea.merit()))
+  next = game.after(move)
+  Idea {
+    move,
+    lines_up: if next.is_over() { none } else { next.ready_shot(game.turn) },
+    // Stepping into one of two ready shots stops nothing, since the rival takes the other.
+    spoils: if next.new_photo() is none { game.ready_shot(game.turn.rival()) } else { none },
+  }
+}
+
+// What each legal move would do, with the doubles first.
+pub fn ideas_in(game: Game) -> List<Idea> {
+  game.moves().map(move => idea_of(game, move)).sorted_by(idea => Int(idea.merit()))
 }

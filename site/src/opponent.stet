@@ -1,0 +1,26 @@
+// The computer's choice of move.
+import ./game { Game, Move }
+import ./lookahead
+
+pub table Skill | replies: Int | whim: Int {
+  dawdling      | 0            | 45
+  keen          | 1            | 20
+  ruthless      | 3            | 4
+}
+
+// Returns none if the game is over.
+pub fn choose_move(game: Game, skill: Skill, seed: Int) -> Move? {
+  claim if result is some(move) { game.is_legal(move) } else { game.is_over() }
+
+  // At every skill, it spoils a winning photograph whenever a single move can.
+  claim every rescue: Move {
+    if game.is_legal(rescue) and game.after(rescue).winner() != game.turn.rival() {
+      result is some(move) and game.after(move).winner() != game.turn.rival()
+    }
+  }
+
+  moves = game.moves()
+  safe_moves = moves.filter(move => not game.after(move).is_over())
+  choices = if safe_moves.is_empty() { moves } else { safe_moves }
+  lookahead.best_of(game, choices, skill.replies, skill.whim, seed)
+}

@@ -1,0 +1,33 @@
+import ./crowd { Side }
+import ./helpers { move_of, played, scene_of }
+import ./plazas { Plaza }
+
+fn winner_of(plaza: Plaza, red: Skill, blue: Skill, seed: Int) -> Side? {
+  most_turns = 200
+  var game = Game(plaza)
+  for turn in 0..most_turns {
+    skill = if game.turn == :red { red } else { blue }
+    move = choose_move(game, skill, seed * most_turns + turn) else break
+    game = game.try_move(move) else panic("its move isn't legal")
+  }
+
+  game.winner()
+}
+
+test "every skill spoils a winning photograph" {
+  // From e4, the Red Hats take the Tower and the Fountain, and then line Otto up with the Statue.
+  start = Game.from_scene(scene_of("e4 g4 e5", blue: "a1 h1 i1"))
+  game = played(start, "Pip g3, Hugo b2, Otto c5, Mimi h2, Pip g4, Vera i2, Otto c4")
+  expect game.tour(:red).album.photos.size == 2
+  move = choose_move(game, each(Skill.all), each(0..5))
+  expect move == move_of("Hugo b4") or move == move_of("Hugo d4")
+}
+
+test "games between equals come to an end" {
+  expect winner_of(each(Plaza.all), :dawdling, :dawdling, each(0..5)) is not none
+}
+
+test "the higher skill usually wins, even going second" {
+  (weaker, stronger) = each((Skill.dawdling, Skill.keen), (Skill.keen, Skill.ruthless))
+  expect Plaza.all.count(plaza => winner_of(plaza, weaker, stronger, 1) == :blue) >= 2
+}
