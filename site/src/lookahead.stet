@@ -5,7 +5,7 @@ import ./crowd { Person, Pose, Side }
 import ./game { Game, Move }
 import ./plazas { Landmark, Plaza, site_of }
 import ./shots { Shot }
-import ./stones { Sight, Stone, columns, rows }
+import ./stones { Sight, Stone, columns, paving }
 
 const win_value = 10_000
 const photo_value = 100
@@ -15,7 +15,6 @@ const beyond_any_value = 2 * win_value
 pub data Spot { camera: Stone, poser: Stone, pose: Pose }
 
 pub fn spots_for(plaza: Plaza, landmark: Landmark) -> List<Spot> {
-  paving = List.filled_by(columns * rows, index => Stone(index % columns, index / columns))
   var found = List<Spot>()
   for camera in paving {
     sight = Sight { camera, target: site_of(plaza, landmark) }

@@ -12,6 +12,8 @@ pub data Stone { x: Column, y: Row }
 
 pub fn Stone.new(x: Column, y: Row) -> Stone { Stone { x, y } }
 
+pub const paving = List.filled_by(columns * rows, index => Stone(index % columns, index / columns))
+
 pub fn Stone.letter(self) -> Char { Char(u8('a') + u8(@x)) }
 pub fn Stone.number(self) -> Int { rows - @y }
 
