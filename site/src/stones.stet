@@ -20,6 +20,8 @@ pub fn Stone.number(self) -> Int { rows - @y }
 // Stones are named as in chess, from a1 at the front left to i7 at the back right.
 pub fn Stone.name(self) -> Text { "{@letter()}{@number()}" }
 
+pub fn Stone.steps_to(self, other: Stone) -> Int { max((other.x - @x).abs(), (other.y - @y).abs()) }
+
 // The line from the middle of a camera's stone to the middle of a landmark's.
 pub data Sight { camera: Stone, target: Stone }
 

@@ -1,0 +1,74 @@
+// Where each group's camera points, and what's right or wrong with the picture.
+import ./crowd { Person, Pose, Side, everyone }
+import ./game { Game }
+import ./plazas { Landmark }
+import ./shots { Photo, Scene, Shot }
+import ./stones { Sight }
+
+pub type Verdict =
+  | taken
+  | perfect
+  | spoiled(Person)
+  | hidden(Landmark)
+  | too_high
+  | too_low
+  | off_line
+
+pub data Framing { scene: Scene, shot: Shot, verdict: Verdict }
+
+pub fn Framing.of_photo(photo: Photo) -> Framing {
+  Framing { scene: photo.scene, shot: photo.shot, verdict: :taken }
+}
+
+pub fn Framing.is_lined_up(self) -> Bool { @scene.is_lined_up(@shot) }
+
+// How many stones it is to the poser and to the landmark, if the poser is on the line between. On a
+// slant, both are counted along the longer axis, which keeps their ratio exact.
+pub fn distances(scene: Scene, shot: Shot) -> (Int, Int)? {
+  sight = scene.sight(shot)
+  poser = scene.crowd.stone_of(shot.poser())
+  if sight.across(poser) != 0 or not sight.crosses(poser) { return none }
+  (sight.camera.steps_to(poser), sight.camera.steps_to(sight.target))
+}
+
+fn verdict_on(scene: Scene, shot: Shot) -> Verdict {
+  // A viewfinder agrees with the shutter.
+  claim (result == :perfect) == scene.is_perfect(shot)
+
+  if not scene.is_lined_up(shot) {
+    (near, far) = distances(scene, shot) else return :off_line
+    return if far * shot.pose.hand > near * shot.landmark.height { :too_high } else { :too_low }
+  }
+
+  if everyone.first_where(person => scene.is_spoiled_by(shot, person)) is some(spoiler) {
+    return :spoiled(spoiler)
+  }
+
+  cover =
+    Landmark.all.first_where(landmark => scene.is_hidden_by(shot, landmark)) else return :perfect
+  :hidden(cover)
+}
+
+// The square of how far the poser is from the exact spot, in hundredths of a stone.
+fn miss(scene: Scene, shot: Shot) -> Int {
+  Sight { camera, target } = scene.sight(shot)
+  poser = scene.crowd.stone_of(shot.poser())
+  share = 100 * Int(shot.pose.hand) / shot.landmark.height
+  off_x = (poser.x - camera.x) * 100 - (target.x - camera.x) * share
+  off_y = (poser.y - camera.y) * 100 - (target.y - camera.y) * share
+  off_x * off_x + off_y * off_y
+}
+
+fn nearest_miss(game: Game, side: Side) -> Shot {
+  wanted = Landmark.all.filter(landmark => not game.tour(side).album.has(landmark))
+  tries = wanted.flat_map(landmark => Pose.all.map(pose => Shot { side, landmark, pose }))
+  tries.min_by(shot => (not game.scene.is_lined_up(shot), miss(game.scene, shot)))
+    else panic("an album fills before the landmarks run out")
+}
+
+// A camera shows the photograph that it has just taken, or else the best that it could try for.
+pub fn framing_for(game: Game, side: Side) -> Framing {
+  if side == game.turn and game.new_photo() is some(photo) { return Framing.of_photo(photo) }
+  shot = game.ready_shot(side) else nearest_miss(game, side)
+  Framing { scene: game.scene, shot, verdict: verdict_on(game.scene, shot) }
+}
