@@ -1,17 +1,13 @@
 import browser
+import ./art/board_picture { board_cast, draw_cast, draw_ground }
 import ./art/brush { brush_for }
-import ./art/grounds { draw_grounds }
-import ./art/landmarks { draw_landmark }
-import ./art/overlook { board_width, place_of }
-import ./plazas { Landmark, site_of }
+import ./art/overlook { board_width }
+import ./game { Game }
 
 fn paint(canvas: HTMLCanvasElement) {
   brush = brush_for(canvas, board_width) else return
-  draw_grounds(brush, :noon)
-  for landmark in Landmark.all {
-    place = place_of(site_of(:noon, landmark))
-    brush.standing_at(place.on_board(), place.unit(), () => draw_landmark(brush, landmark))
-  }
+  draw_ground(brush, Game(:noon))
+  draw_cast(brush, board_cast(Game(:noon)))
 }
 
 view Page() {

@@ -1,0 +1,44 @@
+// Everyone and everything that stands in the plaza, as both the board and the cameras draw them.
+import math { pi }
+import ../crowd { Person, everyone }
+import ../plazas { Landmark, site_of }
+import ../shots { Scene }
+import ./brush { Brush }
+import ./landmarks { draw_landmark }
+import ./overlook { Place, place_of }
+import ./people { Stance, draw_person }
+
+pub type Subject = person(Person, Stance) | landmark(Landmark)
+
+// `hop` is how far a walker is off the ground.
+pub data Figure { subject: Subject, place: Place, hop: F64 = 0.0 }
+
+pub fn cast_of(scene: Scene, stance_of: fn(Person) -> Stance) -> List<Figure> {
+  tourists = everyone.map(person => Figure {
+    subject: :person(person, stance_of(person)),
+    place: place_of(scene.crowd.stone_of(person)),
+  })
+
+  sights = Landmark.all.map(landmark => Figure {
+    subject: :landmark(landmark),
+    place: place_of(site_of(scene.plaza, landmark)),
+  })
+
+  tourists + sights
+}
+
+// The cast on its way from one arrangement to another, as `progress` goes from 0 to 1.
+pub fn cast_between(from: [Figure], to: [Figure], progress: F64) -> List<Figure> {
+  List.filled_by(to.size, index => {
+    (start, end) = (from[index].place, to[index].place)
+    hop = if start == end { 0.0 } else { (progress * pi * 3.0).sin().abs() * 0.4 }
+    Figure { subject: to[index].subject, place: end + (start - end) * (1.0 - progress), hop }
+  })
+}
+
+pub fn Figure.draw(self, brush: Brush) {
+  match @subject {
+    :person(person, stance) => draw_person(brush, person, stance)
+    :landmark(landmark) => draw_landmark(brush, landmark)
+  }
+}
