@@ -1,21 +1,22 @@
-import browser
-import ./art/board_picture { board_cast, draw_cast, draw_ground }
-import ./art/brush { brush_for }
-import ./art/overlook { board_width }
-import ./game { Game }
-
-fn paint(canvas: HTMLCanvasElement) {
-  brush = brush_for(canvas, board_width) else return
-  draw_ground(brush, Game(:noon))
-  draw_cast(brush, board_cast(Game(:noon)))
-}
+import icons { Icon }
+import ./play
+import ./views/board { Board }
+import ./views/guide { Guide }
 
 view Page() {
-  <canvas
-    width="900"
-    height="700"
-    role="img"
-    aria-label="The plaza"
-    on.mount={paint(element)}
-  ></canvas>
+  <main class="light">
+    <header>
+      <hgroup>
+        <h1>"Holding Up the " <span>"Tower"</span></h1>
+        <p>"Line up the trick photo, and step into theirs. Three landmarks win."</p>
+      </hgroup>
+      <nav aria-label="Game">
+        <button class="ghost" disabled={play.outing.moves.is_empty()} on.click={play.undo()}>
+          <Icon name={icons.undo_2}/>"Undo"
+        </button>
+      </nav>
+    </header>
+    <Board key={play.outing.plaza}/>
+    <Guide/>
+  </main>
 }

@@ -1,17 +1,100 @@
-import test_tabs { TestColor, open_tab, role }
+import test_tabs { BrowserTab, css, open_blank_tab, open_tab, wait }
+import ./driving { board_canvas, color_in, open_game, stands, status, walk }
 
-test "the plaza is paved in two colors" with test_tabs {
-  tab = open_tab("/")
-  expect tab.color_at(role(:img, "The plaza"), 450.0, 630.0)
-    == TestColor { r: 240, g: 224, b: 191, a: 255 }
-  expect tab.color_at(role(:img, "The plaza"), 450.0, 550.0)
-    == TestColor { r: 226, g: 205, b: 164, a: 255 }
+with test_tabs
+
+fn board_color(tab: BrowserTab, x: F64, y: F64) -> Text { color_in(tab, board_canvas, 900.0, x, y) }
+
+test "the plaza is paved in two colors" {
+  tab = open_game("")
+  expect board_color(tab, 450.0, 630.0) == "#f0e0bf"
+  expect board_color(tab, 450.0, 550.0) == "#e2cda4"
 }
 
-test "Otto wears a red hat, and Vera a blue cap" with test_tabs {
+test "Otto wears a red hat, and Vera a blue cap" {
+  tab = open_game("")
+  expect board_color(tab, 267.0, 536.0) == "#d9402e"
+  expect board_color(tab, 632.0, 536.0) == "#2568c9"
+}
+
+test "a walker is drawn on the new stone, and the shot's stones are tinted" {
+  tab = open_game("")
+  expect board_color(tab, 390.0, 375.0) == "#e2cda4"
+  walk(tab, "Otto", "c3")
+  wait(1s)
+  expect board_color(tab, 267.0, 536.0) != "#d9402e"
+  expect board_color(tab, 304.0, 394.0) == "#d9402e"
+
+  // The line to the Tower passes over d5, and misses e5.
+  expect board_color(tab, 390.0, 375.0) != "#e2cda4"
+  expect board_color(tab, 460.0, 375.0) == "#f0e0bf"
+}
+
+test "the computer steps into the first shot" {
   tab = open_tab("/")
-  expect tab.color_at(role(:img, "The plaza"), 358.0, 536.0)
-    == TestColor { r: 217, g: 64, b: 46, a: 255 }
-  expect tab.color_at(role(:img, "The plaza"), 541.0, 536.0)
-    == TestColor { r: 37, g: 104, b: 201, a: 255 }
+  expect status(tab) == "Red Hats to move. Pick someone, and line up camera, hand and landmark."
+  walk(tab, "Otto", "c3")
+  expect status(tab) == "Blue Caps to move. They're looking for an angle…"
+  expect tab.count(css(".stone")) == 0
+  wait(2s)
+  expect stands(tab, "Mimi d4")
+  expect status(tab)
+    == "Red Hats to move. Otto just moved and holds still, so pick one of the others."
+  expect tab.is_disabled("Otto") and tab.is_enabled("Pip")
+}
+
+test "a shot that's left alone is taken" {
+  tab = open_game("Otto c3")
+  walk(tab, "Hugo", "h2")
+  expect status(tab).starts_with("Click! The Red Hats got the Tower, and move next.")
+}
+
+test "pointing at a stone says what the move would do, without making it" {
+  tab = open_game("Otto c3")
+  expect status(tab).ends_with("The Red Hats have the Tower lined up. Step into the shot!")
+  tab.click("Vera")
+  tab.hover("Vera to g3")
+  expect status(tab).ends_with("Vera to g3 lines up the Tower and lets them take the Tower.")
+  tab.hover("Undo")
+  expect status(tab).ends_with("Step into the shot!") and stands(tab, "Vera g1")
+}
+
+test "a finger previews with one tap, and moves with a second on the same stone" {
+  tab = open_game("")
+  tab.tap("Otto")
+  tab.tap("Otto to c2")
+  tab.tap("Otto to c3")
+  expect status(tab).ends_with("Otto to c3 lines up the Tower. Tap again to go.")
+  tab.tap("Otto to c3")
+  expect stands(tab, "Otto c3")
+}
+
+test "undoing while the computer thinks calls off its move" {
+  tab = open_game("Otto c3", rival: :computer(:keen))
+  tab.click("Undo")
+  wait(5s)
+  expect stands(tab, "Rosa b1, Pip d2, Otto c1, Hugo h1, Mimi f2, Vera g1")
+  expect tab.is_disabled("Undo")
+}
+
+test "two tabs share a game, and the computer answers only once" {
+  first = open_game("", rival: :computer(:keen))
+  second = open_tab("/")
+  second.click("Otto")
+  walk(first, "Otto", "c3")
+  wait(5s)
+  expect second.count(css(".destination")) == 0
+  expect first.name_of(css(board_canvas)) == second.name_of(css(board_canvas))
+  second.reload()
+  expect stands(second, "Rosa b1, Pip d2, Otto c3") and second.is_enabled("Pip")
+}
+
+test "a damaged save gives a new game, and full storage doesn't stop play" {
+  tab = open_blank_tab()
+  tab.store(:local, "outing", `{"plaza":"noon","rival":"friend","moves":["wait"]}`)
+  tab.visit("/")
+  tab.set_storage_full(true)
+  walk(tab, "Otto", "c3")
+  wait(2s)
+  expect stands(tab, "Otto c3") and stands(tab, "Mimi d4")
 }

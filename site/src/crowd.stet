@@ -1,4 +1,5 @@
 // The two tour groups, and where their members stand.
+import json { Json }
 import ./stones { Stone }
 
 pub table Side | title: Str {
@@ -11,6 +12,7 @@ pub fn Side.rival(self) -> Side {
 }
 
 pub type Role = photographer | child | adult
+pub Role is Json
 
 pub data Person { side: Side, role: Role }
 
@@ -47,10 +49,11 @@ pub table Pose | role: Role | hand: u8 {
 pub data Group { photographer: Stone, child: Stone, adult: Stone }
 pub data Crowd { red: Group, blue: Group }
 
-// The groups arrive at the front corners, as mirror images.
+// The groups arrive at the front corners, as mirror images. At noon each is one move from the
+// Tower, so that a newcomer sees the trick at once.
 pub const arrivals = Crowd {
-  red: Group { photographer: Stone(2, 6), child: Stone(1, 6), adult: Stone(3, 6) },
-  blue: Group { photographer: Stone(6, 6), child: Stone(7, 6), adult: Stone(5, 6) },
+  red: Group { photographer: Stone(1, 6), child: Stone(3, 5), adult: Stone(2, 6) },
+  blue: Group { photographer: Stone(7, 6), child: Stone(5, 5), adult: Stone(6, 6) },
 }
 
 pub fn Crowd.stone_of(self, person: Person) -> Stone {

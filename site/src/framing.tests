@@ -1,6 +1,7 @@
 import ./helpers { played, scene_of }
 
 const tower_shot = Shot { side: :red, landmark: :tower, pose: :adult_low }
+const dome_shot = Shot { side: :red, landmark: :dome, pose: :adult_high }
 
 test "a hand looks too high from too near, and too low from too far" {
   expect verdict_on(scene_of("e1 a1 e2"), tower_shot) == :too_high
@@ -10,7 +11,7 @@ test "a hand looks too high from too near, and too low from too far" {
 }
 
 expect distances(scene_of("b1 a1 c3"), tower_shot) == (2, 6)
-expect verdict_on(scene_of("f1 a1 e3", plaza: :sunset), tower_shot) == :hidden(:fountain)
+expect verdict_on(scene_of("f1 a1 g4"), dome_shot) == :hidden(:obelisk)
 
 test "a camera stays on a shot that's spoiled, and names the culprit" {
   view = framing_for(Game.from_scene(scene_of("e1 a1 e3", blue: "g1 e5 i1")), :red)

@@ -1,5 +1,6 @@
 // Taking turns. A shot that's lined up has to survive the rival's next move, and then the shutter
 // clicks by itself.
+import json { Json }
 import ./album { Album }
 import ./crowd { Person, Role, Side, arrivals }
 import ./plazas { Plaza }
@@ -7,9 +8,11 @@ import ./shots { Photo, Scene, Shot }
 import ./stones { Stone, columns, rows }
 
 pub data Walk { role: Role, to: Stone }
+pub Walk is Json
 
 // A group may wait only if it's so hemmed in that nobody can walk.
 pub type Move = walk(Walk) | wait
+pub Move is Json
 
 // Whoever moved last holds still for their group's next turn. Without that, one person could
 // shuffle in and out of a shot for ever.

@@ -10,16 +10,16 @@ fn reach_of(game: Game, role: Role) -> Text {
 }
 
 test "a walk is one or two stones in a line, and goes through nothing" {
-  expect reach_of(Game(:noon), :photographer) == "a3 b2 c2 c3 d2 e3"
+  expect reach_of(Game(:noon), :adult) == "a3 b2 c2 c3 d1 e1"
 
   // The Statue is on a4.
   expect reach_of(Game.from_scene(scene_of("a3 b2 c3")), :photographer) == "a1 a2 b3 b4 c5"
 }
 
 test "whoever moved holds still for one turn" {
-  game = played(Game(:noon), "Otto d3, Vera f2")
+  game = played(Game(:noon), "Otto c3, Vera g2")
   expect game.try_move(move_of("Otto d4")) is none
-  expect played(game, "Pip b2, Mimi h2").try_move(move_of("Otto d4")) is not none
+  expect played(game, "Pip c2, Mimi f1").try_move(move_of("Otto d4")) is not none
 }
 
 test "a shot scores only once it has survived the rival's move" {

@@ -6,8 +6,8 @@ fn moves_with(merit: Merit, game: Game) -> List<Move> {
 
 test "a pose that doubles as a block is found, and comes first" {
   // The Blue Caps have the Tower lined up along the e file. From e4, Otto is in their way, and is
-  // also half of the way from Rosa on h1 to the Dome on b7.
-  game = Game.from_scene(scene_of("h1 a1 c4", blue: "e1 i1 e3"))
+  // also half of the way from Rosa on b1 to the Dome on h7.
+  game = Game.from_scene(scene_of("b1 a1 c4", blue: "e1 i1 e3"))
   best = ideas_in(game)[0]
   expect best.lines_up?.landmark == :dome and best.spoils?.landmark == :tower
   expect moves_with(:double, game) == [move_of("Otto e4")]
@@ -18,3 +18,5 @@ test "nothing blocks two shots at once" {
   game = Game.from_scene(scene_of("a1 b1 d6", blue: "e4 g4 e5"))
   expect ideas_in(game).all(idea => idea.spoils is none)
 }
+
+expect moves_with(:pose, Game(:noon)) == [move_of("Otto c3")]

@@ -1,4 +1,5 @@
 // The computer's choice of move.
+import json { Json }
 import ./game { Game, Move }
 import ./lookahead
 
@@ -7,6 +8,8 @@ pub table Skill | replies: Int | whim: Int {
   keen          | 1            | 20
   ruthless      | 3            | 4
 }
+
+pub Skill is Json
 
 // Returns none if the game is over.
 pub fn choose_move(game: Game, skill: Skill, seed: Int) -> Move? {

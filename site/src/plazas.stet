@@ -1,4 +1,5 @@
 // The five landmarks, and the plazas that they stand in.
+import json { Json }
 import ./stones { Stone }
 
 // Every height in the game is measured up from the cameras' lenses. The tallest comes first.
@@ -16,21 +17,25 @@ pub table Plaza | title: Str {
   night         | "Lantern Night"
 }
 
+pub Plaza is Json
+
+// Many layouts are a race that whoever starts wins, so try a new one by letting the computer play
+// itself.
 pub table site_of(plaza: Plaza, landmark: Landmark) -> Stone {
   :noon   | :tower    => Stone(4, 0)
-  :noon   | :dome     => Stone(1, 0)
-  :noon   | :obelisk  => Stone(7, 1)
+  :noon   | :dome     => Stone(7, 0)
+  :noon   | :obelisk  => Stone(6, 2)
   :noon   | :statue   => Stone(0, 3)
   :noon   | :fountain => Stone(8, 3)
-  :sunset | :tower    => Stone(2, 0)
-  :sunset | :dome     => Stone(6, 0)
-  :sunset | :obelisk  => Stone(0, 2)
-  :sunset | :statue   => Stone(8, 2)
-  :sunset | :fountain => Stone(4, 3)
-  :night  | :tower    => Stone(8, 0)
-  :night  | :dome     => Stone(0, 0)
-  :night  | :obelisk  => Stone(4, 0)
-  :night  | :statue   => Stone(0, 4)
+  :sunset | :tower    => Stone(1, 0)
+  :sunset | :dome     => Stone(7, 0)
+  :sunset | :obelisk  => Stone(4, 0)
+  :sunset | :statue   => Stone(1, 4)
+  :sunset | :fountain => Stone(7, 4)
+  :night  | :tower    => Stone(6, 0)
+  :night  | :dome     => Stone(2, 0)
+  :night  | :obelisk  => Stone(0, 2)
+  :night  | :statue   => Stone(8, 1)
   :night  | :fountain => Stone(8, 4)
 }
 

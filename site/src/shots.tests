@@ -31,7 +31,8 @@ test "a slanting shot is spoiled from any stone that it passes over" {
 }
 
 test "one landmark can hide another" {
-  // At sunset, the Fountain on e4 is between f1 and the Tower on c7.
-  scene = scene_of("f1 a1 e3", plaza: :sunset)
-  expect scene.is_lined_up(tower_shot) and not scene.is_perfect(tower_shot)
+  // The Obelisk on g5 is between f1 and the Dome on h7.
+  scene = scene_of("f1 a1 g4")
+  dome_shot = Shot { side: :red, landmark: :dome, pose: :adult_high }
+  expect scene.is_lined_up(dome_shot) and not scene.is_perfect(dome_shot)
 }

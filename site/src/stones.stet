@@ -1,5 +1,6 @@
 // The plaza's paving stones, and the lines of sight across them. It's all in whole numbers, so
 // nothing is ever rounded.
+import json { Json }
 
 pub const columns = 9
 pub const rows = 7
@@ -9,6 +10,7 @@ pub type Row = Int where 0 <= it < rows
 
 // Row 0 is at the back of the plaza.
 pub data Stone { x: Column, y: Row }
+pub Stone is Json
 
 pub fn Stone.new(x: Column, y: Row) -> Stone { Stone { x, y } }
 

@@ -1,0 +1,42 @@
+// A game as it's saved: where it's played, against whom, and the moves so far.
+import json { Json }
+import ./game { Game, Move }
+import ./opponent { Skill }
+import ./plazas { Plaza }
+
+// Who moves the Blue Caps.
+pub type Rival = friend | computer(Skill)
+pub Rival is Json
+
+// A save whose moves break the rules can't be read.
+pub data Outing { plaza: Plaza, rival: Rival, moves: List<Move> }
+  where replay(plaza, moves) is not none
+
+pub Outing is Json
+
+pub fn Outing.new(plaza: Plaza, rival: Rival) -> Outing { Outing { plaza, rival, moves: [] } }
+
+fn replay(plaza: Plaza, moves: [Move]) -> Game? {
+  var game = Game(plaza)
+  for move in moves { game = try game.try_move(move) }
+  game
+}
+
+pub fn Outing.game(self) -> Game {
+  replay(@plaza, @moves) else panic("an outing's moves are legal")
+}
+
+pub fn Outing.is_computers_turn(self) -> Bool { @rival != :friend and @moves.size % 2 == 1 }
+
+// Returns none if the move isn't legal.
+pub fn Outing.with_move(self, move: Move) -> Outing? {
+  moves = @moves + [move]
+  _ = try replay(@plaza, moves)
+  Outing { ..self, moves }
+}
+
+// Takes back a person's last move, along with the computer's answer to it.
+pub fn Outing.undone(self) -> Outing {
+  count = if @rival == :friend or @is_computers_turn() { 1 } else { 2 }
+  Outing { ..self, moves: @moves[..max(0, @moves.size - count)] }
+}

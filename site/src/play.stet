@@ -1,0 +1,78 @@
+// The page's state: the game in progress, and the move that a player is thinking about.
+import storage
+import ./crowd { Role }
+import ./game { Move }
+import ./ideas { Idea, ideas_in }
+import ./opponent { choose_move }
+import ./outing { Outing }
+
+live saved =
+  storage.slot("outing", Outing(:noon, :computer(:dawdling)), on.outside_change: put_down())
+
+pub var picked: Role? = none
+
+// The move that's being previewed, because it's under the pointer or has the focus.
+pub var tried: Move? = none
+
+// A finger can't hover, so its first tap previews a move, and its second makes it.
+pub var tapped: Move? = none
+
+pub live outing = @saved.value
+pub live game = @outing.game()
+pub live can_move = not @game.is_over() and not @outing.is_computers_turn()
+pub live ideas: List<Idea> = if @can_move { ideas_in(@game) } else { [] }
+pub live tried_idea = @ideas.first_where(idea => idea.move == @tried)
+
+// The game as it would be after the move that's being tried.
+pub live preview = if @tried_idea is some(idea) {
+  @game.try_move(idea.move) else @game
+} else {
+  @game
+}
+
+pub fn put_down() {
+  @picked = none
+  @tried = none
+  @tapped = none
+}
+
+pub fn pick(role: Role) {
+  put_down()
+  @picked = role
+}
+
+pub fn try_out(move: Move) { @tried = move }
+
+pub fn stop_trying(move: Move) {
+  if @tried == move { @tried = @tapped }
+}
+
+pub fn press(move: Move, is_touch: Bool) {
+  if not @can_move { return }
+  if is_touch and @tapped != move {
+    @tapped = move
+    @tried = move
+  } else {
+    make(move)
+  }
+}
+
+fn make(move: Move) { go_to(@outing.with_move(move) else return) }
+
+pub fn undo() { go_to(@outing.undone()) }
+
+pub fn go_to(next: Outing) {
+  put_down()
+  @saved.set(next)
+}
+
+task answer {
+  run while @outing.is_computers_turn()
+  restart on @outing
+
+  :computer(skill) = @outing.rival else return
+
+  // It lingers over a new photograph, so that there's time to see it.
+  await sleep(if @game.new_photo() is none { 1100ms } else { 2200ms })
+  make(choose_move(@game, skill, Random.below(1_000_000)) else return)
+}

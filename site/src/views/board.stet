@@ -1,0 +1,115 @@
+// The plaza's canvas. Real buttons lie over its stones, so that it works by keyboard and by ear.
+import icons { Icon }
+import ../art/board_picture { board_cast, draw_cast, draw_figure, draw_ground }
+import ../art/brush { Brush }
+import ../art/cast { Figure, cast_between }
+import ../art/grounds { fill_stone }
+import ../art/overlook { Place, board_height, board_width, place_of }
+import ../crowd { Person, Role }
+import ../game { Move }
+import ../ideas { Idea, Merit }
+import ../play
+import ../stones { Stone }
+import ../words
+import ./easel { Easel, glide }
+
+pub view Board() {
+  live figures =
+    glide(board_cast(play.game), (from, to, progress) => cast_between(from, to, progress))
+
+  <div class="board {play.game.turn.name}" tabindex="-1">
+    <Easel
+      subject={(@figures.shown, play.preview, play.picked)}
+      width={board_width}
+      height={board_height}
+      label={words.describe_scene(play.game.scene)}
+      on.paint={paint(value, @figures.shown)}
+    />
+    if play.can_move {
+      for role in Role.all { <Member role={role}/> }
+    }
+  </div>
+}
+
+fn paint(brush: Brush, figures: [Figure]) {
+  draw_ground(brush, play.preview)
+  if play.picked is some(role) {
+    fill_stone(brush, "#ffe27a", play.game.scene.crowd.stone_of(Person(play.game.turn, role)))
+  }
+
+  draw_cast(brush, figures)
+
+  // A ghost stands where the move that's being tried would end.
+  some(:walk(walk)) = play.tried_idea?.move else return
+  for ghost in board_cast(play.preview) {
+    if ghost.place == place_of(walk.to) { brush.faded(0.65, () => draw_figure(brush, ghost)) }
+  }
+}
+
+// One of the group that's to move, and once they're picked, the stones that they can walk to.
+view Member(role: Role) {
+  person = Person(play.game.turn, role)
+  is_resting = play.game.tour(person.side).resting == role
+
+  <StoneButton
+    stone={play.game.scene.crowd.stone_of(person)}
+    id="member-{role.name}"
+    class="member"
+    aria-label={person.name()}
+    aria-pressed={play.picked == role}
+    disabled={is_resting}
+    on.click={play.pick(role)}
+  >
+    <span class="name-tag">
+      if is_resting { <Icon name={icons.pause}/> }
+      {person.name()}
+    </span>
+  </StoneButton>
+  if play.picked != role { return }
+  for idea in play.ideas key idea.move {
+    if idea.move is :walk(walk) and walk.role == role {
+      <StoneButton
+        stone={walk.to}
+        class="destination"
+        class.tried={play.tried == idea.move}
+        aria-label={words.name_move(person.side, idea.move)}
+        on.pointerenter={play.try_out(idea.move)}
+        on.pointerleave={play.stop_trying(idea.move)}
+        on.focus={play.try_out(idea.move)}
+        on.blur={play.stop_trying(idea.move)}
+        on.click={play.press(idea.move, event.touch)}
+      >
+        <Mark merit={idea.merit()}/>
+      </StoneButton>
+    }
+  }
+}
+
+view StoneButton(stone: Stone, children: view(), ...button) {
+  middle = place_of(stone)
+  left = (middle - Place(0.5, 0.0)).on_board().0 * 100.0 / board_width
+  right = (middle + Place(0.5, 0.0)).on_board().0 * 100.0 / board_width
+  top = (middle - Place(0.0, 0.5)).on_board().1 * 100.0 / board_height
+  bottom = (middle + Place(0.0, 0.5)).on_board().1 * 100.0 / board_height
+  <button
+    class="plain stone"
+    style.left="{left}%"
+    style.top="{top}%"
+    style.width="{right - left}%"
+    style.height="{bottom - top}%"
+    ...
+  >
+    children()
+  </button>
+}
+
+pub view Mark(merit: Merit) {
+  <span class="mark {merit.name}">
+    match merit {
+      :double => <Icon name={icons.sparkles}/>
+      :block => <Icon name={icons.hand}/>
+      :pose => <Icon name={icons.camera}/>
+      :stroll => {}
+    }
+  </span>
+}

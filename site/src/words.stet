@@ -1,0 +1,83 @@
+// What the page says about a game.
+import ./album { photos_to_win }
+import ./crowd { Person, Side, everyone }
+import ./game { Game, Move }
+import ./ideas { Idea }
+import ./plazas { Landmark, site_of }
+import ./shots { Scene }
+
+pub fn describe_scene(scene: Scene) -> Text {
+  sights = Landmark.all.map(it => "{it.title} {site_of(scene.plaza, it).name()}")
+  tourists = everyone.map(it => "{it.name()} {scene.crowd.stone_of(it).name()}")
+  "{scene.plaza.title}. {sights.join(", ")}. {tourists.join(", ")}."
+}
+
+pub fn name_move(side: Side, move: Move) -> Text {
+  match move {
+    :walk(walk) => "{Person(side, walk.role).name()} to {walk.to.name()}"
+    :wait => "Wait a turn"
+  }
+}
+
+pub fn headline(game: Game) -> Text {
+  if game.winner() is some(winner) { return "The {winner.title} get the album!" }
+  if game.new_photo() is some(photo) {
+    return "Click! The {game.turn.title} got the {photo.shot.landmark.title}, and move next."
+  }
+
+  "{game.turn.title} to move."
+}
+
+// What a player should know before choosing among these moves.
+pub fn advice(game: Game, choices: [Idea], picked: Person?) -> Text {
+  rival = game.turn.rival()
+  if choices.any(idea => idea.move == :wait) {
+    return "Nobody has room to walk, so you have to wait."
+  }
+
+  if game.ready_shot(rival) is some(threat) {
+    stakes = if game.tour(rival).album.photos.size == photos_to_win - 1 {
+      " for the win"
+    } else {
+      ""
+    }
+
+    remedy = if choices.any(idea => idea.spoils is not none) {
+      "Step into the shot!"
+    } else {
+      "No move stops them."
+    }
+
+    return "The {rival.title} have the {threat.landmark.title} lined up{stakes}. {remedy}"
+  }
+
+  if picked is some(person) {
+    can_walk = choices.any(idea => idea.move is :walk(walk) and walk.role == person.role)
+    return if can_walk {
+      "Choose a stone for {person.name()}."
+    } else {
+      "{person.name()} has no room to walk."
+    }
+  }
+
+  if game.tour(game.turn).resting is some(role) {
+    return "{Person(game.turn, role).name()} just moved and holds still, so pick one of the others."
+  }
+
+  "Pick someone, and line up camera, hand and landmark."
+}
+
+// What a move would do, where `next` is the game after it.
+pub fn forecast(idea: Idea, next: Game) -> Text {
+  var effects = List<Text>()
+  if idea.lines_up is some(shot) { effects.push("lines up the {shot.landmark.title}") }
+  if idea.spoils is some(shot) { effects.push("spoils their {shot.landmark.title}") }
+  if next.new_photo() is some(photo) {
+    effects.push(
+      "lets them {if next.is_over() { "win with" } else { "take" }} the {photo.shot.landmark.title}"
+    )
+  }
+
+  outcome = if effects.is_empty() { "lines nothing up yet" } else { effects.join(" and ") }
+  "{name_move(next.turn.rival(), idea.move)} {outcome}."
+}
