@@ -16,7 +16,7 @@
 .red { --side: #c73624 }
 .blue { --side: #2161bd }
 
-body { background: var(--paper); color: var(--ink) }
+html, body { background: var(--paper); color: var(--ink) }
 canvas { display: block; width: 100% }
 
 /* The board is as wide as it can be while the guide still fits under it. */
@@ -80,3 +80,37 @@ h1 span { display: inline-block; color: #b8501f; rotate: 5deg }
 
 .guide { grid-area: guide; display: grid; gap: 8px; align-self: start; padding: 10px 14px; border-radius: 14px; background: var(--print); box-shadow: var(--lift) }
 .guide [role="status"] strong { display: block; color: var(--side); font: 700 1.2rem var(--font-heading) }
+
+.tour { display: flex; flex-direction: column; gap: 12px; min-width: 0 }
+.tour.red { grid-area: red }
+.tour.blue { grid-area: blue }
+.tour > header { display: flex; gap: 8px; align-items: baseline; min-height: 0; padding: 5px 12px; border: 2px solid var(--side); border-radius: 12px; color: var(--side); white-space: nowrap; transition: background 0.3s }
+.tour.current > header { background: var(--side); color: white }
+.tour h2 { color: inherit; font: 700 1.2rem var(--font-heading) }
+.tour > header small { overflow: hidden; color: inherit; text-overflow: ellipsis }
+.score { margin-inline-start: auto }
+
+.viewfinder { margin: 0; padding: 8px; border-radius: 14px; background: #2b2528; box-shadow: var(--lift); --readout: #f1e9df }
+.viewfinder.clear { --readout: var(--gold) }
+.viewfinder.spoiled { --readout: #ff9d8f }
+.viewfinder figcaption { margin: 0; color: var(--readout); font-size: 0.9rem; line-height: 1.3; text-align: center }
+.viewfinder p { display: grid; place-items: center; min-height: 3.6em; margin: 0; text-wrap: balance }
+.screen { position: relative; overflow: hidden; border-radius: 8px }
+.mode { position: absolute; bottom: 7%; left: 7%; padding: 0 6px; border-radius: 4px; background: rgb(0 0 0 / 0.6); color: white; font-size: 0.68rem; letter-spacing: 0.08em; text-transform: uppercase }
+.flash { position: absolute; inset: 0; background: white; opacity: 0; animation: flash 0.9s 0.3s ease-out }
+.ratios { display: grid; grid-template-columns: 1fr auto 1fr; align-items: center; padding: 5px; border-radius: 8px; background: #1a1618; font-size: 1.25rem }
+.ratios small { display: block; color: #b8aca6; font-size: 0.7rem }
+
+.prints { display: grid; grid-template-columns: repeat(3, minmax(0, 1fr)); gap: 8px }
+.print { margin: 0; padding: 5% 5% 0; background: white; box-shadow: var(--lift); rotate: -2deg }
+.print:nth-child(2) { rotate: 2deg }
+.print canvas { animation: develop 2s ease-out }
+.print figcaption { margin: 0; padding: 0.3em 0; color: var(--ink); font: italic 0.85rem var(--font-heading); text-align: center }
+.no-print { display: grid; place-items: center; aspect-ratio: 4 / 5; border: 2px dashed #d6c3a0; border-radius: 4px; color: #b39d78; font: 700 1.5rem var(--font-heading) }
+
+@keyframes flash { from { opacity: 1 } }
+@keyframes develop { from { filter: sepia(1) blur(3px); opacity: 0 } }
+
+@media (prefers-reduced-motion: reduce) {
+  .flash, .print canvas { animation: none }
+}

@@ -2,6 +2,7 @@ import icons { Icon }
 import ./play
 import ./views/board { Board }
 import ./views/guide { Guide }
+import ./views/tour_panel { TourPanel }
 
 view Page() {
   <main class="light">
@@ -18,5 +19,7 @@ view Page() {
     </header>
     <Board key={play.outing.plaza}/>
     <Guide/>
+    <TourPanel side={:red}/>
+    <TourPanel side={:blue}/>
   </main>
 }

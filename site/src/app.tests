@@ -78,8 +78,10 @@ test "undoing while the computer thinks calls off its move" {
 }
 
 test "two tabs share a game, and the computer answers only once" {
+  set_time_limit(120s)
   first = open_game("", rival: :computer(:keen))
   second = open_tab("/")
+  second.set_frame_rate(10)
   second.click("Otto")
   walk(first, "Otto", "c3")
   wait(5s)

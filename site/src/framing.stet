@@ -59,11 +59,18 @@ fn miss(scene: Scene, shot: Shot) -> Int {
   off_x * off_x + off_y * off_y
 }
 
+// Whether the poser is so far to one side that they'd hardly be in the picture.
+fn is_wide(scene: Scene, shot: Shot) -> Bool {
+  poser = scene.crowd.stone_of(shot.poser())
+  3 * scene.sight(shot).across(poser).abs() >= scene.sight(shot).along(poser)
+}
+
 fn nearest_miss(game: Game, side: Side) -> Shot {
   wanted = Landmark.all.filter(landmark => not game.tour(side).album.has(landmark))
   tries = wanted.flat_map(landmark => Pose.all.map(pose => Shot { side, landmark, pose }))
-  tries.min_by(shot => (not game.scene.is_lined_up(shot), miss(game.scene, shot)))
-    else panic("an album fills before the landmarks run out")
+  tries.min_by(
+    shot => (not game.scene.is_lined_up(shot), is_wide(game.scene, shot), miss(game.scene, shot))
+  ) else panic("an album fills before the landmarks run out")
 }
 
 // A camera shows the photograph that it has just taken, or else the best that it could try for.

@@ -1,6 +1,7 @@
 // What the page says about a game.
 import ./album { photos_to_win }
 import ./crowd { Person, Side, everyone }
+import ./framing { Framing }
 import ./game { Game, Move }
 import ./ideas { Idea }
 import ./plazas { Landmark, site_of }
@@ -80,4 +81,19 @@ pub fn forecast(idea: Idea, next: Game) -> Text {
 
   outcome = if effects.is_empty() { "lines nothing up yet" } else { effects.join(" and ") }
   "{name_move(next.turn.rival(), idea.move)} {outcome}."
+}
+
+pub fn describe_framing(aim: Framing, is_preview: Bool) -> Text {
+  poser = aim.shot.poser().name()
+  subject = aim.shot.landmark.title
+  match aim.verdict {
+    :taken if is_preview => "They would get this photo of the {subject}."
+    :taken => "Click! {poser} and the {subject}."
+    :perfect => "{poser} is lined up with the {subject}. Hold it!"
+    :spoiled(person) => "{person.name()} is in the way of the {subject}!"
+    :hidden(cover) => "The {cover.title} is in the way of the {subject}."
+    :too_high => "{poser} is too near, and reaches over the {subject}."
+    :too_low => "{poser} is too far, and falls short of the {subject}."
+    :off_line => "{poser} isn't in line with the {subject}."
+  }
 }

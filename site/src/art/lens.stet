@@ -1,0 +1,124 @@
+// What a camera sees. It's a pinhole, so how high a thing looks is its height over its distance,
+// and the trick works on screen for the same reason that it does in the rules.
+import browser
+import math { tau }
+import ../crowd { Person }
+import ../framing { Framing }
+import ../stones { paving }
+import ./brush { Brush, Point }
+import ./cast { Figure, cast_between, cast_of }
+import ./landmarks { lens_height, touch_offset }
+import ./overlook { Place, place_of, stone_size }
+import ./people { Stance }
+import ./town { Light, draw_town, light_of, town_width }
+
+pub const frame_size = 300.0
+
+const horizon = 215.0
+
+// The camera zooms until its landmark's top is this high in the frame.
+const tip = 58.0
+
+// Nothing nearer than this many stones is drawn.
+const nearest = 0.3
+
+// `zoom` is how high one unit looks from one stone away.
+pub data Lens { light: Light, holder: Person, heading: F64, zoom: F64, figures: List<Figure> }
+
+pub fn lens_for(framing: Framing) -> Lens {
+  sight = framing.scene.sight(framing.shot)
+  toward = place_of(sight.target) - place_of(sight.camera)
+  Lens {
+    light: light_of(framing.scene.plaza),
+    holder: framing.shot.photographer(),
+    heading: toward.y.atan2(toward.x),
+    zoom: (horizon - tip) * toward.x.hypot(toward.y) / F64(framing.shot.landmark.height),
+    figures: cast_of(framing.scene, person => stance_in(framing, person)),
+  }
+}
+
+fn stance_in(framing: Framing, person: Person) -> Stance {
+  if person == framing.shot.poser() { return :posing(framing.shot.pose) }
+  if framing.scene.is_spoiled_by(framing.shot, person) { :waving } else { :standing }
+}
+
+pub fn lens_between(from: Lens, to: Lens, progress: F64) -> Lens {
+  // The camera turns the short way round.
+  turn = to.heading - from.heading
+  Lens {
+    ..to,
+    heading: from.heading + (turn - tau * (turn / tau).round()) * progress,
+    zoom: from.zoom + (to.zoom - from.zoom) * progress,
+    figures: cast_between(from.figures, to.figures, progress),
+  }
+}
+
+// Turns a place in the plaza into x stones to the camera's right, and y stones ahead of it.
+fn Lens.locate(self, place: Place) -> Place {
+  own = @figures.first_where(figure => figure.subject is :person(person, _) and person == @holder)
+    else panic("a photographer is in the cast")
+  gap = place - own.place
+  (sin, cos) = (@heading.sin(), @heading.cos())
+  Place(gap.y * cos - gap.x * sin, gap.x * cos + gap.y * sin)
+}
+
+fn Lens.in_frame(self, located: Place) -> Point {
+  scale = @zoom / located.y
+  (frame_size / 2.0 + located.x * stone_size * scale, horizon + lens_height * scale)
+}
+
+// Cuts off the part of a shape that's behind the camera, or too near it.
+fn part_ahead(corners: [Place]) -> List<Place> {
+  var kept = List<Place>()
+  for index, corner in corners {
+    next = corners[(index + 1) % corners.size]
+    if corner.y >= nearest { kept.push(corner) }
+    if (corner.y >= nearest) != (next.y >= nearest) {
+      kept.push(corner + (next - corner) * ((nearest - corner.y) / (next.y - corner.y)))
+    }
+  }
+
+  kept
+}
+
+pub fn Lens.draw(self, brush: Brush) {
+  @draw_backdrop(brush)
+  for stone in paving {
+    corners = part_ahead(place_of(stone).square(0.505).map(corner => @locate(corner)))
+    brush.polygon(@light.color_of(stone), corners.map(corner => @in_frame(corner)))
+  }
+
+  for figure in @figures.sorted_by(it => -@locate(it.place).y) {
+    located = @locate(figure.place)
+    if located.y < nearest { continue }
+    scale = @zoom / located.y
+    shift = if figure.subject is :landmark(landmark) { touch_offset(landmark) } else { 0.0 }
+    (x, y) = @in_frame(located)
+    brush.standing_at((x - shift * scale, y - figure.hop * scale), scale, () => figure.draw(brush))
+  }
+}
+
+fn Lens.draw_backdrop(self, brush: Brush) {
+  town_scale = 0.7
+  left = @heading / tau * town_width
+  brush.wash(@light.sky, 0.0, horizon, frame_size)
+  brush.standing_at((-left * town_scale, horizon), town_scale, () => {
+    draw_town(brush, @light, left, left + frame_size / town_scale)
+  })
+
+  brush.box(@light.lawn.0, 0.0, horizon, frame_size, frame_size - horizon)
+}
+
+// The frame's corners, and a ring where the hand has to be.
+pub fn draw_reticle(brush: Brush, color: Str) {
+  (near, far) = (12.0, frame_size - 12.0)
+  for (x, inward_x) in [(near, 22.0), (far, -22.0)] {
+    for (y, inward_y) in [(near, 22.0), (far, -22.0)] {
+      brush.line(color, 3.0, [(x + inward_x, y), (x, y), (x, y + inward_y)])
+    }
+  }
+
+  brush.pen.begin_path()
+  brush.pen.arc(frame_size / 2.0, tip, 24, 0, tau)
+  brush.stroke(color, 2.0)
+}

@@ -1,0 +1,23 @@
+import ../crowd { arrivals }
+import ../lookahead { spots_for }
+import ../plazas { Landmark, Plaza, site_of }
+import ../shots { Scene, Shot }
+
+test "from every scoring spot, the hand and the landmark's top are both drawn in the ring" {
+  (plaza, landmark) = (each(Plaza.all), each(Landmark.all))
+  for spot in spots_for(plaza, landmark) {
+    shot = Shot { side: :red, landmark, pose: spot.pose }
+    var scene = Scene { plaza, crowd: arrivals }
+    scene.crowd.place(shot.photographer(), spot.camera)
+    lens = lens_for(Framing { scene, shot, verdict: :perfect })
+    for (stone, height) in [
+      (spot.poser, spot.pose.hand),
+      (site_of(plaza, landmark), landmark.height),
+    ] {
+      located = lens.locate(place_of(stone))
+      (x, foot) = lens.in_frame(located)
+      top = foot - (lens_height + F64(height)) * lens.zoom / located.y
+      expect (x - 150.0).abs() < 0.001 and (top - 58.0).abs() < 0.001
+    }
+  }
+}

@@ -1,0 +1,46 @@
+import test_tabs { BrowserTab, css, wait }
+import ../driving { color_in, open_game }
+
+with test_tabs
+
+const ottos_skin = "#f0b596"
+
+fn caption(tab: BrowserTab, side: Side) -> Text {
+  tab.texts(css(".tour.{side.name} .viewfinder figcaption")).join("")
+}
+
+fn red_view(tab: BrowserTab, x: F64, y: F64) -> Text {
+  color_in(tab, ".tour.red .screen canvas", 300.0, x, y)
+}
+
+test "trying a move puts the hand in the ring, until the pointer leaves" {
+  tab = open_game("")
+  tab.click("Otto")
+  tab.hover("Otto to c3")
+  wait(1s)
+  expect caption(tab, :red)
+    == "Otto is lined up with the Tower. Hold it! Height 4/12 = Distance 2/6"
+  expect red_view(tab, 150.0, 58.0) == ottos_skin
+  tab.hover("Rosa")
+  wait(1s)
+  expect red_view(tab, 150.0, 58.0) != ottos_skin
+}
+
+test "each viewfinder shows its own group's shot" {
+  tab = open_game("Otto c3")
+  tab.click("Mimi")
+  tab.hover("Mimi to d4")
+  expect caption(tab, :red) == "Mimi is in the way of the Tower! Height 4/12 = Distance 2/6"
+  tab.click("Vera")
+  tab.hover("Vera to g3")
+  expect caption(tab, :red).starts_with("They would get this photo of the Tower.")
+  expect caption(tab, :blue).starts_with("Vera is lined up with the Tower.")
+  expect tab.texts(css(".score")) == ["0 of 3", "0 of 3"]
+}
+
+test "a print keeps its picture after the poser has walked away" {
+  tab = open_game("Otto c3, Hugo h2, Pip e2, Mimi f1, Otto a3")
+  expect tab.texts(css(".score")) == ["1 of 3", "0 of 3"]
+  expect tab.texts(css(".tour.red .print")) == ["Tower"]
+  expect color_in(tab, ".print canvas", 300.0, 150.0, 58.0) == ottos_skin
+}
