@@ -78,8 +78,11 @@ h1 span { display: inline-block; color: #b8501f; rotate: 5deg }
 .mark.block { background: var(--plum); color: white }
 .mark.double { background: linear-gradient(135deg, #e09a00 50%, var(--plum) 50%); color: white }
 
-.guide { grid-area: guide; display: grid; gap: 8px; align-self: start; padding: 10px 14px; border-radius: 14px; background: var(--print); box-shadow: var(--lift) }
+.guide { grid-area: guide; display: grid; grid-template-columns: 1fr auto; gap: 8px; align-items: start; align-self: start; padding: 10px 14px; border-radius: 14px; background: var(--print); box-shadow: var(--lift) }
 .guide [role="status"] strong { display: block; color: var(--side); font: 700 1.2rem var(--font-heading) }
+.finds { grid-column: 1 / -1; display: flex; flex-wrap: wrap; gap: 6px; align-items: center; min-height: 34px; color: var(--faint-ink); outline: none }
+.find { display: flex; gap: 6px; align-items: center; padding: 3px 12px 3px 4px; border: 1px solid #dccbab; border-radius: 20px; background: var(--paper); color: var(--ink) }
+.find.tried { border-color: var(--side); box-shadow: 0 0 0 1px var(--side) }
 
 .tour { display: flex; flex-direction: column; gap: 12px; min-width: 0 }
 .tour.red { grid-area: red }
@@ -107,6 +110,14 @@ h1 span { display: inline-block; color: #b8501f; rotate: 5deg }
 .print canvas { animation: develop 2s ease-out }
 .print figcaption { margin: 0; padding: 0.3em 0; color: var(--ink); font: italic 0.85rem var(--font-heading); text-align: center }
 .no-print { display: grid; place-items: center; aspect-ratio: 4 / 5; border: 2px dashed #d6c3a0; border-radius: 4px; color: #b39d78; font: 700 1.5rem var(--font-heading) }
+
+.reference { color: var(--faint-ink); font-size: 0.85rem }
+.reference h3 { margin-bottom: 6px; color: var(--ink); font: 700 1.05rem var(--font-heading) }
+.reference ul { display: grid; gap: 6px; margin: 0; padding: 0; list-style: none }
+.reference li { display: flex; gap: 8px; align-items: center; margin: 0 }
+.heights ul { grid-template-columns: 1fr 1fr; gap: 2px 16px; margin-bottom: 6px }
+.heights li { justify-content: space-between; border-bottom: 1px dotted #cdb994 }
+.heights b { color: var(--ink) }
 
 @keyframes flash { from { opacity: 1 } }
 @keyframes develop { from { filter: sepia(1) blur(3px); opacity: 0 } }

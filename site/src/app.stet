@@ -2,6 +2,7 @@ import icons { Icon }
 import ./play
 import ./views/board { Board }
 import ./views/guide { Guide }
+import ./views/reference { Heights, Legend }
 import ./views/tour_panel { TourPanel }
 
 view Page() {
@@ -19,7 +20,7 @@ view Page() {
     </header>
     <Board key={play.outing.plaza}/>
     <Guide/>
-    <TourPanel side={:red}/>
-    <TourPanel side={:blue}/>
+    <TourPanel side={:red}><Legend/></TourPanel>
+    <TourPanel side={:blue}><Heights/></TourPanel>
   </main>
 }

@@ -64,9 +64,16 @@ test "a finger previews with one tap, and moves with a second on the same stone"
   tab.tap("Otto")
   tab.tap("Otto to c2")
   tab.tap("Otto to c3")
-  expect status(tab).ends_with("Otto to c3 lines up the Tower. Tap again to go.")
+  expect status(tab).ends_with("Otto to c3 lines up the Tower. Press that stone to go.")
   tab.tap("Otto to c3")
   expect stands(tab, "Otto c3")
+}
+
+test "a double click on someone's head picks them, and doesn't walk to the stone behind" {
+  tab = open_game("")
+  tab.point_at("Otto", 36.0, -25.0)
+  tab.double_click("Otto")
+  expect status(tab).contains("Otto") and stands(tab, "Otto c1")
 }
 
 test "undoing while the computer thinks calls off its move" {

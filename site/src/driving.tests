@@ -36,3 +36,7 @@ pub fn color_in(tab: BrowserTab, selector: Str, width: F64, x: F64, y: F64) -> T
   TestColor { r, g, b, .. } = tab.color_at(css(selector), x * scale, y * scale)
   "#{r.hex(2)}{g.hex(2)}{b.hex(2)}"
 }
+
+// After these moves, the Red Hats have the Tower and the Dome, and the Statue lined up.
+pub const nearly_won =
+  "Pip e3, Vera g3, Otto c3, Hugo i2, Rosa c2, Mimi h2, Pip d3, Vera f3, Otto b3"

@@ -14,8 +14,8 @@ pub var picked: Role? = none
 // The move that's being previewed, because it's under the pointer or has the focus.
 pub var tried: Move? = none
 
-// A finger can't hover, so its first tap previews a move, and its second makes it.
-pub var tapped: Move? = none
+// A hint or a tapped move, which stays in the preview when nothing else is being tried.
+pub var held: Move? = none
 
 pub live outing = @saved.value
 pub live game = @outing.game()
@@ -33,7 +33,7 @@ pub live preview = if @tried_idea is some(idea) {
 pub fn put_down() {
   @picked = none
   @tried = none
-  @tapped = none
+  @held = none
 }
 
 pub fn pick(role: Role) {
@@ -44,17 +44,26 @@ pub fn pick(role: Role) {
 pub fn try_out(move: Move) { @tried = move }
 
 pub fn stop_trying(move: Move) {
-  if @tried == move { @tried = @tapped }
+  if @tried == move { @tried = @held }
 }
 
-pub fn press(move: Move, is_touch: Bool) {
-  if not @can_move { return }
-  if is_touch and @tapped != move {
-    @tapped = move
-    @tried = move
-  } else {
-    make(move)
-  }
+// A finger can't hover, so its first tap previews a walk, and its second makes it.
+pub fn press(move: Move, event: PointerEvent) {
+  // The second half of a double click may land on a button that the first half put there.
+  is_echo = not event.touch and event.click_count > 1
+  if not @can_move or is_echo { return }
+  if event.touch and @held != move and move != :wait { hold(move) } else { make(move) }
+}
+
+fn hold(move: Move) {
+  if move is :walk(walk) { @picked = walk.role }
+  @held = move
+  @tried = move
+}
+
+// The seed is fixed, so that asking twice gets the same answer.
+pub fn show_hint() {
+  if @can_move { hold(choose_move(@game, :ruthless, 0) else return) }
 }
 
 fn make(move: Move) { go_to(@outing.with_move(move) else return) }

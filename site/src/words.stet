@@ -20,6 +20,16 @@ pub fn name_move(side: Side, move: Move) -> Text {
   }
 }
 
+// The landmarks that a move is about.
+pub fn summarize(idea: Idea) -> Text {
+  match (idea.lines_up, idea.spoils) {
+    (some(own), some(_)) => "{own.landmark.title}, and a block"
+    (some(own), none) => own.landmark.title
+    (none, some(_)) => "block"
+    (none, none) => ""
+  }
+}
+
 pub fn headline(game: Game) -> Text {
   if game.winner() is some(winner) { return "The {winner.title} get the album!" }
   if game.new_photo() is some(photo) {

@@ -6,12 +6,11 @@ import ../art/cast { Figure, cast_between }
 import ../art/grounds { fill_stone }
 import ../art/overlook { Place, board_height, board_width, place_of }
 import ../crowd { Person, Role }
-import ../game { Move }
-import ../ideas { Idea, Merit }
 import ../play
 import ../stones { Stone }
 import ../words
 import ./easel { Easel, glide }
+import ./mark { Mark }
 
 pub view Board() {
   live figures =
@@ -77,7 +76,7 @@ view Member(role: Role) {
         on.pointerleave={play.stop_trying(idea.move)}
         on.focus={play.try_out(idea.move)}
         on.blur={play.stop_trying(idea.move)}
-        on.click={play.press(idea.move, event.touch)}
+        on.click={play.press(idea.move, event)}
       >
         <Mark merit={idea.merit()}/>
       </StoneButton>
@@ -101,15 +100,4 @@ view StoneButton(stone: Stone, children: view(), ...button) {
   >
     children()
   </button>
-}
-
-pub view Mark(merit: Merit) {
-  <span class="mark {merit.name}">
-    match merit {
-      :double => <Icon name={icons.sparkles}/>
-      :block => <Icon name={icons.hand}/>
-      :pose => <Icon name={icons.camera}/>
-      :stroll => {}
-    }
-  </span>
 }

@@ -1,11 +1,21 @@
 // What's happening, and the poses and blocks that the page has found.
+import icons { Icon }
 import ../crowd { Person }
+import ../ideas { Idea }
 import ../play
 import ../words
+import ./mark { Mark }
+
+live finds = play.ideas.filter(idea => idea.merit() != :stroll or idea.move == :wait)
 
 live detail = if play.tried_idea is some(idea) {
-  words.forecast(idea, play.preview)
-    + if play.tapped == idea.move { " Tap again to go." } else { "" }
+  prompt = if play.held == idea.move and idea.move != :wait {
+    " Press that stone to go."
+  } else {
+    ""
+  }
+
+  words.forecast(idea, play.preview) + prompt
 } else if play.can_move {
   words.advice(play.game, play.ideas, play.picked.map(role => Person(play.game.turn, role)))
 } else if play.game.is_over() {
@@ -17,5 +27,28 @@ live detail = if play.tried_idea is some(idea) {
 pub view Guide() {
   <section class="guide {play.game.turn.name}" aria-label="Guide">
     <p role="status"><strong>{words.headline(play.game)}</strong>" "<span>{@detail}</span></p>
+    <button disabled={not play.can_move} on.click={play.show_hint()}>
+      <Icon name={icons.lightbulb}/>"Hint"
+    </button>
+    <div class="finds" tabindex="-1">
+      for idea in @finds key (play.game.turn, idea.move) { <Find idea={idea}/> }
+      if play.can_move and @finds.is_empty() { <em>"No pose or block is one move away."</em> }
+    </div>
   </section>
+}
+
+view Find(idea: Idea) {
+  <button
+    class="plain find"
+    class.tried={play.tried == idea.move}
+    on.pointerenter={play.try_out(idea.move)}
+    on.pointerleave={play.stop_trying(idea.move)}
+    on.focus={play.try_out(idea.move)}
+    on.blur={play.stop_trying(idea.move)}
+    on.click={play.press(idea.move, event)}
+  >
+    <Mark merit={idea.merit()}/>
+    <b>{words.name_move(play.game.turn, idea.move)}</b>
+    " {words.summarize(idea)}"
+  </button>
 }

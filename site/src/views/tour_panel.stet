@@ -8,7 +8,7 @@ import ../shots { Photo }
 import ./easel { Easel }
 import ./viewfinder { Viewfinder }
 
-pub view TourPanel(side: Side) {
+pub view TourPanel(side: Side, children: view()) {
   photos = play.game.tour(side).album.photos
 
   <section class="tour {side.name}" class.current={play.game.turn == side} aria-label={side.title}>
@@ -31,6 +31,7 @@ pub view TourPanel(side: Side) {
         }
       }
     </div>
+    children()
   </section>
 }
 

@@ -1,0 +1,34 @@
+import test_tabs { css }
+import ../driving { nearly_won, open_game, stands, status }
+
+with test_tabs
+
+test "the finds are listed, and pressing one makes its move" {
+  tab = open_game("")
+  expect tab.texts(css(".find")) == ["Otto to c3 Tower"]
+  tab.click(css(".find"))
+  expect stands(tab, "Otto c3")
+  expect tab.texts(css(".find"))[0] == "Mimi to d4 block"
+}
+
+test "a pose that doubles as a block leads the list, and does both" {
+  tab = open_game("Rosa a2, Vera g3, Pip f4, Hugo i2, Otto a3, Vera e3")
+  expect tab.count(css(".find:first-child .double")) == 1
+  tab.click(css(".find:first-child"))
+  tab.hover("Undo")
+  expect tab.count(css(".tour.red .clear")) == 1 and tab.count(css(".tour.blue .spoiled")) == 1
+}
+
+test "a hint shows a move without making it, and goes when someone else is picked" {
+  tab = open_game("")
+  tab.click("Hint")
+  expect tab.count(css(".destination.tried")) == 1 and tab.is_disabled("Undo")
+  expect status(tab).ends_with("Press that stone to go.")
+  tab.click("Rosa")
+  expect status(tab) == "Red Hats to move. Choose a stone for Rosa."
+}
+
+test "the guide warns of a winning shot" {
+  expect status(open_game(nearly_won))
+    .contains("The Red Hats have the Statue lined up for the win.")
+}
