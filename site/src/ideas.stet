@@ -1,20 +1,37 @@
 // The search for poses, blocks, and poses that double as blocks.
+import ./crowd { Person }
 import ./game { Game, Move }
 import ./shots { Shot }
 
-// A legal move, the mover's shot that it leaves ready, and the rival's that it stops.
-pub data Idea { move: Move, lines_up: Shot?, spoils: Shot? }
+// A legal move, and the mover's shot that it leaves ready. It `spoils` a shot that the rival has
+// ready now, and a pose `heads_off` one that they could have lined up next.
+pub data Idea { move: Move, lines_up: Shot?, spoils: Shot?, heads_off: Shot? }
 
 // The best comes first.
 pub type Merit = double | block | pose | stroll
 
 pub fn Idea.merit(self) -> Merit {
-  match (@lines_up, @spoils) {
-    (some(_), some(_)) => :double
-    (none, some(_)) => :block
-    (some(_), none) => :pose
-    (none, none) => :stroll
+  match (@lines_up, @spoils, @heads_off) {
+    (none, none, _) => :stroll
+    (none, some(_), _) => :block
+    (some(_), none, none) => :pose
+    else => :double
   }
+}
+
+// A shot that some reply would make perfect, if only the walker had stayed where they were.
+fn shot_headed_off(game: Game, move: Move, next: Game) -> Shot? {
+  :walk(walk) = move else return none
+  walker = Person(game.turn, walk.role)
+  for reply in next.moves() {
+    later = next.after(reply).scene
+    var unblocked = copy later
+    unblocked.crowd.place(walker, game.scene.crowd.stone_of(walker))
+    shot = next.tour(next.turn).album.next_shot(unblocked, next.turn) else continue
+    if later.is_spoiled_by(shot, walker) { return shot }
+  }
+
+  none
 }
 
 fn idea_of(game: Game, move: Move) -> Idea {
@@ -27,11 +44,18 @@ fn idea_of(game: Game, move: Move) -> Idea {
   }
 
   next = game.after(move)
+  lines_up = if next.is_over() { none } else { next.ready_shot(game.turn) }
+  is_safe = next.new_photo() is none
   Idea {
     move,
-    lines_up: if next.is_over() { none } else { next.ready_shot(game.turn) },
+    lines_up,
     // Stepping into one of two ready shots stops nothing, since the rival takes the other.
-    spoils: if next.new_photo() is none { game.ready_shot(game.turn.rival()) } else { none },
+    spoils: if is_safe { game.ready_shot(game.turn.rival()) } else { none },
+    heads_off: if is_safe and lines_up is not none {
+      shot_headed_off(game, move, next)
+    } else {
+      none
+    },
   }
 }
 

@@ -20,3 +20,11 @@ test "nothing blocks two shots at once" {
 }
 
 expect moves_with(:pose, Game(:noon)) == [move_of("Otto c3")]
+
+test "a pose also doubles as a block of a shot that's one move away" {
+  // Vera has yet to walk from g3 to e3. From h3, she couldn't get there.
+  near = ideas_in(Game.from_scene(scene_of("b1 a1 c4", blue: "e1 i1 g3")))[0]
+  expect near.move == move_of("Otto e4") and near.merit() == :double
+  expect near.spoils is none and near.heads_off?.landmark == :tower
+  expect moves_with(:double, Game.from_scene(scene_of("b1 a1 c4", blue: "e1 i1 h3"))).is_empty()
+}

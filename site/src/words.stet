@@ -22,12 +22,8 @@ pub fn name_move(side: Side, move: Move) -> Text {
 
 // The landmarks that a move is about.
 pub fn summarize(idea: Idea) -> Text {
-  match (idea.lines_up, idea.spoils) {
-    (some(own), some(_)) => "{own.landmark.title}, and a block"
-    (some(own), none) => own.landmark.title
-    (none, some(_)) => "block"
-    (none, none) => ""
-  }
+  own = idea.lines_up else return if idea.merit() == :block { "block" } else { "" }
+  if idea.merit() == :double { "{own.landmark.title}, and a block" } else { own.landmark.title }
 }
 
 pub fn headline(game: Game) -> Text {
@@ -83,6 +79,10 @@ pub fn forecast(idea: Idea, next: Game) -> Text {
   var effects = List<Text>()
   if idea.lines_up is some(shot) { effects.push("lines up the {shot.landmark.title}") }
   if idea.spoils is some(shot) { effects.push("spoils their {shot.landmark.title}") }
+  if idea.spoils is none and idea.heads_off is some(shot) {
+    effects.push("heads off a shot of the {shot.landmark.title}")
+  }
+
   if next.new_photo() is some(photo) {
     effects.push(
       "lets them {if next.is_over() { "win with" } else { "take" }} the {photo.shot.landmark.title}"
