@@ -119,6 +119,18 @@ h1 span { display: inline-block; color: #b8501f; rotate: 5deg }
 .heights li { justify-content: space-between; border-bottom: 1px dotted #cdb994 }
 .heights b { color: var(--ink) }
 
+dialog.roomy { width: min(760px, 100vw - 24px); max-width: none; background: var(--paper); color: var(--ink) }
+.roomy h2 { font: 700 1.6rem var(--font-heading); outline: none }
+.roomy form { max-width: none }
+.roomy .prints { gap: 3%; margin-block: 18px }
+.roomy .print figcaption { padding: 0.6em 0; font-size: clamp(0.75rem, 2.4vw, 1.05rem) }
+.choices { display: grid; grid-template-columns: repeat(auto-fit, minmax(130px, 1fr)); gap: 10px }
+.choices label { position: relative; display: flex; flex-direction: column; gap: 4px; align-items: stretch; width: auto; margin: 0; padding: 8px; border: 2px solid #dccbab; border-radius: 12px; background: var(--print); cursor: pointer }
+.choices label:has(:checked) { border-color: var(--primary); box-shadow: 0 0 0 2px var(--primary) }
+.choices label:has(:focus-visible) { outline: 2px solid var(--ink); outline-offset: 3px }
+.choices input { position: absolute; inset: 0; width: 100%; height: 100%; margin: 0; opacity: 0; cursor: pointer }
+.choices canvas { border-radius: 6px }
+
 @keyframes flash { from { opacity: 1 } }
 @keyframes develop { from { filter: sepia(1) blur(3px); opacity: 0 } }
 

@@ -1,26 +1,77 @@
 import icons { Icon }
+import widgets/shortcuts { Command }
+import ./crowd { Role }
 import ./play
 import ./views/board { Board }
 import ./views/guide { Guide }
+import ./views/help { Help }
+import ./views/new_game { NewGame }
 import ./views/reference { Heights, Legend }
 import ./views/tour_panel { TourPanel }
 
+type Action = pick(Role) | put_down | hint | undo
+
+const commands: List<Command<Action>> = [
+  Command { id: :pick(:photographer), label: "Pick the photographer", keys: "1" },
+  Command { id: :pick(:child), label: "Pick the child", keys: "2" },
+  Command { id: :pick(:adult), label: "Pick the adult", keys: "3" },
+  Command { id: :put_down, label: "Pick nobody", keys: "escape" },
+  Command { id: :hint, label: "Show a hint", keys: "h" },
+  Command { id: :undo, label: "Take back a move", keys: "u" },
+]
+
+var listener = shortcuts.Listener()
+var is_choosing_game = false
+var is_reading_rules = false
+
+fn run(chosen: Action) {
+  match chosen {
+    :pick(role) => {
+      play.pick(role)
+      Window.focus("member-{role.name}")
+    }
+    :put_down => play.put_down()
+    :hint => play.show_hint()
+    :undo => play.undo()
+  }
+}
+
 view Page() {
-  <main class="light">
-    <header>
-      <hgroup>
-        <h1>"Holding Up the " <span>"Tower"</span></h1>
-        <p>"Line up the trick photo, and step into theirs. Three landmarks win."</p>
-      </hgroup>
-      <nav aria-label="Game">
-        <button class="ghost" disabled={play.outing.moves.is_empty()} on.click={play.undo()}>
-          <Icon name={icons.undo_2}/>"Undo"
-        </button>
-      </nav>
-    </header>
+  <main class="light" on.keydown={if @listener.press(event, commands) is some(id) { run(id) }}>
+    <Masthead/>
     <Board key={play.outing.plaza}/>
     <Guide/>
     <TourPanel side={:red}><Legend/></TourPanel>
     <TourPanel side={:blue}><Heights/></TourPanel>
+    if @is_choosing_game { <NewGame on.close={@is_choosing_game = false}/> }
+    if @is_reading_rules {
+      <Help on.close={@is_reading_rules = false}>
+        <details>
+          <summary>"Keys"</summary>
+          <p>"Once someone is picked, Tab tries each of their stones, and Enter goes there."</p>
+          <shortcuts.Sheet commands={commands}/>
+        </details>
+      </Help>
+    }
   </main>
+}
+
+view Masthead() {
+  <header>
+    <hgroup>
+      <h1>"Holding Up the " <span>"Tower"</span></h1>
+      <p>"Line up your trick photo, and step into theirs."</p>
+    </hgroup>
+    <nav aria-label="Game">
+      <button class="ghost" on.click={@is_reading_rules = true}>
+        <Icon name={icons.book_open}/>"Rules"
+      </button>
+      <button class="ghost" disabled={play.outing.moves.is_empty()} on.click={play.undo()}>
+        <Icon name={icons.undo_2}/>"Undo"
+      </button>
+      <button class="ghost" on.click={@is_choosing_game = true}>
+        <Icon name={icons.bus}/>"New game"
+      </button>
+    </nav>
+  </header>
 }

@@ -107,3 +107,39 @@ test "a damaged save gives a new game, and full storage doesn't stop play" {
   wait(2s)
   expect stands(tab, "Otto c3") and stands(tab, "Mimi d4")
 }
+
+test "a new game starts only when its form is sent" {
+  tab = open_game("Otto c3")
+  tab.click("New game")
+  tab.click("Lantern Night")
+  tab.click("Cancel")
+  expect stands(tab, "Otto c3")
+  tab.click("New game")
+  expect tab.is_checked("Noon on the Campo") and tab.is_checked("A friend")
+  tab.click("Golden Hour")
+  tab.click("Keen")
+  tab.click("Start")
+  expect stands(tab, "Tower b7") and stands(tab, "Otto c1")
+  expect tab.texts(css(".tour header small")) == ["you", "keen"]
+}
+
+test "the keys pick, move and undo, but not someone who's holding still" {
+  tab = open_game("Otto c3, Mimi d4")
+  tab.press("3")
+  expect status(tab).ends_with("so pick one of the others.")
+  tab.press("1")
+  tab.press("tab")
+  expect status(tab).ends_with("Rosa to b3 lines nothing up yet.")
+  tab.press("enter")
+  expect stands(tab, "Rosa b3")
+  tab.press("u")
+  expect stands(tab, "Rosa b1")
+}
+
+test "the keys leave the game alone while the rules are open" {
+  tab = open_game("Otto c3")
+  tab.click("Rules")
+  tab.press("u")
+  tab.click("Got it")
+  expect stands(tab, "Otto c3")
+}

@@ -16,6 +16,10 @@ pub type Verdict =
 
 pub data Framing { scene: Scene, shot: Shot, verdict: Verdict }
 
+pub fn Framing.new(scene: Scene, shot: Shot) -> Framing {
+  Framing { scene, shot, verdict: verdict_on(scene, shot) }
+}
+
 pub fn Framing.of_photo(photo: Photo) -> Framing {
   Framing { scene: photo.scene, shot: photo.shot, verdict: :taken }
 }
@@ -77,5 +81,5 @@ fn nearest_miss(game: Game, side: Side) -> Shot {
 pub fn framing_for(game: Game, side: Side) -> Framing {
   if side == game.turn and game.new_photo() is some(photo) { return Framing.of_photo(photo) }
   shot = game.ready_shot(side) else nearest_miss(game, side)
-  Framing { scene: game.scene, shot, verdict: verdict_on(game.scene, shot) }
+  Framing(game.scene, shot)
 }

@@ -37,6 +37,7 @@ pub fn put_down() {
 }
 
 pub fn pick(role: Role) {
+  if not @can_move or @game.tour(@game.turn).resting == role { return }
   put_down()
   @picked = role
 }
@@ -48,11 +49,9 @@ pub fn stop_trying(move: Move) {
 }
 
 // A finger can't hover, so its first tap previews a walk, and its second makes it.
-pub fn press(move: Move, event: PointerEvent) {
-  // The second half of a double click may land on a button that the first half put there.
-  is_echo = not event.touch and event.click_count > 1
-  if not @can_move or is_echo { return }
-  if event.touch and @held != move and move != :wait { hold(move) } else { make(move) }
+pub fn press(move: Move, is_touch: Bool) {
+  if not @can_move { return }
+  if is_touch and @held != move and move != :wait { hold(move) } else { make(move) }
 }
 
 fn hold(move: Move) {

@@ -76,7 +76,7 @@ view Member(role: Role) {
         on.pointerleave={play.stop_trying(idea.move)}
         on.focus={play.try_out(idea.move)}
         on.blur={play.stop_trying(idea.move)}
-        on.click={play.press(idea.move, event)}
+        on.click={play.press(idea.move, event.touch)}
       >
         <Mark merit={idea.merit()}/>
       </StoneButton>

@@ -45,7 +45,7 @@ view Find(idea: Idea) {
     on.pointerleave={play.stop_trying(idea.move)}
     on.focus={play.try_out(idea.move)}
     on.blur={play.stop_trying(idea.move)}
-    on.click={play.press(idea.move, event)}
+    on.click={play.press(idea.move, event.touch)}
   >
     <Mark merit={idea.merit()}/>
     <b>{words.name_move(play.game.turn, idea.move)}</b>
