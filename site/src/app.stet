@@ -3,6 +3,7 @@ import widgets/shortcuts { Command }
 import ./crowd { Role }
 import ./play
 import ./views/board { Board }
+import ./views/finale { Finale }
 import ./views/guide { Guide }
 import ./views/help { Help }
 import ./views/new_game { NewGame }
@@ -43,7 +44,11 @@ view Page() {
     <Guide/>
     <TourPanel side={:red}><Legend/></TourPanel>
     <TourPanel side={:blue}><Heights/></TourPanel>
-    if @is_choosing_game { <NewGame on.close={@is_choosing_game = false}/> }
+    if @is_choosing_game {
+      <NewGame on.close={@is_choosing_game = false}/>
+    } else {
+      <Finale on.again={@is_choosing_game = true}/>
+    }
     if @is_reading_rules {
       <Help on.close={@is_reading_rules = false}>
         <details>

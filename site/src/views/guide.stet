@@ -4,6 +4,7 @@ import ../crowd { Person }
 import ../ideas { Idea }
 import ../play
 import ../words
+import ./finale { open_album }
 import ./mark { Mark }
 
 live finds = play.ideas.filter(idea => idea.merit() != :stroll or idea.move == :wait)
@@ -33,6 +34,9 @@ pub view Guide() {
     <div class="finds" tabindex="-1">
       for idea in @finds key (play.game.turn, idea.move) { <Find idea={idea}/> }
       if play.can_move and @finds.is_empty() { <em>"No pose or block is one move away."</em> }
+      if play.game.is_over() {
+        <button class="primary" on.click={open_album()}>"Open the album"</button>
+      }
     </div>
   </section>
 }

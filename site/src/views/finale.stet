@@ -1,0 +1,68 @@
+// The winner's album.
+import browser
+import icons { Icon }
+import widgets/dialog
+import ../art/brush { brush_for }
+import ../art/postcard { draw_postcard, postcard_height, postcard_width }
+import ../crowd { Side }
+import ../play
+import ../words
+import ./tour_panel { Print }
+
+var is_open = false
+
+pub fn open_album() { @is_open = true }
+
+// The album waits until the last photograph has developed.
+task open_at_the_end {
+  restart on play.game.is_over()
+
+  @is_open = false
+  if not play.game.is_over() { return }
+  await sleep(2s)
+  @is_open = true
+}
+
+fn save_postcard(winner: Side) {
+  canvas = document.create_element("canvas")
+  canvas.width = postcard_width * 2.0
+  canvas.height = postcard_height * 2.0
+  draw_postcard(brush_for(canvas, postcard_width) else return, winner, play.game.tour(winner).album)
+
+  // A page test waits for an OffscreenCanvas to be encoded, but not for an ordinary one.
+  sheet = OffscreenCanvas(canvas.width, canvas.height)
+  (sheet.get_context("2d") else return).draw_image(canvas, 0, 0)
+  picture = await sheet.convert_to_blob(type: "image/png")
+  Files.download(File([picture], "holding-up-the-tower.png"))
+}
+
+pub view Finale(on.again) {
+  winner = play.game.winner() else return
+
+  if not @is_open { return }
+  <dialog.Dialog class="roomy" aria-label="The album" on.close={@is_open = false}>
+    <h2>{words.headline(play.game)}</h2>
+    <p>"{play.outing.plaza.title}, in {play.outing.moves.size / 2} moves."</p>
+    <div class="prints">
+      for photo in play.game.tour(winner).album.photos key photo.shot.landmark {
+        <Print photo={photo} caption={photo.shot.landmark.caption}/>
+      }
+    </div>
+    <footer>
+      <button class="ghost" on.click={@is_open = false}>"Close"</button>
+      <button on.click={await save_postcard(winner)}>
+        <Icon name={icons.download}/>"Save postcard"
+      </button>
+      <button
+        class="primary"
+        autofocus
+        on.click={
+          on.again()
+          @is_open = false
+        }
+      >
+        "Play again"
+      </button>
+    </footer>
+  </dialog.Dialog>
+}

@@ -1,0 +1,37 @@
+import test_tabs { css, wait }
+import ../driving { nearly_won, open_game, status, walk }
+
+with test_tabs
+
+test "the third photograph ends the game, and opens the album" {
+  tab = open_game(nearly_won)
+  walk(tab, "Mimi", "h4")
+  expect tab.texts(css(".score")) == ["3 of 3", "1 of 3"]
+  expect tab.count(css(".stone")) == 0 and tab.is_disabled("Hint")
+  wait(3s)
+  expect tab.texts(css("dialog h2, dialog p"))
+    == ["The Red Hats get the album!", "Noon on the Campo, in 5 moves."]
+  expect tab.texts(css("dialog .print"))
+    == ["Holding up the Tower", "Lifting the Dome's lid", "High five, Statue"]
+  tab.click("Play again")
+  tab.click("Start")
+  expect tab.texts(css(".score")) == ["0 of 3", "0 of 3"] and tab.count(css("dialog")) == 0
+}
+
+test "undoing the last move takes back the win, and the album stays shut" {
+  tab = open_game("{nearly_won}, Mimi h4")
+  tab.click("Undo")
+  wait(3s)
+  expect tab.count(css("dialog")) == 0 and status(tab).starts_with("Blue Caps to move.")
+}
+
+test "the album can be opened again, and saved as a picture" {
+  tab = open_game("{nearly_won}, Mimi h4")
+  wait(3s)
+  tab.click("Close")
+  tab.click("Open the album")
+  tab.click("Save postcard")
+  wait(1s)
+  expect tab.downloads().map(file => file.name) == ["holding-up-the-tower.png"]
+  expect tab.downloads()[0].body[1..4] == "PNG".bytes
+}
