@@ -2,6 +2,7 @@ import icons { Icon }
 import widgets/shortcuts { Command }
 import ./crowd { Role }
 import ./play
+import ./sounds
 import ./views/board { Board }
 import ./views/finale { Finale }
 import ./views/guide { Guide }
@@ -76,6 +77,13 @@ view Masthead() {
       </button>
       <button class="ghost" on.click={@is_choosing_game = true}>
         <Icon name={icons.bus}/>"New game"
+      </button>
+      <button
+        class="ghost icon"
+        aria-label={if sounds.is_on { "Mute" } else { "Unmute" }}
+        on.click={sounds.toggle()}
+      >
+        <Icon name={if sounds.is_on { icons.volume_2 } else { icons.volume_x }}/>
       </button>
     </nav>
   </header>

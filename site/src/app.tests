@@ -143,3 +143,10 @@ test "the keys leave the game alone while the rules are open" {
   tab.click("Got it")
   expect stands(tab, "Otto c3")
 }
+
+test "muting outlasts a reload" {
+  tab = open_game("")
+  tab.click("Mute")
+  tab.reload()
+  expect tab.is_visible("Unmute")
+}

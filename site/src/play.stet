@@ -1,10 +1,11 @@
 // The page's state: the game in progress, and the move that a player is thinking about.
 import storage
 import ./crowd { Role }
-import ./game { Move }
+import ./game { Game, Move }
 import ./ideas { Idea, ideas_in }
 import ./opponent { choose_move }
 import ./outing { Outing }
+import ./sounds { Cue }
 
 live saved =
   storage.slot("outing", Outing(:noon, :computer(:dawdling)), on.outside_change: put_down())
@@ -51,6 +52,7 @@ pub fn stop_trying(move: Move) {
 // A finger can't hover, so its first tap previews a walk, and its second makes it.
 pub fn press(move: Move, is_touch: Bool) {
   if not @can_move { return }
+  sounds.wake()
   if is_touch and @held != move and move != :wait { hold(move) } else { make(move) }
 }
 
@@ -65,7 +67,18 @@ pub fn show_hint() {
   if @can_move { hold(choose_move(@game, :ruthless, 0) else return) }
 }
 
-fn make(move: Move) { go_to(@outing.with_move(move) else return) }
+fn make(move: Move) {
+  next = @outing.with_move(move) else return
+  sounds.play(cue_for(@game, next.game()))
+  go_to(next)
+}
+
+fn cue_for(earlier: Game, later: Game) -> Cue {
+  if later.is_over() { return :fanfare }
+  if later.new_photo() is not none { return :shutter }
+  if earlier.ready_shot(later.turn) is not none { return :spoiled }
+  if later.ready_shot(earlier.turn) is not none { :lined_up } else { :footsteps }
+}
 
 pub fn undo() { go_to(@outing.undone()) }
 
