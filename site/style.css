@@ -26,7 +26,7 @@ main {
     "top top top" auto
     "red board blue" auto
     "red guide blue" 1fr
-    / minmax(220px, 330px) clamp(520px, min((100dvh - 215px) * 9 / 7, 57vw), 1200px) minmax(220px, 330px);
+    / minmax(220px, 330px) clamp(520px, min((100dvh - 215px) * 9 / 7, 57vw, 100vw - 520px), 1200px) minmax(220px, 330px);
   gap: 12px 16px;
   justify-content: center;
   padding: 10px 16px;
@@ -89,7 +89,7 @@ h1 span { display: inline-block; color: #b8501f; rotate: 5deg }
 .tour.blue { grid-area: blue }
 .tour > header { display: flex; gap: 8px; align-items: baseline; min-height: 0; padding: 5px 12px; border: 2px solid var(--side); border-radius: 12px; color: var(--side); white-space: nowrap; transition: background 0.3s }
 .tour.current > header { background: var(--side); color: white }
-.tour h2 { color: inherit; font: 700 1.2rem var(--font-heading) }
+.tour h2 { margin: 0; color: inherit; font: 700 1.2rem var(--font-heading) }
 .tour > header small { overflow: hidden; color: inherit; text-overflow: ellipsis }
 .score { margin-inline-start: auto }
 
@@ -130,6 +130,32 @@ dialog.roomy { width: min(760px, 100vw - 24px); max-width: none; background: var
 .choices label:has(:focus-visible) { outline: 2px solid var(--ink); outline-offset: 3px }
 .choices input { position: absolute; inset: 0; width: 100%; height: 100%; margin: 0; opacity: 0; cursor: pointer }
 .choices canvas { border-radius: 6px }
+
+/* On a narrow screen, both viewfinders sit side by side under the board. */
+@media (width < 1040px) {
+  main {
+    grid-template: "top top" "board board" "guide guide" "red blue" / minmax(0, 1fr) minmax(0, 1fr);
+    gap: 8px;
+    max-width: max(520px, 75dvh);
+    margin-inline: auto;
+    padding: 6px 6px 24px;
+  }
+
+  main > header { justify-content: center; gap: 0 16px }
+  main > header p { display: none }
+  h1 { font-size: 1.6rem }
+  .guide { padding: 8px 10px }
+  .guide [role="status"] { min-height: 4.2rem; font-size: 0.875rem }
+  .guide [role="status"] strong { font-size: 1.05rem }
+  .finds { flex-wrap: nowrap; overflow-x: auto; padding: 1px }
+  .find { flex: none; width: auto }
+  .tour { gap: 8px }
+  .tour > header { gap: 4px; padding: 3px 8px; font-size: 0.8rem }
+  .tour h2 { font-size: 1rem }
+  .viewfinder { padding: 5px }
+  .viewfinder figcaption { font-size: 0.8rem }
+  .tour .print figcaption { font-size: 0.7rem }
+}
 
 @keyframes flash { from { opacity: 1 } }
 @keyframes develop { from { filter: sepia(1) blur(3px); opacity: 0 } }

@@ -150,3 +150,16 @@ test "muting outlasts a reload" {
   tab.reload()
   expect tab.is_visible("Unmute")
 }
+
+test "the page fits a phone, a tablet and a small laptop" {
+  tab = open_game("Otto c3, Vera g3", rival: :computer(:dawdling))
+  for width in [340, 800, 1040] {
+    tab.resize(width, 800)
+    expect not tab.overflows_horizontally(css("html"))
+  }
+}
+
+test "random pressing breaks nothing" {
+  set_time_limit(120s)
+  open_game("Otto c3", rival: :computer(:keen)).run_random_steps(40)
+}

@@ -16,19 +16,27 @@ pub const frame_size = 300.0
 
 const horizon = 215.0
 
-// The camera zooms until its landmark's top is this high in the frame.
-const tip = 58.0
-
 // Nothing nearer than this many stones is drawn.
 const nearest = 0.3
 
-// `zoom` is how high one unit looks from one stone away.
-pub data Lens { light: Light, holder: Person, heading: F64, zoom: F64, figures: List<Figure> }
+// `zoom` is how high one unit looks from one stone away. It puts the landmark's top at y = `tip`.
+pub data Lens {
+  light: Light,
+  holder: Person,
+  heading: F64,
+  zoom: F64,
+  tip: F64,
+  figures: List<Figure>,
+}
 
 pub fn lens_for(framing: Framing) -> Lens {
   sight = framing.scene.sight(framing.shot)
   toward = place_of(sight.target) - place_of(sight.camera)
+
+  // A low hand is very near the camera, which zooms out to fit the poser in.
+  tip = if framing.shot.pose == :child_low { 98.0 } else { 58.0 }
   Lens {
+    tip,
     light: light_of(framing.scene.plaza),
     holder: framing.shot.photographer(),
     heading: toward.y.atan2(toward.x),
@@ -49,6 +57,7 @@ pub fn lens_between(from: Lens, to: Lens, progress: F64) -> Lens {
     ..to,
     heading: from.heading + (turn - tau * (turn / tau).round()) * progress,
     zoom: from.zoom + (to.zoom - from.zoom) * progress,
+    tip: from.tip + (to.tip - from.tip) * progress,
     figures: cast_between(from.figures, to.figures, progress),
   }
 }
@@ -110,7 +119,7 @@ fn Lens.draw_backdrop(self, brush: Brush) {
 }
 
 // The frame's corners, and a ring where the hand has to be.
-pub fn draw_reticle(brush: Brush, color: Str) {
+pub fn Lens.draw_reticle(self, brush: Brush, color: Str) {
   (near, far) = (12.0, frame_size - 12.0)
   for (x, inward_x) in [(near, 22.0), (far, -22.0)] {
     for (y, inward_y) in [(near, 22.0), (far, -22.0)] {
@@ -119,6 +128,6 @@ pub fn draw_reticle(brush: Brush, color: Str) {
   }
 
   brush.pen.begin_path()
-  brush.pen.arc(frame_size / 2.0, tip, 24, 0, tau)
+  brush.pen.arc(frame_size / 2.0, @tip, 24, 0, tau)
   brush.stroke(color, 2.0)
 }

@@ -17,7 +17,7 @@ test "from every scoring spot, the hand and the landmark's top are both drawn in
       located = lens.locate(place_of(stone))
       (x, foot) = lens.in_frame(located)
       top = foot - (lens_height + F64(height)) * lens.zoom / located.y
-      expect (x - 150.0).abs() < 0.001 and (top - 58.0).abs() < 0.001
+      expect (x - 150.0).abs() < 0.001 and (top - lens.tip).abs() < 0.001
     }
   }
 }

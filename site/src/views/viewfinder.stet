@@ -1,6 +1,6 @@
 // A live view through one group's camera, which follows the move that's being tried.
 import ../art/brush { Brush }
-import ../art/lens { draw_reticle, frame_size, lens_between, lens_for }
+import ../art/lens { frame_size, lens_between, lens_for }
 import ../crowd { Side }
 import ../framing { Framing, distances, framing_for }
 import ../play
@@ -15,7 +15,10 @@ pub view Viewfinder(side: Side) {
 
   fn paint(brush: Brush) {
     @view_through.shown.draw(brush)
-    draw_reticle(brush, if @is_clear { "#ffd23c" } else { "rgb(255 255 255 / 0.8)" })
+    @view_through.shown.draw_reticle(
+      brush,
+      if @is_clear { "#ffd23c" } else { "rgb(255 255 255 / 0.8)" },
+    )
   }
 
   <figure
