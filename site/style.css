@@ -73,12 +73,14 @@ h1 span { display: inline-block; color: #b8501f; rotate: 5deg }
 
 .mark { display: inline-grid; flex: none; place-items: center; width: 1.7em; height: 1.7em; border-radius: 50%; transition: opacity 0.15s }
 .board .mark { font-size: max(11px, 2.4cqw); box-shadow: 0 0 0 2px white, 0 3px 6px rgb(0 0 0 / 0.35) }
-.mark.stroll { width: 0.7em; height: 0.55em; background: var(--side) }
+.mark.stroll { visibility: hidden; width: 0 }
+.mark.footing { height: 1.15em; border: 1px solid rgb(70 45 20 / 0.4); background: var(--gold) }
 .mark.pose { background: var(--gold); color: var(--ink) }
 .mark.block { background: var(--plum); color: white }
 .mark.double { background: linear-gradient(135deg, #e09a00 50%, var(--plum) 50%); color: white }
 
 .guide { grid-area: guide; display: grid; grid-template-columns: 1fr auto; gap: 8px; align-items: start; align-self: start; padding: 10px 14px; border-radius: 14px; background: var(--print); box-shadow: var(--lift) }
+.guide [role="status"] { margin: 0 }
 .guide [role="status"] strong { display: block; color: var(--side); font: 700 1.2rem var(--font-heading) }
 .finds { grid-column: 1 / -1; display: flex; flex-wrap: wrap; gap: 6px; align-items: center; min-height: 34px; color: var(--faint-ink); outline: none }
 .find { display: flex; gap: 6px; align-items: center; padding: 3px 12px 3px 4px; border: 1px solid #dccbab; border-radius: 20px; background: var(--paper); color: var(--ink) }

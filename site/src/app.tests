@@ -59,6 +59,17 @@ test "pointing at a stone says what the move would do, without making it" {
   expect status(tab).ends_with("Step into the shot!") and stands(tab, "Vera g1")
 }
 
+test "a stone is gold if going there puts a shot one move away" {
+  tab = open_game("")
+  tab.click("Pip")
+  tab.hover("Pip to e2")
+  expect status(tab).ends_with("Pip to e2 puts the Tower one move away.")
+
+  // On e1, Pip leaves Otto's shot from c3 clear. On d4, he'd be in it.
+  expect board_color(tab, 450.0, 628.0) == "#ffc93c"
+  expect board_color(tab, 367.0, 417.0) == "#ffffff"
+}
+
 test "a finger previews with one tap, and moves with a second on the same stone" {
   tab = open_game("")
   tab.tap("Otto")

@@ -62,15 +62,19 @@ pub fn Game.new_photo(self) -> Photo? {
 }
 
 // A walk is one or two stones in a straight or diagonal line, and can't pass through anything.
-pub fn Game.can_walk(self, walk: Walk) -> Bool {
-  from = @scene.crowd.stone_of(Person(@turn, walk.role))
-  is_in_reach = match ((walk.to.x - from.x).abs(), (walk.to.y - from.y).abs()) {
+pub fn can_reach(scene: Scene, walker: Person, to: Stone) -> Bool {
+  from = scene.crowd.stone_of(walker)
+  is_open = match ((to.x - from.x).abs(), (to.y - from.y).abs()) {
     (0 | 1, 0 | 1) => true
-    (0 | 2, 0 | 2) => @scene.is_free(Stone((from.x + walk.to.x) / 2, (from.y + walk.to.y) / 2))
+    (0 | 2, 0 | 2) => scene.is_free(Stone((from.x + to.x) / 2, (from.y + to.y) / 2))
     else => false
   }
 
-  is_in_reach and @tour(@turn).resting != walk.role and @scene.is_free(walk.to)
+  is_open and scene.is_free(to)
+}
+
+pub fn Game.can_walk(self, walk: Walk) -> Bool {
+  @tour(@turn).resting != walk.role and can_reach(@scene, Person(@turn, walk.role), walk.to)
 }
 
 fn Game.walks_of(self, role: Role) -> List<Move> {

@@ -1,11 +1,13 @@
 // The search for poses, blocks, and poses that double as blocks.
-import ./crowd { Person }
-import ./game { Game, Move }
+import ./crowd { Person, Role, Side }
+import ./game { Game, Move, can_reach }
 import ./shots { Shot }
+import ./stones { paving }
 
 // A legal move, and the mover's shot that it leaves ready. It `spoils` a shot that the rival has
-// ready now, and a pose `heads_off` one that they could have lined up next.
-pub data Idea { move: Move, lines_up: Shot?, spoils: Shot?, heads_off: Shot? }
+// ready now, and a pose `heads_off` one that they could have lined up next. It `prepares` a shot
+// that the mover's next walk could line up.
+pub data Idea { move: Move, lines_up: Shot?, spoils: Shot?, heads_off: Shot?, prepares: Shot? }
 
 // The best comes first.
 pub type Merit = double | block | pose | stroll
@@ -34,6 +36,20 @@ fn shot_headed_off(game: Game, move: Move, next: Game) -> Shot? {
   none
 }
 
+// A shot that a side could line up with one more walk, if its rivals stayed where they are.
+fn shot_in_reach(game: Game, side: Side) -> Shot? {
+  for role in Role.all {
+    if game.tour(side).resting == role { continue }
+    for stone in paving.filter(it => can_reach(game.scene, Person(side, role), it)) {
+      var later = copy game.scene
+      later.crowd.place(Person(side, role), stone)
+      if game.tour(side).album.next_shot(later, side) is some(shot) { return shot }
+    }
+  }
+
+  none
+}
+
 fn idea_of(game: Game, move: Move) -> Idea {
   proved require game.is_legal(move)
   spec rival = game.turn.rival()
@@ -49,6 +65,7 @@ fn idea_of(game: Game, move: Move) -> Idea {
   Idea {
     move,
     lines_up,
+    prepares: if next.is_over() { none } else { shot_in_reach(next, game.turn) },
     // Stepping into one of two ready shots stops nothing, since the rival takes the other.
     spoils: if is_safe { game.ready_shot(game.turn.rival()) } else { none },
     heads_off: if is_safe and lines_up is not none {

@@ -28,3 +28,13 @@ test "a pose also doubles as a block of a shot that's one move away" {
   expect near.spoils is none and near.heads_off?.landmark == :tower
   expect moves_with(:double, Game.from_scene(scene_of("b1 a1 c4", blue: "e1 i1 h3"))).is_empty()
 }
+
+test "a move prepares only a shot that someone else could finish" {
+  found = ideas_in(Game.from_scene(scene_of("d1 i7 f2")))
+  expect found.first_where(idea => idea.move == move_of("Rosa e1"))?.prepares?.landmark == :tower
+
+  // Otto is then one stone from c3, but has to hold still.
+  expect ideas_in(Game(:noon))
+      .first_where(idea => idea.move == move_of("Otto c2"))?.prepares?.landmark
+    != :tower
+}

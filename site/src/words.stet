@@ -78,6 +78,10 @@ pub fn advice(game: Game, choices: [Idea], picked: Person?) -> Text {
 pub fn forecast(idea: Idea, next: Game) -> Text {
   var effects = List<Text>()
   if idea.lines_up is some(shot) { effects.push("lines up the {shot.landmark.title}") }
+  if idea.lines_up is none and idea.prepares is some(shot) {
+    effects.push("puts the {shot.landmark.title} one move away")
+  }
+
   if idea.spoils is some(shot) { effects.push("spoils their {shot.landmark.title}") }
   if idea.spoils is none and idea.heads_off is some(shot) {
     effects.push("heads off a shot of the {shot.landmark.title}")

@@ -22,6 +22,15 @@ pub fn fill_stone(brush: Brush, color: Str, stone: Stone, reach: F64 = 0.485) {
   brush.polygon(color, place_of(stone).square(reach).map(corner => corner.on_board()))
 }
 
+// A spot on a stone that someone can walk to.
+pub fn draw_footing(brush: Brush, stone: Stone, color: Str) {
+  place = place_of(stone)
+  brush.standing_at(place.on_board(), place.unit(), () => {
+    brush.oval(color, 0.0, 0.0, 1.35, 0.85)
+    brush.stroke("rgb(70 45 20 / 0.4)", 0.1)
+  })
+}
+
 fn draw_paving(brush: Brush, light: Light) {
   joint = if light == :night { "#7b7492" } else { "#c4a97e" }
   for stone in paving { fill_stone(brush, joint, stone, reach: 0.56) }

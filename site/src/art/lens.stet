@@ -103,7 +103,11 @@ pub fn Lens.draw(self, brush: Brush) {
     scale = @zoom / located.y
     shift = if figure.subject is :landmark(landmark) { touch_offset(landmark) } else { 0.0 }
     (x, y) = @in_frame(located)
-    brush.standing_at((x - shift * scale, y - figure.hop * scale), scale, () => figure.draw(brush))
+    brush.standing_at((x - shift * scale, y - figure.hop * scale), scale, () => {
+      // A poser who's left of the landmark reaches for it with the other hand.
+      if figure.subject is :person(_, :posing(_)) and located.x < -0.05 { brush.pen.scale(-1, 1) }
+      figure.draw(brush)
+    })
   }
 }
 

@@ -3,7 +3,7 @@ import icons { Icon }
 import ../art/board_picture { board_cast, draw_cast, draw_figure, draw_ground }
 import ../art/brush { Brush }
 import ../art/cast { Figure, cast_between }
-import ../art/grounds { fill_stone }
+import ../art/grounds { draw_footing, fill_stone }
 import ../art/overlook { Place, board_height, board_width, place_of }
 import ../crowd { Person, Role }
 import ../play
@@ -32,16 +32,22 @@ pub view Board() {
 
 fn paint(brush: Brush, figures: [Figure]) {
   draw_ground(brush, play.preview)
-  if play.picked is some(role) {
-    fill_stone(brush, "#ffe27a", play.game.scene.crowd.stone_of(Person(play.game.turn, role)))
-  }
-
+  if play.picked is some(role) { paint_reach(brush, role) }
   draw_cast(brush, figures)
 
   // A ghost stands where the move that's being tried would end.
   some(:walk(walk)) = play.tried_idea?.move else return
   for ghost in board_cast(play.preview) {
     if ghost.place == place_of(walk.to) { brush.faded(0.65, () => draw_figure(brush, ghost)) }
+  }
+}
+
+fn paint_reach(brush: Brush, role: Role) {
+  fill_stone(brush, "#fffaf0", play.game.scene.crowd.stone_of(Person(play.game.turn, role)))
+  for idea in play.ideas {
+    if idea.move is :walk(walk) and walk.role == role and idea.merit() == :stroll {
+      draw_footing(brush, walk.to, if idea.prepares is none { "white" } else { "#ffc93c" })
+    }
   }
 }
 

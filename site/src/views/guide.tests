@@ -32,3 +32,13 @@ test "the guide warns of a winning shot" {
   expect status(open_game(nearly_won))
     .contains("The Red Hats have the Statue lined up for the win.")
 }
+
+test "a group that's hemmed in is offered a wait" {
+  tab = open_game(
+    "Rosa a2, Hugo f3, Pip d1, Mimi d2, Rosa a1, Hugo d3, Otto b1, Vera e3, Pip e1, Hugo b3, "
+      + "Otto c1, Vera c3, Pip d1, Hugo a2, Otto b1, Mimi b2, Pip c1, Vera c2"
+  )
+  expect status(tab).ends_with("Nobody has room to walk, so you have to wait.")
+  tab.click("Wait a turn")
+  expect tab.is_enabled("Hugo")
+}

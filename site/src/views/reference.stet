@@ -7,6 +7,7 @@ pub view Legend() {
   <aside class="reference">
     <h3>"Marks"</h3>
     <ul>
+      <li><span class="mark footing"></span>"Puts a shot one move away."</li>
       <li><Mark merit={:pose}/>"Lines up a shot. It counts if it survives their next move."</li>
       <li><Mark merit={:block}/>"Spoils their shot."</li>
       <li><Mark merit={:double}/>"A pose that doubles as a block."</li>
