@@ -23,7 +23,13 @@ pub fn choose_move(game: Game, skill: Skill, seed: Int) -> Move? {
   }
 
   moves = game.moves()
-  safe_moves = moves.filter(move => not game.after(move).is_over())
+  safe_moves = moves.filter(move => game.after(move).winner() != game.turn.rival())
+
+  // No safe move is overlooked.
+  prove every move: Move {
+    safe_moves.has(move) == (moves.has(move) and game.after(move).winner() != game.turn.rival())
+  }
+
   choices = if safe_moves.is_empty() { moves } else { safe_moves }
   lookahead.best_of(game, choices, skill.replies, skill.whim, seed)
 }
