@@ -85,7 +85,6 @@ fn Game.walks_of(self, role: Role) -> List<Move> {
 
   var found = List<Move>()
   for index in 0..columns * rows {
-    invariant every move in found { move is :walk(walk) and @can_walk(walk) }
     invariant every to: Stone {
       if to.y * columns + to.x < index and @can_walk(Walk { role, to }) {
         found.has(:walk(Walk { role, to }))

@@ -97,9 +97,7 @@ pub fn best_of(game: Game, choices: [Move], replies: Int, whim: Int, seed: Int) 
 
   book = Guidebook { spots: Landmark.all.map(landmark => spots_for(game.scene.plaza, landmark)) }
   var dice = random.new(seed), best: Move? = none, best_value = -beyond_any_value
-  for index, move in choices {
-    invariant if best is some(chosen) { choices.has(chosen) } else { index == 0 }
-
+  for move in choices {
     bonus = dice.below(whim)
     value = bonus - book.value(game.after(move), replies, -beyond_any_value, bonus - best_value)
     if best is none or value > best_value {

@@ -75,6 +75,8 @@ pub proof fn crosses_every_stone_under_it(sight: Sight, stone: Stone, part: Int,
   lands_between_the_ends(dy, y, part, whole)
   scaling_keeps_a_bound(dx * part - x * whole, whole, dy)
   scaling_keeps_a_bound(dy * part - y * whole, whole, dx)
+
+  // The stone is as far across the line as it is across from that point, which is on the line.
   prove (y * dx - x * dy) * whole == (dx * part - x * whole) * dy - (dy * part - y * whole) * dx
   dividing_keeps_a_bound(y * dx - x * dy, dx.abs() + dy.abs(), whole)
 }
