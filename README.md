@@ -36,6 +36,7 @@ These say nothing about a call that panics.
 ## What's only tested
 
 - How far people walk, and that they hold still.
+- That a shot is judged from its own camera, poser and landmark, and their heights. The claims share that lookup with the code.
 - That a stone which the line misses never counts as being in the way.
 - Finding the poses, the blocks and the doubles, choosing where a camera points, and how well the computer plays.
 - Saving, undo and two tabs at once.

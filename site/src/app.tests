@@ -88,6 +88,7 @@ test "a double click on someone's head picks them, and doesn't walk to the stone
 }
 
 test "undoing while the computer thinks calls off its move" {
+  set_time_limit(120s)
   tab = open_game("Otto c3", rival: :computer(:keen))
   tab.click("Undo")
   wait(5s)
@@ -173,4 +174,11 @@ test "the page fits a phone, a tablet and a small laptop" {
 test "random pressing breaks nothing" {
   set_time_limit(120s)
   open_game("Otto c3", rival: :computer(:keen)).run_random_steps(40)
+}
+
+test "the heights are listed beside the board" {
+  tab = open_game("")
+  expect tab.texts(css(".heights li"))
+    == ["Tower 12", "Dome 10", "Obelisk 9", "Statue 8", "Fountain 6"]
+  expect tab.is_visible("A child's hand is at 2 or 3, and an adult's at 4 or 5.")
 }

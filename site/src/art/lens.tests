@@ -21,3 +21,9 @@ test "from every scoring spot, the hand and the landmark's top are both drawn in
     }
   }
 }
+
+test "the picture isn't a mirror image" {
+  scene = Scene { plaza: :noon, crowd: arrivals }
+  lens = lens_for(Framing(scene, Shot { side: :red, landmark: :tower, pose: :adult_low }))
+  expect lens.in_frame(lens.locate(place_of(site_of(:noon, :dome)))).0 > 150.0
+}

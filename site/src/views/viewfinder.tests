@@ -44,3 +44,9 @@ test "a print keeps its picture after the poser has walked away" {
   expect tab.texts(css(".tour.red .print")) == ["Tower"]
   expect color_in(tab, ".print canvas", 300.0, 150.0, 58.0) == ottos_skin
 }
+
+test "the Tower's belfry is just beside the hand that holds it up" {
+  tab = open_game("Otto c3")
+  sky = red_view(tab, 60.0, 66.0)
+  expect red_view(tab, 100.0, 66.0) == sky and red_view(tab, 136.0, 66.0) != sky
+}
