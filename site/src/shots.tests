@@ -8,6 +8,10 @@ test "the poser has to stand at exactly the right distance" {
   expect not scene_of("e1 a1 {each("e2", "e4", "d3", "f3")}").is_perfect(tower_shot)
 }
 
+test "a shot toward the front of the plaza counts" {
+  expect scene_of("c6 a1 b5").is_perfect(Shot { side: :red, landmark: :statue, pose: :adult_low })
+}
+
 test "the pose has to be that poser's own" {
   expect not scene_of("e1 e3 a1").is_perfect(tower_shot)
   expect not scene_of("e1 a1 b1", blue: "g1 h1 e3").is_perfect(tower_shot)

@@ -44,6 +44,18 @@ pub fn Sight.meets_top(self, poser: Stone, hand: u8, height: u8) -> Bool {
   claim if result and height > 0 { @across(poser) == 0 }
   claim if result { hand * @along(@target) == height * @along(poser) }
 
+  // Every such hand counts, whichever way the camera faces.
+  claim if @camera != @target and @across(poser) == 0 {
+    result == (hand * @along(@target) == height * @along(poser))
+  }
+
+  proof is_fixed_by_along_and_across(
+    (poser.x - @camera.x) * height - (@target.x - @camera.x) * hand,
+    (poser.y - @camera.y) * height - (@target.y - @camera.y) * hand,
+    @target.x - @camera.x,
+    @target.y - @camera.y,
+  )
+
   (poser.x - @camera.x) * height == (@target.x - @camera.x) * hand
     and (poser.y - @camera.y) * height == (@target.y - @camera.y) * hand
 }
@@ -58,6 +70,55 @@ pub fn Sight.crosses(self, stone: Stone) -> Bool {
 // Along one axis, whether part / whole of `length` is less than half a stone from `offset`.
 spec fn lands_on(length: Int, offset: Int, part: Int, whole: Int) -> Bool {
   0 <= part <= whole and 2 * (length * part - offset * whole).abs() < whole
+}
+
+// Whether some point of the line lies inside a stone that isn't at either end.
+pub spec fn Sight.passes_over(self, stone: Stone) -> Bool {
+  opaque
+
+  stone != @camera and stone != @target and any part: Int {
+    any whole: Int {
+      lands_on(@target.x - @camera.x, stone.x - @camera.x, part, whole)
+        and lands_on(@target.y - @camera.y, stone.y - @camera.y, part, whole)
+    }
+  }
+}
+
+// No stone under the line is missed, and no other counts as being in the way.
+pub proof fn crosses_just_the_stones_under_it(sight: Sight, stone: Stone) {
+  claim sight.crosses(stone) == sight.passes_over(stone)
+
+  spec (dx, dy) = (sight.target.x - sight.camera.x, sight.target.y - sight.camera.y)
+  spec (x, y) = (stone.x - sight.camera.x, stone.y - sight.camera.y)
+  unfold sight.passes_over(stone)
+  if sight.crosses(stone) { lands_on_every_stone_it_crosses(sight, stone) }
+  prove every part: Int {
+    every whole: Int {
+      if stone != sight.camera
+          and stone != sight.target
+          and lands_on(dx, x, part, whole)
+          and lands_on(dy, y, part, whole) {
+        sight.crosses(stone)
+      }
+    }
+  } by {
+    crosses_every_stone_under_it(sight, stone, part, whole)
+  }
+}
+
+// The line cuts a diagonal of each stone that it crosses, at part / whole of its way.
+proof fn lands_on_every_stone_it_crosses(sight: Sight, stone: Stone) {
+  spec (dx, dy) = (sight.target.x - sight.camera.x, sight.target.y - sight.camera.y)
+  spec (x, y) = (stone.x - sight.camera.x, stone.y - sight.camera.y)
+  spec part = (if dx < 0 { -x } else { x }) + (if dy < 0 { -y } else { y })
+  spec whole = dx.abs() + dy.abs()
+
+  require sight.crosses(stone)
+
+  claim lands_on(dx, x, part, whole) and lands_on(dy, y, part, whole)
+
+  lies_ahead(x, y, dx, dy)
+  lies_ahead(dx - x, dy - y, dx, dy)
 }
 
 // No stone is missed: if the point that's part / whole of the way along the line lies inside any
@@ -95,4 +156,13 @@ proof fn scaling_keeps_a_bound(gap: Int, bound: Int, factor: Int) {
 proof fn dividing_keeps_a_bound(gap: Int, bound: Int, factor: Int) {
   require factor > 0 and 2 * (gap * factor).abs() < bound * factor
   claim 2 * gap.abs() < bound
+}
+
+proof fn lies_ahead(x: Int, y: Int, dx: Int, dy: Int) {
+  require x * dx + y * dy > 0 and 2 * (y * dx - x * dy).abs() < dx.abs() + dy.abs()
+  claim (if dx < 0 { -x } else { x }) + (if dy < 0 { -y } else { y }) >= 0
+}
+
+proof fn is_fixed_by_along_and_across(x: Int, y: Int, dx: Int, dy: Int) {
+  claim if (dx != 0 or dy != 0) and x * dx + y * dy == 0 and y * dx == x * dy { x == 0 and y == 0 }
 }

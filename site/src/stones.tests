@@ -9,6 +9,12 @@ test "a hand meets the top at just one distance" {
   expect not sight.meets_top(Stone(3, 4), 4, 12)
 }
 
+test "a hand meets the top whichever way the camera faces" {
+  (x, y) = each((1, 0), (1, 1), (0, 1), (-1, 1), (-1, 0), (-1, -1), (0, -1), (1, -1))
+  sight = Sight { camera: Stone(4, 3), target: Stone(4 + 3 * x, 3 + 3 * y) }
+  expect paving.filter(stone => sight.meets_top(stone, 4, 12)) == [Stone(4 + x, 3 + y)]
+}
+
 test "a hand behind the camera meets nothing" {
   expect not Sight { camera: Stone(4, 3), target: Stone(4, 0) }.meets_top(Stone(4, 4), 4, 12)
 }
