@@ -1,6 +1,7 @@
 // What makes a trick photograph work.
 import ./crowd { Crowd, Person, Pose, Side, everyone }
 import ./plazas { Landmark, Plaza, site_of }
+import ./rulebook
 import ./stones { Sight, Stone }
 
 // A photograph that a group might try for.
@@ -25,23 +26,34 @@ pub fn Scene.has_room_for_everyone(self) -> Bool {
 }
 
 pub fn Scene.sight(self, shot: Shot) -> Sight {
+  claim result == rulebook.sight(self, shot)
+
   Sight { camera: @crowd.stone_of(shot.photographer()), target: site_of(@plaza, shot.landmark) }
 }
 
 pub fn Scene.is_lined_up(self, shot: Shot) -> Bool {
+  claim result == rulebook.has_exact_ratio(self, shot)
+
   @sight(shot).meets_top(@crowd.stone_of(shot.poser()), shot.pose.hand, shot.landmark.height)
 }
 
 // Anyone but the poser spoils a shot, even a friend, and even from behind the poser.
 pub fn Scene.is_spoiled_by(self, shot: Shot, person: Person) -> Bool {
+  claim result == rulebook.is_in_the_way(self, shot, person)
+
+  proof stones.crosses_just_the_stones_under_it(@sight(shot), @crowd.stone_of(person))
   person != shot.poser() and @sight(shot).crosses(@crowd.stone_of(person))
 }
 
 pub fn Scene.is_hidden_by(self, shot: Shot, landmark: Landmark) -> Bool {
+  claim result == rulebook.hides(self, shot, landmark)
+
+  proof stones.crosses_just_the_stones_under_it(@sight(shot), site_of(@plaza, landmark))
   @sight(shot).crosses(site_of(@plaza, landmark))
 }
 
 pub fn Scene.is_perfect(self, shot: Shot) -> Bool {
+  claim result == rulebook.is_perfect(self, shot)
   claim result
     == (@is_lined_up(shot)
       and (every person: Person { not @is_spoiled_by(shot, person) })
@@ -62,6 +74,15 @@ pub type Photo { pub readonly shot: Shot, pub readonly scene: Scene }
 
 pub fn Photo.new(shot: Shot, scene: Scene) -> Photo {
   proved require scene.is_perfect(shot)
+  claim result.shot == shot and result.scene == scene
 
   Photo { shot, scene }
+}
+
+// Photo's claims again, in terms that share nothing with the code.
+pub proof fn no_photo_cheats(photo: Photo) {
+  claim rulebook.has_exact_ratio(photo.scene, photo.shot)
+  claim every person: Person { not rulebook.is_in_the_way(photo.scene, photo.shot, person) } by {
+    prove not photo.scene.is_spoiled_by(photo.shot, person)
+  }
 }

@@ -1,0 +1,97 @@
+// The rules as README.md gives them, for claims to judge the code by. Nothing here is ever run.
+//
+// It repeats the heights, the layouts and who stands where, and calls none of the game's code, so
+// that a slip there can't change a claim too. Don't merge the two.
+import ./crowd { Person, Pose, Role, Side }
+import ./plazas { Landmark, Plaza }
+import ./shots { Scene, Shot }
+import ./stones { Sight, Stone }
+
+pub spec fn height(landmark: Landmark) -> Int {
+  match landmark {
+    :tower => 12
+    :dome => 10
+    :obelisk => 9
+    :statue => 8
+    :fountain => 6
+  }
+}
+
+pub spec fn hand(pose: Pose) -> Int {
+  match pose {
+    :child_low => 2
+    :child_high => 3
+    :adult_low => 4
+    :adult_high => 5
+  }
+}
+
+pub spec fn site(plaza: Plaza, landmark: Landmark) -> Stone {
+  match (plaza, landmark) {
+    (:noon, :tower) => Stone { x: 4, y: 0 }
+    (:noon, :dome) => Stone { x: 7, y: 0 }
+    (:noon, :obelisk) => Stone { x: 6, y: 2 }
+    (:noon, :statue) => Stone { x: 0, y: 3 }
+    (:noon, :fountain) => Stone { x: 8, y: 3 }
+    (:sunset, :tower) => Stone { x: 1, y: 0 }
+    (:sunset, :dome) => Stone { x: 7, y: 0 }
+    (:sunset, :obelisk) => Stone { x: 4, y: 0 }
+    (:sunset, :statue) => Stone { x: 1, y: 4 }
+    (:sunset, :fountain) => Stone { x: 7, y: 4 }
+    (:night, :tower) => Stone { x: 6, y: 0 }
+    (:night, :dome) => Stone { x: 2, y: 0 }
+    (:night, :obelisk) => Stone { x: 0, y: 2 }
+    (:night, :statue) => Stone { x: 8, y: 1 }
+    (:night, :fountain) => Stone { x: 8, y: 4 }
+  }
+}
+
+pub spec fn place(scene: Scene, person: Person) -> Stone {
+  match (person.side, person.role) {
+    (:red, :photographer) => scene.crowd.red.photographer
+    (:red, :child) => scene.crowd.red.child
+    (:red, :adult) => scene.crowd.red.adult
+    (:blue, :photographer) => scene.crowd.blue.photographer
+    (:blue, :child) => scene.crowd.blue.child
+    (:blue, :adult) => scene.crowd.blue.adult
+  }
+}
+
+pub spec fn poser(shot: Shot) -> Person {
+  Person {
+    side: shot.side,
+    role: if shot.pose is :child_low | :child_high { :child } else { :adult },
+  }
+}
+
+pub spec fn sight(scene: Scene, shot: Shot) -> Sight {
+  Sight {
+    camera: place(scene, Person { side: shot.side, role: :photographer }),
+    target: site(scene.plaza, shot.landmark),
+  }
+}
+
+// The poser is exactly hand / height of the way from the camera to the landmark.
+pub spec fn has_exact_ratio(scene: Scene, shot: Shot) -> Bool {
+  Sight { camera, target } = sight(scene, shot)
+  stone = place(scene, poser(shot))
+  (part, whole) = (hand(shot.pose), height(shot.landmark))
+  stone.x * whole == camera.x * (whole - part) + target.x * part
+    and stone.y * whole == camera.y * (whole - part) + target.y * part
+}
+
+pub spec fn is_in_the_way(scene: Scene, shot: Shot, person: Person) -> Bool {
+  person != poser(shot) and sight(scene, shot).passes_over(place(scene, person))
+}
+
+pub spec fn hides(scene: Scene, shot: Shot, landmark: Landmark) -> Bool {
+  sight(scene, shot).passes_over(site(scene.plaza, landmark))
+}
+
+pub spec fn is_perfect(scene: Scene, shot: Shot) -> Bool {
+  opaque
+
+  has_exact_ratio(scene, shot)
+    and (every person: Person { not is_in_the_way(scene, shot, person) })
+    and (every landmark: Landmark { not hides(scene, shot, landmark) })
+}
