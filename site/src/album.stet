@@ -1,6 +1,7 @@
 // A group's photographs.
 import ./crowd { Pose, Side }
 import ./plazas { Landmark }
+import ./rulebook
 import ./shots { Photo, Scene, Shot }
 
 pub const photos_to_win = 3
@@ -18,6 +19,8 @@ pub fn Album.new() -> Album { Album { photos: [] } }
 pub fn Album.is_full(self) -> Bool { @photos.size >= photos_to_win }
 
 pub fn Album.has(self, landmark: Landmark) -> Bool {
+  claim result == any photo in @photos { photo.shot.landmark == landmark }
+
   @photos.any(photo => photo.shot.landmark == landmark)
 }
 
@@ -32,6 +35,13 @@ pub fn Album.next_shot(self, scene: Scene, side: Side) -> Shot? {
       every pose in Pose.all {
         @has(landmark) or not scene.is_perfect(Shot { side, landmark, pose })
       }
+    }
+  }
+
+  // Of two perfect shots, the taller landmark's is taken.
+  claim every other: Shot {
+    if other.side == side and scene.is_perfect(other) and not @has(other.landmark) {
+      result is some(shot) and rulebook.height(shot.landmark) >= rulebook.height(other.landmark)
     }
   }
 
