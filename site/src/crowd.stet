@@ -8,6 +8,8 @@ pub table Side | title: Str {
 }
 
 pub fn Side.rival(self) -> Side {
+  claim result != self
+
   if self == :red { :blue } else { :red }
 }
 

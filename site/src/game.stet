@@ -3,7 +3,8 @@
 import json { Json }
 import ./album { Album }
 import ./crowd { Person, Role, Side, arrivals }
-import ./plazas { Plaza }
+import ./plazas { Landmark, Plaza }
+import ./rulebook
 import ./shots { Photo, Scene, Shot }
 import ./stones { Stone, columns, rows }
 
@@ -30,7 +31,21 @@ pub type Game {
   // The shutter clicks as a turn begins, and a full album ends the game. So only one can be full.
   claim not @tour(@turn.rival()).album.is_full()
 
-pub fn Game.new(plaza: Plaza) -> Game { Game.from_scene(Scene { plaza, crowd: arrivals }) }
+// Game's first claim again, in terms that share nothing with the code.
+pub proof fn nobody_shares_a_stone(game: Game, person: Person, other: Person, landmark: Landmark) {
+  spec stone = rulebook.place(game.scene, person)
+  claim person == other or stone != rulebook.place(game.scene, other)
+  claim stone != rulebook.site(game.scene.plaza, landmark)
+}
+
+pub fn Game.new(plaza: Plaza) -> Game {
+  claim result.scene == Scene { plaza, crowd: arrivals } and result.turn == :red
+  claim every side: Side {
+    result.tour(side).album.photos.is_empty() and result.tour(side).resting is none
+  }
+
+  Game.from_scene(Scene { plaza, crowd: arrivals })
+}
 
 pub fn Game.from_scene(scene: Scene) -> Game {
   require scene.has_room_for_everyone()
@@ -51,7 +66,11 @@ pub fn Game.winner(self) -> Side? {
   if @tour(@turn).album.is_full() { @turn } else { none }
 }
 
-pub fn Game.is_over(self) -> Bool { @winner() is not none }
+pub fn Game.is_over(self) -> Bool {
+  claim result == (@red.album.photos.size >= 3 or @blue.album.photos.size >= 3)
+
+  @winner() is not none
+}
 
 // The shot that a side would take if its shutter clicked now.
 pub fn Game.ready_shot(self, side: Side) -> Shot? { @tour(side).album.next_shot(@scene, side) }
@@ -63,6 +82,8 @@ pub fn Game.new_photo(self) -> Photo? {
 
 // A walk is one or two stones in a straight or diagonal line, and can't pass through anything.
 pub fn can_reach(scene: Scene, walker: Person, to: Stone) -> Bool {
+  claim result == rulebook.can_reach(scene, walker, to)
+
   from = scene.crowd.stone_of(walker)
   is_open = match ((to.x - from.x).abs(), (to.y - from.y).abs()) {
     (0 | 1, 0 | 1) => true
@@ -74,6 +95,10 @@ pub fn can_reach(scene: Scene, walker: Person, to: Stone) -> Bool {
 }
 
 pub fn Game.can_walk(self, walk: Walk) -> Bool {
+  claim result
+    == (@tour(@turn).resting != walk.role
+      and rulebook.can_reach(@scene, Person { side: @turn, role: walk.role }, walk.to))
+
   @tour(@turn).resting != walk.role and can_reach(@scene, Person(@turn, walk.role), walk.to)
 }
 
@@ -127,10 +152,17 @@ pub fn Game.after(self, move: Move) -> Game {
 
   // Only the walker moves.
   claim every person: Person {
-    result.scene.crowd.stone_of(person) == match move {
-      :walk(walk) if person == Person(@turn, walk.role) => walk.to
-      else => @scene.crowd.stone_of(person)
+    rulebook.place(result.scene, person) == match move {
+      :walk(walk) if person.side == @turn and person.role == walk.role => walk.to
+      else => rulebook.place(@scene, person)
     }
+  }
+
+  // The walker holds still for their group's next turn, and for no longer.
+  claim result.tour(rival).resting == @tour(rival).resting
+  claim match move {
+    :walk(walk) => result.tour(@turn).resting == walk.role
+    :wait => result.tour(@turn).resting is none
   }
 
   // The rival scores exactly when it has a perfect shot, with everyone where they now stand.
@@ -138,6 +170,12 @@ pub fn Game.after(self, move: Move) -> Game {
   claim match @tour(rival).album.next_shot(result.scene, rival) {
     some(shot) =>
       result.tour(rival).album.photos == @tour(rival).album.photos + [Photo(shot, result.scene)]
+    none => result.tour(rival).album == @tour(rival).album
+  }
+
+  // The photograph that's announced is the one that was just added, if any was.
+  claim match result.new_photo() {
+    some(photo) => result.tour(rival).album.photos == @tour(rival).album.photos + [photo]
     none => result.tour(rival).album == @tour(rival).album
   }
 
@@ -158,6 +196,7 @@ pub fn Game.after(self, move: Move) -> Game {
 // The same, for a move that comes from outside and may not be legal.
 pub fn Game.try_move(self, move: Move) -> Game? {
   claim (result is not none) == @is_legal(move)
+  claim if @is_legal(move) { result == @after(move) }
 
   if @moves().has(move) { @after(move) } else { none }
 }

@@ -95,3 +95,26 @@ pub spec fn is_perfect(scene: Scene, shot: Shot) -> Bool {
     and (every person: Person { not is_in_the_way(scene, shot, person) })
     and (every landmark: Landmark { not hides(scene, shot, landmark) })
 }
+
+pub spec fn is_free(scene: Scene, stone: Stone) -> Bool {
+  (every person: Person { place(scene, person) != stone })
+    and (every landmark: Landmark { site(scene.plaza, landmark) != stone })
+}
+
+// A step goes to a free stone that shares a side or a corner.
+spec fn can_step(scene: Scene, from: Stone, to: Stone) -> Bool {
+  (to.x - from.x).abs() <= 1 and (to.y - from.y).abs() <= 1 and is_free(scene, to)
+}
+
+// A walk is one step, or two in the same direction.
+pub spec fn can_reach(scene: Scene, walker: Person, to: Stone) -> Bool {
+  opaque
+
+  from = place(scene, walker)
+  can_step(scene, from, to) or any middle: Stone {
+    can_step(scene, from, middle)
+      and can_step(scene, middle, to)
+      and to.x - middle.x == middle.x - from.x
+      and to.y - middle.y == middle.y - from.y
+  }
+}

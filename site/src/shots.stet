@@ -14,6 +14,8 @@ pub fn Shot.poser(self) -> Person { Person(@side, @pose.role) }
 pub data Scene { plaza: Plaza, crowd: Crowd }
 
 pub fn Scene.is_free(self, stone: Stone) -> Bool {
+  claim result == rulebook.is_free(self, stone)
+
   not @crowd.has_someone_on(stone) and not @plaza.has_landmark_on(stone)
 }
 
