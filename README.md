@@ -22,6 +22,15 @@ The brief left these open:
 - Whoever moved holds still for their group's next turn. Without that, many trial games never ended. There's no draw and no limit on moves.
 - A group with no room to walk waits a turn.
 
+### Poses, blocks and doubles
+
+A side has a shot *ready* if it's lined up and clear, and their album lacks that landmark. Among the legal moves:
+
+- A **pose** leaves the mover with a shot ready, and doesn't lose the game on the spot.
+- A **block** leaves the rival with no shot ready, when they had one. Stepping into one of two isn't a block.
+- A pose **doubles as a block** if it's a block too, or if it lets the rival take no photograph and heads off one of their walks.
+- A walk is **headed off** if the rival could have made it before the move and had a shot ready, but now can't make it or would have none. So the mover may take its stone, bar the way there, or stand in the line. The rival may still have other walks that work.
+
 ## What's proved
 
 - Every photograph has the exact ratio, and nobody but the poser on any stone that the line passes over between camera and landmark (`Photo` in shots.stet, and stones.stet).

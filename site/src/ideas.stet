@@ -1,6 +1,6 @@
 // The search for poses, blocks, and poses that double as blocks.
 import ./crowd { Person, Role, Side }
-import ./game { Game, Move, can_reach }
+import ./game { Game, Move, Walk, can_reach }
 import ./shots { Shot }
 import ./stones { paving }
 
@@ -21,16 +21,26 @@ pub fn Idea.merit(self) -> Merit {
   }
 }
 
-// A shot that some reply would make perfect, if only the walker had stayed where they were.
-fn shot_headed_off(game: Game, move: Move, next: Game) -> Shot? {
-  :walk(walk) = move else return none
-  walker = Person(game.turn, walk.role)
-  for reply in next.moves() {
-    later = next.after(reply).scene
-    var unblocked = copy later
-    unblocked.crowd.place(walker, game.scene.crowd.stone_of(walker))
-    shot = next.tour(next.turn).album.next_shot(unblocked, next.turn) else continue
-    if later.is_spoiled_by(shot, walker) { return shot }
+// The shot that a side would have ready after a walk, if it's a walk that they could make.
+fn shot_after(game: Game, side: Side, walk: Walk) -> Shot? {
+  walker = Person(side, walk.role)
+  if game.tour(side).resting == walk.role or not can_reach(game.scene, walker, walk.to) {
+    return none
+  }
+
+  var later = copy game.scene
+  later.crowd.place(walker, walk.to)
+  game.tour(side).album.next_shot(later, side)
+}
+
+// A shot that the rival could have lined up with a walk in `game`, where that walk gets them
+// nothing in `next`.
+fn shot_headed_off(game: Game, next: Game, rival: Side) -> Shot? {
+  for role in Role.all {
+    for to in paving {
+      shot = shot_after(game, rival, Walk { role, to }) else continue
+      if shot_after(next, rival, Walk { role, to }) is none { return shot }
+    }
   }
 
   none
@@ -39,11 +49,8 @@ fn shot_headed_off(game: Game, move: Move, next: Game) -> Shot? {
 // A shot that a side could line up with one more walk, if its rivals stayed where they are.
 fn shot_in_reach(game: Game, side: Side) -> Shot? {
   for role in Role.all {
-    if game.tour(side).resting == role { continue }
-    for stone in paving.filter(it => can_reach(game.scene, Person(side, role), it)) {
-      var later = copy game.scene
-      later.crowd.place(Person(side, role), stone)
-      if game.tour(side).album.next_shot(later, side) is some(shot) { return shot }
+    for to in paving {
+      if shot_after(game, side, Walk { role, to }) is some(shot) { return shot }
     }
   }
 
@@ -69,7 +76,7 @@ fn idea_of(game: Game, move: Move) -> Idea {
     // Stepping into one of two ready shots stops nothing, since the rival takes the other.
     spoils: if is_safe { game.ready_shot(game.turn.rival()) } else { none },
     heads_off: if is_safe and lines_up is not none {
-      shot_headed_off(game, move, next)
+      shot_headed_off(game, next, next.turn)
     } else {
       none
     },

@@ -1,4 +1,5 @@
-import ./helpers { move_of, scene_of }
+import ./helpers { move_of, played, scene_of }
+import ./plazas { Landmark, Plaza }
 
 fn moves_with(merit: Merit, game: Game) -> List<Move> {
   ideas_in(game).filter(idea => idea.merit() == merit).map(idea => idea.move)
@@ -37,4 +38,45 @@ test "a move prepares only a shot that someone else could finish" {
   expect ideas_in(Game(:noon))
       .first_where(idea => idea.move == move_of("Otto c2"))?.prepares?.landmark
     != :tower
+}
+
+// What a move is listed as after an opening, and the landmark whose shot it heads off.
+fn listing(plaza: Plaza, opening: Str, move: Str) -> (Merit, Landmark?) {
+  idea = ideas_in(played(Game(plaza), opening)).first_where(it => it.move == move_of(move))
+    else panic("{move} isn't legal")
+  (idea.merit(), idea.heads_off?.landmark)
+}
+
+test "a pose doubles as a block by taking the stone that a rival needs" {
+  opening = "Otto b2, Mimi g3, Pip f4, Hugo f3, Rosa d3, Mimi g4, Pip e5, Vera f1"
+  expect listing(:sunset, opening, "Rosa e4") == (:double, some(:tower))
+}
+
+test "a pose doubles as a block by barring a rival's way" {
+  // Mimi would walk from e1 over f2 to g3.
+  expect listing(:noon, "Pip d4, Mimi e1, Otto c3, Hugo g2", "Pip f2") == (:double, some(:obelisk))
+}
+
+test "a pose doubles as a block of one walk, though the rival has another" {
+  // Vera is in the way of Rosa's Fountain from a2, but not of Otto's Tower from c3.
+  expect listing(:noon, "Pip e3", "Vera g3") == (:double, some(:fountain))
+  expect played(Game(:noon), "Pip e3, Vera g3, Otto c3").ready_shot(:red)?.landmark == :tower
+}
+
+test "a pose doesn't block a shot that the rival couldn't have had anyway" {
+  // Hugo has to hold still, so he couldn't go to d1 for the Fountain.
+  expect listing(:sunset, "Otto c2, Hugo f3", "Rosa d1") == (:pose, none)
+
+  // Pip could go to f3 for the Fountain, but the Red Hats have it already.
+  expect listing(:sunset, "Otto a3, Vera g2, Pip e2, Mimi h4, Rosa d3", "Vera f3") == (:pose, none)
+
+  // Pip couldn't get from e4 to e2 for the Fountain while Mimi was on e3.
+  opening = "Pip d3, Vera g3, Otto c2, Mimi e3, Pip e4, Vera i5, Otto c4"
+  expect listing(:sunset, opening, "Mimi g3") == (:pose, none)
+}
+
+test "a pose doesn't block a walk that lines up two shots, by stepping into one" {
+  // From d1, Hugo would have both the Dome and the Fountain.
+  opening = "Pip b4, Vera g3, Otto b2, Hugo f3, Pip c3, Vera f4"
+  expect listing(:sunset, opening, "Otto d2") == (:pose, none)
 }

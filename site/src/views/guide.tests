@@ -19,6 +19,16 @@ test "a pose that doubles as a block leads the list, and does both" {
   expect tab.count(css(".tour.red .clear")) == 1 and tab.count(css(".tour.blue .spoiled")) == 1
 }
 
+test "a pose that takes the stone a rival needs is listed as a block too" {
+  tab = open_game(
+    "Otto b2, Mimi g3, Pip f4, Hugo f3, Rosa d3, Mimi g4, Pip e5, Vera f1",
+    plaza: :sunset,
+  )
+  expect tab.texts(css(".find")) == ["Rosa to e4 Obelisk, and a block"]
+  tab.hover(css(".find"))
+  expect status(tab).ends_with("Rosa to e4 lines up the Obelisk and heads off a shot of the Tower.")
+}
+
 test "a hint shows a move without making it, and goes when someone else is picked" {
   tab = open_game("")
   tab.click("Hint")
