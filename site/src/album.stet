@@ -38,6 +38,11 @@ pub fn Album.next_shot(self, scene: Scene, side: Side) -> Shot? {
     }
   }
 
+  claim match result {
+    some(shot) => rulebook.is_ready(self, scene, side, shot)
+    none => every shot: Shot { not rulebook.is_ready(self, scene, side, shot) }
+  }
+
   // Of two perfect shots, the taller landmark's is taken.
   claim every other: Shot {
     if other.side == side and scene.is_perfect(other) and not @has(other.landmark) {

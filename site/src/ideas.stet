@@ -1,6 +1,7 @@
 // The search for poses, blocks, and poses that double as blocks.
 import ./crowd { Person, Role, Side }
 import ./game { Game, Move, Walk, can_reach }
+import ./rulebook
 import ./shots { Shot }
 import ./stones { paving }
 
@@ -23,6 +24,9 @@ pub fn Idea.merit(self) -> Merit {
 
 // The shot that a side would have ready after a walk, if it's a walk that they could make.
 fn shot_after(game: Game, side: Side, walk: Walk) -> Shot? {
+  claim (result is not none) == rulebook.walk_works(game, side, walk)
+  claim if result is some(shot) { rulebook.lines_up(game, side, walk, shot) }
+
   walker = Person(side, walk.role)
   if game.tour(side).resting == walk.role or not can_reach(game.scene, walker, walk.to) {
     return none
@@ -35,7 +39,13 @@ fn shot_after(game: Game, side: Side, walk: Walk) -> Shot? {
 
 // A shot that the rival could have lined up with a walk in `game`, where that walk gets them
 // nothing in `next`.
-fn shot_headed_off(game: Game, next: Game, rival: Side) -> Shot? {
+fn shot_headed_off(game: Game, next: Game) -> Shot? {
+  claim match result {
+    some(shot) => rulebook.heads_off(game, next, shot)
+    none => every shot: Shot { not rulebook.heads_off(game, next, shot) }
+  }
+
+  rival = next.turn
   for role in Role.all {
     for to in paving {
       shot = shot_after(game, rival, Walk { role, to }) else continue
@@ -48,6 +58,11 @@ fn shot_headed_off(game: Game, next: Game, rival: Side) -> Shot? {
 
 // A shot that a side could line up with one more walk, if its rivals stayed where they are.
 fn shot_in_reach(game: Game, side: Side) -> Shot? {
+  claim match result {
+    some(shot) => any walk: Walk { rulebook.lines_up(game, side, walk, shot) }
+    none => every walk: Walk { not rulebook.walk_works(game, side, walk) }
+  }
+
   for role in Role.all {
     for to in paving {
       if shot_after(game, side, Walk { role, to }) is some(shot) { return shot }
@@ -60,10 +75,29 @@ fn shot_in_reach(game: Game, side: Side) -> Shot? {
 fn idea_of(game: Game, move: Move) -> Idea {
   proved require game.is_legal(move)
   spec rival = game.turn.rival()
+  spec later = game.after(move)
 
-  // A move that's offered as a block never lets the rival score.
-  claim if result.spoils is not none {
-    game.after(move).tour(rival).album == game.tour(rival).album
+  claim result.move == move and result.merit() == rulebook.merit(game, later)
+
+  // Each shot that it names is one that the move does line up, spoil, head off or prepare.
+  claim if result.lines_up is some(shot) {
+    rulebook.is_ready(game.tour(game.turn).album, later.scene, game.turn, shot)
+  }
+
+  claim if result.spoils is some(shot) {
+    rulebook.is_ready(game.tour(rival).album, game.scene, rival, shot)
+  }
+
+  claim if result.heads_off is some(shot) { rulebook.heads_off(game, later, shot) }
+  claim match result.prepares {
+    some(shot) => not later.is_over()
+      and any walk: Walk { rulebook.lines_up(later, game.turn, walk, shot) }
+    none => later.is_over() or every walk: Walk { not rulebook.walk_works(later, game.turn, walk) }
+  }
+
+  // A move that's offered as a block or a double never lets the rival score.
+  claim if result.spoils is not none or result.merit() is :double | :block {
+    later.tour(rival).album == game.tour(rival).album
   }
 
   next = game.after(move)
@@ -75,15 +109,36 @@ fn idea_of(game: Game, move: Move) -> Idea {
     prepares: if next.is_over() { none } else { shot_in_reach(next, game.turn) },
     // Stepping into one of two ready shots stops nothing, since the rival takes the other.
     spoils: if is_safe { game.ready_shot(game.turn.rival()) } else { none },
-    heads_off: if is_safe and lines_up is not none {
-      shot_headed_off(game, next, next.turn)
-    } else {
-      none
-    },
+    heads_off: if is_safe and lines_up is not none { shot_headed_off(game, next) } else { none },
   }
 }
 
 // What each legal move would do, with the doubles first.
 pub fn ideas_in(game: Game) -> List<Idea> {
+  // Every legal move is there, and no other, and each is listed as what the rulebook says it is.
+  claim every move: Move {
+    if game.is_legal(move) {
+      any idea in result { idea.move == move }
+    }
+  }
+
+  claim every idea in result {
+    game.is_legal(idea.move) and idea.merit() == rulebook.merit(game, game.after(idea.move))
+  }
+
+  claim every later in 0..result.size {
+    every earlier in 0..later {
+      if result[later].merit() == :double { result[earlier].merit() == :double }
+    }
+  }
+
   game.moves().map(move => idea_of(game, move)).sorted_by(idea => Int(idea.merit()))
+}
+
+// The ideas that the page lists, in the same order.
+pub fn finds_among(ideas: [Idea]) -> List<Idea> {
+  claim result
+    == ideas.filter(idea => idea.merit() is :double | :block | :pose or idea.move == :wait)
+
+  ideas.filter(idea => idea.merit() != :stroll or idea.move == :wait)
 }

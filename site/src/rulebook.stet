@@ -1,8 +1,11 @@
 // The rules as README.md gives them, for claims to judge the code by. Nothing here is ever run.
 //
-// It repeats the heights, the layouts and who stands where, and calls none of the game's code, so
-// that a slip there can't change a claim too. Don't merge the two.
-import ./crowd { Person, Pose, Role, Side }
+// It repeats the heights, the layouts and who stands where, and calls none of the game's code but
+// Game.tour, so that a slip there can't change a claim too. Don't merge the two.
+import ./album { Album }
+import ./crowd { Crowd, Group, Person, Pose, Side }
+import ./game { Game, Walk }
+import ./ideas { Merit }
 import ./plazas { Landmark, Plaza }
 import ./shots { Scene, Shot }
 import ./stones { Sight, Stone }
@@ -117,4 +120,80 @@ pub spec fn can_reach(scene: Scene, walker: Person, to: Stone) -> Bool {
       and to.x - middle.x == middle.x - from.x
       and to.y - middle.y == middle.y - from.y
   }
+}
+
+pub spec fn is_ready(album: Album, scene: Scene, side: Side, shot: Shot) -> Bool {
+  shot.side == side
+    and is_perfect(scene, shot)
+    and every photo in album.photos { photo.shot.landmark != shot.landmark }
+}
+
+pub spec fn has_a_shot(album: Album, scene: Scene, side: Side) -> Bool {
+  opaque
+
+  any shot: Shot { is_ready(album, scene, side, shot) }
+}
+
+spec fn group_after(group: Group, walk: Walk) -> Group {
+  match walk.role {
+    :photographer => Group { ..group, photographer: walk.to }
+    :child => Group { ..group, child: walk.to }
+    :adult => Group { ..group, adult: walk.to }
+  }
+}
+
+pub spec fn scene_after(scene: Scene, side: Side, walk: Walk) -> Scene {
+  match side {
+    :red => Scene {
+      ..scene,
+      crowd: Crowd { ..scene.crowd, red: group_after(scene.crowd.red, walk) },
+    }
+    :blue => Scene {
+      ..scene,
+      crowd: Crowd { ..scene.crowd, blue: group_after(scene.crowd.blue, walk) },
+    }
+  }
+}
+
+// Whether a side could make a walk if it were their turn, and would then have this shot ready.
+pub spec fn lines_up(game: Game, side: Side, walk: Walk, shot: Shot) -> Bool {
+  opaque
+
+  game.tour(side).resting != walk.role
+    and can_reach(game.scene, Person { side, role: walk.role }, walk.to)
+    and is_ready(game.tour(side).album, scene_after(game.scene, side, walk), side, shot)
+}
+
+pub spec fn walk_works(game: Game, side: Side, walk: Walk) -> Bool {
+  opaque
+
+  any shot: Shot { lines_up(game, side, walk, shot) }
+}
+
+// Whether the move from `game` to `next` ruins a walk by which the rival could have had this shot.
+pub spec fn heads_off(game: Game, next: Game, shot: Shot) -> Bool {
+  opaque
+
+  any walk: Walk {
+    lines_up(game, next.turn, walk, shot) and not walk_works(next, next.turn, walk)
+  }
+}
+
+// What the move from `game` to `next` is listed as.
+pub spec fn merit(game: Game, next: Game) -> Merit {
+  opaque
+
+  (mover, rival) = (game.turn, next.turn)
+  rival_album = game.tour(rival).album
+  rival_scores = has_a_shot(rival_album, next.scene, rival)
+  rival_wins = rival_scores and rival_album.photos.size == 2
+  is_pose = has_a_shot(game.tour(mover).album, next.scene, mover) and not rival_wins
+  is_block = has_a_shot(rival_album, game.scene, rival) and not rival_scores
+  ruins_a_walk = not rival_scores and any shot: Shot { heads_off(game, next, shot) }
+
+  if is_pose {
+    return if is_block or ruins_a_walk { :double } else { :pose }
+  }
+
+  if is_block { :block } else { :stroll }
 }

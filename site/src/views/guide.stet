@@ -1,13 +1,13 @@
 // What's happening, and the poses and blocks that the page has found.
 import icons { Icon }
 import ../crowd { Person }
-import ../ideas { Idea }
+import ../ideas { Idea, finds_among }
 import ../play
 import ../words
 import ./finale { open_album }
 import ./mark { Mark }
 
-live finds = play.ideas.filter(idea => idea.merit() != :stroll or idea.move == :wait)
+live finds = finds_among(play.ideas)
 
 live detail = if play.tried_idea is some(idea) {
   prompt = if play.held == idea.move and idea.move != :wait {
