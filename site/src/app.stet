@@ -1,6 +1,8 @@
 import icons { Icon }
 import widgets/shortcuts { Command }
 import ./crowd { Role }
+import ./opponent
+import ./outing { Outing }
 import ./play
 import ./sounds
 import ./views/board { Board }
@@ -10,6 +12,9 @@ import ./views/help { Help }
 import ./views/new_game { NewGame }
 import ./views/reference { Heights, Legend }
 import ./views/tour_panel { TourPanel }
+
+// The computer's moves all come from the one function that looks up the chosen skill.
+claim never uses opponent.choose_move except [Outing.computers_move, play.show_hint]
 
 type Action = pick(Role) | put_down | hint | undo
 

@@ -135,6 +135,17 @@ test "a new game starts only when its form is sent" {
   expect tab.texts(css(".tour header small")) == ["you", "keen"]
 }
 
+test "each rival on the form starts a game against that rival" {
+  tab = open_game("")
+  for title in ["Dawdling", "Keen", "Ruthless", "A friend"] {
+    tab.click("New game")
+    tab.click(title)
+    tab.click("Start")
+    expect tab.texts(css(".tour.blue header small")).join("")
+      == if title == "A friend" { "" } else { title.lower_ascii() }
+  }
+}
+
 test "the keys pick, move and undo, but not someone who's holding still" {
   tab = open_game("Otto c3, Mimi d4")
   tab.press("3")

@@ -1,7 +1,7 @@
 // A game as it's saved: where it's played, against whom, and the moves so far.
 import json { Json }
 import ./game { Game, Move }
-import ./opponent { Skill }
+import ./opponent { Skill, choose_move }
 import ./plazas { Plaza }
 
 // Who moves the Blue Caps.
@@ -17,6 +17,10 @@ pub Outing is Json
 pub fn Outing.new(plaza: Plaza, rival: Rival) -> Outing { Outing { plaza, rival, moves: [] } }
 
 fn replay(plaza: Plaza, moves: [Move]) -> Game? {
+  claim if result is some(game) {
+    game.scene.plaza == plaza and (game.turn == :blue) == (moves.size % 2 == 1)
+  }
+
   var game = Game(plaza)
   for move in moves { game = try game.try_move(move) }
   game
@@ -26,7 +30,23 @@ pub fn Outing.game(self) -> Game {
   replay(@plaza, @moves) else panic("an outing's moves are legal")
 }
 
-pub fn Outing.is_computers_turn(self) -> Bool { @rival != :friend and @moves.size % 2 == 1 }
+pub fn Outing.is_computers_turn(self) -> Bool {
+  claim result == (@rival is :computer(_) and @game().turn == :blue)
+
+  @rival != :friend and @moves.size % 2 == 1
+}
+
+// Returns none if it's a person's turn, or the game is over.
+pub fn Outing.computers_move(self, seed: Int) -> Move? {
+  // The computer moves only the Blue Caps, and plays them at the skill that was chosen.
+  claim match @rival {
+    :computer(skill) if @game().turn == :blue => result == choose_move(@game(), skill, seed)
+    else => result is none
+  }
+
+  :computer(skill) = @rival else return none
+  if @is_computers_turn() { choose_move(@game(), skill, seed) } else { none }
+}
 
 // Returns none if the move isn't legal.
 pub fn Outing.with_move(self, move: Move) -> Outing? {

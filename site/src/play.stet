@@ -91,9 +91,7 @@ task answer {
   run while @outing.is_computers_turn()
   restart on @outing
 
-  :computer(skill) = @outing.rival else return
-
   // It lingers over a new photograph, so that there's time to see it.
   await sleep(if @game.new_photo() is none { 1100ms } else { 2200ms })
-  make(choose_move(@game, skill, Random.below(1_000_000)) else return)
+  make(@outing.computers_move(Random.below(1_000_000)) else return)
 }

@@ -1,0 +1,62 @@
+import test_tabs { css, wait }
+import ./driving { open_game, stands, status, walk }
+import ./opponent { Skill }
+
+with test_tabs
+
+// The Red Hats have two photographs. Rosa to c2 would line up the Dome, and only one of the Blue
+// Caps' 22 replies spoils that.
+const before_the_threat = "Pip c3, Mimi e1, Rosa a2, Vera g3, Pip d3, Hugo g2, Otto a3, Vera f4"
+
+test "the computer plays at the skill that was chosen" {
+  set_time_limit(120s)
+
+  // This position was picked because no two skills chose the same reply, over hundreds of seeds.
+  (skill, replies) =
+    each((Skill.dawdling, "Mimi e4"), (:keen, "Mimi h2 or Hugo f1"), (:ruthless, "Mimi g3"))
+
+  tab = open_game("Pip d3, Mimi g2, Otto b2, Vera e3", rival: :computer(skill), plaza: :sunset)
+  walk(tab, "Rosa", "c2")
+  wait(3s)
+  expect replies.split_text(" or ").any(reply => stands(tab, reply))
+}
+
+test "at every skill, the computer makes the one move that spoils a winning photograph" {
+  set_time_limit(120s)
+  tab = open_game(before_the_threat, rival: :computer(each(Skill.all)))
+  walk(tab, "Rosa", "c2")
+  expect tab.is_visible("Pip is lined up with the Dome. Hold it!")
+  wait(3s)
+  expect stands(tab, "Hugo e4") and tab.is_visible("Hugo is in the way of the Dome!")
+  expect tab.texts(css(".tour.red .score")) == ["2 of 3"]
+}
+
+test "that photograph wins if it's left alone, and the hint is to spoil it" {
+  tab = open_game("{before_the_threat}, Rosa c2")
+  tab.click("Hint")
+  expect tab.name_of(css(".destination.tried")) == "Hugo to e4"
+  walk(tab, "Mimi", "f1")
+  expect status(tab).starts_with("The Red Hats get the album!")
+}
+
+test "the computer stops once it has won, and Undo takes back just the losing move" {
+  tab = open_game(
+    "Pip d3, Mimi g3, Otto b2, Hugo f3, Rosa c2, Vera e3, Pip d1, Mimi g2, Rosa d3, Vera g5",
+    rival: :computer(:dawdling),
+    plaza: :sunset,
+  )
+  walk(tab, "Pip", "c2")
+  wait(3s)
+  expect tab.texts(css("dialog h2, dialog p"))
+    == ["The Blue Caps get the album!", "Golden Hour, in 5 moves."]
+  tab.click("Close")
+  tab.click("Undo")
+  expect stands(tab, "Rosa d3, Pip d1, Otto b2, Hugo f3, Mimi g2, Vera g5")
+  expect tab.texts(css(".tour.blue .score")) == ["2 of 3"]
+}
+
+test "the computer never moves for a friend" {
+  tab = open_game("Otto c3")
+  wait(3s)
+  expect stands(tab, "Hugo h1, Mimi f2, Vera g1") and tab.is_enabled("Hugo")
+}
