@@ -16,13 +16,26 @@ pub Outing is Json
 
 pub fn Outing.new(plaza: Plaza, rival: Rival) -> Outing { Outing { plaza, rival, moves: [] } }
 
+spec fn game_after(plaza: Plaza, moves: [Move]) -> Game? {
+  last = moves.last() else return Game(plaza)
+  (try game_after(plaza, moves[..moves.size - 1])).try_move(last)
+}
+
 fn replay(plaza: Plaza, moves: [Move]) -> Game? {
+  claim result == game_after(plaza, moves)
   claim if result is some(game) {
     game.scene.plaza == plaza and (game.turn == :blue) == (moves.size % 2 == 1)
   }
 
   var game = Game(plaza)
-  for move in moves { game = try game.try_move(move) }
+  spec var done = 0
+  for move in moves {
+    invariant game_after(plaza, moves[..done]) == game
+
+    game = try game.try_move(move)
+    spec done += 1
+  }
+
   game
 }
 
@@ -50,6 +63,14 @@ pub fn Outing.computers_move(self, seed: Int) -> Move? {
 
 // Returns none if the move isn't legal.
 pub fn Outing.with_move(self, move: Move) -> Outing? {
+  claim (result is not none) == @game().is_legal(move)
+  claim if result is some(next) {
+    next.plaza == @plaza and next.rival == @rival and next.moves == @moves + [move]
+  }
+
+  // Playing a save again from the start gives the game that was on the board.
+  claim if result is some(next) { @game().try_move(move) == next.game() }
+
   moves = @moves + [move]
   _ = try replay(@plaza, moves)
   Outing { ..self, moves }
@@ -57,6 +78,16 @@ pub fn Outing.with_move(self, move: Move) -> Outing? {
 
 // Takes back a person's last move, along with the computer's answer to it.
 pub fn Outing.undone(self) -> Outing {
+  claim result.plaza == @plaza and result.rival == @rival
+
+  // It goes back to the latest earlier turn that was a person's.
+  claim result.moves.size <= @moves.size and result.moves == @moves[..result.moves.size]
+  claim @moves.is_empty() or result.moves.size < @moves.size
+  claim not result.is_computers_turn()
+  claim every skipped in result.moves.size + 1..@moves.size {
+    @rival is :computer(_) and skipped % 2 == 1
+  }
+
   count = if @rival == :friend or @is_computers_turn() { 1 } else { 2 }
   Outing { ..self, moves: @moves[..max(0, @moves.size - count)] }
 }
