@@ -195,6 +195,7 @@ pub fn Game.after(self, move: Move) -> Game {
 
 // The same, for a move that comes from outside and may not be legal.
 pub fn Game.try_move(self, move: Move) -> Game? {
+  claim never panics
   claim (result is not none) == @is_legal(move)
   claim if @is_legal(move) { result == @after(move) }
 

@@ -115,6 +115,8 @@ fn idea_of(game: Game, move: Move) -> Idea {
 
 // What each legal move would do, with the doubles first.
 pub fn ideas_in(game: Game) -> List<Idea> {
+  claim never panics
+
   // Every legal move is there, and no other, and each is listed as what the rulebook says it is.
   claim every move: Move {
     if game.is_legal(move) {

@@ -74,13 +74,16 @@ pub spec fn sight(scene: Scene, shot: Shot) -> Sight {
   }
 }
 
-// The poser is exactly hand / height of the way from the camera to the landmark.
-pub spec fn has_exact_ratio(scene: Scene, shot: Shot) -> Bool {
+// The poser is exactly part / whole of the way from the camera to the landmark.
+pub spec fn poses_at(scene: Scene, shot: Shot, part: Int, whole: Int) -> Bool {
   Sight { camera, target } = sight(scene, shot)
   stone = place(scene, poser(shot))
-  (part, whole) = (hand(shot.pose), height(shot.landmark))
   stone.x * whole == camera.x * (whole - part) + target.x * part
     and stone.y * whole == camera.y * (whole - part) + target.y * part
+}
+
+pub spec fn has_exact_ratio(scene: Scene, shot: Shot) -> Bool {
+  poses_at(scene, shot, hand(shot.pose), height(shot.landmark))
 }
 
 pub spec fn is_in_the_way(scene: Scene, shot: Shot, person: Person) -> Bool {
