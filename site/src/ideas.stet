@@ -22,6 +22,8 @@ pub fn Idea.merit(self) -> Merit {
   }
 }
 
+proof fn is_searched(walk: Walk) { claim Role.all.has(walk.role) and paving.has(walk.to) }
+
 // The shot that a side would have ready after a walk, if it's a walk that they could make.
 fn shot_after(game: Game, side: Side, walk: Walk) -> Shot? {
   claim (result is not none) == rulebook.walk_works(game, side, walk)
@@ -34,6 +36,9 @@ fn shot_after(game: Game, side: Side, walk: Walk) -> Shot? {
 
   var later = copy game.scene
   later.crowd.place(walker, walk.to)
+
+  // The rulebook moves the walker in its own way.
+  prove later == rulebook.scene_after(game.scene, side, walk)
   game.tour(side).album.next_shot(later, side)
 }
 
@@ -53,6 +58,13 @@ fn shot_headed_off(game: Game, next: Game) -> Shot? {
     }
   }
 
+  // Every walk has been tried.
+  prove every walk: Walk {
+    if rulebook.walk_works(game, rival, walk) { rulebook.walk_works(next, rival, walk) }
+  } by {
+    is_searched(walk)
+  }
+
   none
 }
 
@@ -68,6 +80,9 @@ fn shot_in_reach(game: Game, side: Side) -> Shot? {
       if shot_after(game, side, Walk { role, to }) is some(shot) { return shot }
     }
   }
+
+  // Every walk has been tried.
+  prove every walk: Walk { not rulebook.walk_works(game, side, walk) } by { is_searched(walk) }
 
   none
 }
