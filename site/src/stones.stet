@@ -90,7 +90,6 @@ pub proof fn crosses_just_the_stones_under_it(sight: Sight, stone: Stone) {
 
   spec (dx, dy) = (sight.target.x - sight.camera.x, sight.target.y - sight.camera.y)
   spec (x, y) = (stone.x - sight.camera.x, stone.y - sight.camera.y)
-  unfold sight.passes_over(stone)
   if sight.crosses(stone) { lands_on_every_stone_it_crosses(sight, stone) }
   prove every part: Int {
     every whole: Int {
