@@ -8,17 +8,24 @@ with test_tabs
 // Caps' 22 replies spoils that.
 const before_the_threat = "Pip c3, Mimi e1, Rosa a2, Vera g3, Pip d3, Hugo g2, Otto a3, Vera f4"
 
+// After these and Rosa to c2 in Golden Hour, no two skills chose the same reply in 200 seeds.
+const before_skills_differ = "Pip d3, Mimi g2, Otto b2, Vera e3"
+
 test "the computer plays at the skill that was chosen" {
   set_time_limit(120s)
-
-  // This position was picked because no two skills chose the same reply, over hundreds of seeds.
   (skill, replies) =
     each((Skill.dawdling, "Mimi e4"), (:keen, "Mimi h2 or Hugo f1"), (:ruthless, "Mimi g3"))
 
-  tab = open_game("Pip d3, Mimi g2, Otto b2, Vera e3", rival: :computer(skill), plaza: :sunset)
+  tab = open_game(before_skills_differ, rival: :computer(skill), plaza: :sunset)
   walk(tab, "Rosa", "c2")
   wait(3s)
   expect replies.split_text(" or ").any(reply => stands(tab, reply))
+}
+
+test "a hint is the top skill's move" {
+  tab = open_game("{before_skills_differ}, Rosa c2", plaza: :sunset)
+  tab.click("Hint")
+  expect tab.name_of(css(".destination.tried")) == "Mimi to g3"
 }
 
 test "at every skill, the computer makes the one move that spoils a winning photograph" {
