@@ -33,28 +33,36 @@ A side has a shot *ready* if it's lined up and clear, and their album lacks that
 
 ## What's proved
 
-- Every photograph has the exact ratio, and nobody but the poser on any stone that the line passes over between camera and landmark (`Photo` in shots.stet, and stones.stet).
-- After each move, the rival gets one photograph if it has a clear shot of a new landmark, with everyone where they then stand. Otherwise neither album changes (`Game.after`).
-- No album has a landmark twice. A side has won exactly when it has three, and both can't win.
-- A move shifts only the walker, and nobody shares a stone. The list of moves has every legal move and no other, and is empty only when the game is won.
-- At every skill, the move that the computer chooses is legal, and if any legal move stops the other side from winning on the spot, so does that one (`choose_move`).
-- The verdict behind a viewfinder's caption is "perfect" exactly when the shot is lined up and clear. A move that's found to spoil a ready shot never lets the rival score that turn.
+The claims judge the code by rulebook.stet, which states the rules again with its own heights, layouts, cameras and posers. So a change to one of those has to be made in both places.
 
-These say nothing about a call that panics.
+- A shot counts exactly when it has the exact ratio, whichever way it faces, and the line passes over no other person's or landmark's stone (`Scene.is_perfect`). No photograph can exist with a wrong ratio, or through another person.
+- After each move, the rival gets one photograph if it has a shot ready, with everyone where they then stand, and it's of the tallest such landmark. Otherwise neither album changes (`Game.after`, `Album.next_shot`).
+- No album has a landmark twice. A side has won exactly when it has three, and both can't win.
+- The list of moves has every walk of one or two stones through nothing, by anyone who isn't holding still, and no other. It has a wait just when there's no walk, and is empty just when the game is won. A move shifts only the walker, who holds still for exactly one turn, and nobody shares a stone.
+- At every skill, the move that the computer chooses is legal, and if any legal move stops the other side from winning on the spot, so does that one (`choose_move`). It chooses only for the Blue Caps, at the skill that's saved with the game (`Outing.computers_move`).
+- The search finds every pose, block and double, as they're defined above, calls no other move one, and puts the doubles first (`ideas_in`, `finds_among`). Each shot that it names is one that the move does line up, spoil, head off or put one walk away. A block or a double never lets the rival score that turn.
+- Unless a viewfinder is showing a new photograph, its verdict is "perfect" exactly when that side has a shot ready. Whoever or whatever it blames is in the way, a hand that it calls too high or too low is so, and any distances that it gives are in the exact ratio (framing.stet).
+- A saved game takes a move exactly when it's legal, and then replays to the position after that move. Undo goes back to the latest earlier turn that was a person's (outing.stet).
+
+`Game.try_move` and the search for poses and blocks are proved never to panic. The other claims, including those about the computer's move, say nothing about a call that panics or never ends.
+
+## What's checked at run time
+
+A save is replayed whenever it's read. If one of its moves isn't legal, the page starts a new game.
 
 ## What's only tested
 
-- How far people walk, and that they hold still.
-- That a shot is judged from its own camera, poser and landmark, and their heights. The claims share that lookup with the code.
-- That a stone which the line misses never counts as being in the way.
-- Finding the poses, the blocks and the doubles, choosing where a camera points, and how well the computer plays.
-- Saving, undo and two tabs at once.
-- All that the page draws and says, and that it makes the move that was chosen. Tests read back its words and some pixels, and check that from every scoring spot the hand is projected onto the landmark's top.
+- That the page hands the game on the board to those functions, and makes the move that was chosen. Page tests tell the three skills apart by their replies, and have each find the one move that spoils a winning photograph. The compiler checks that the page reaches `choose_move` only through `Outing.computers_move` or for a hint.
+- Where the groups start, and the names of stones and people.
+- Where a camera points when no shot is ready, and that it gives the distances whenever the poser is on the line.
+- How well the computer plays, and what a hint suggests.
+- Keeping the save in the browser, and two tabs at once.
+- All that the page draws and says, including the list of poses and blocks. Tests read back its words and some pixels, and check that from every scoring spot the hand is projected onto the landmark's top.
 
-No test listens to the sounds, or looks at the postcard's picture.
+No test listens to the sounds, or looks at the icons or the postcard's picture.
 
 ## The code
 
-It's in site/src. The rules have no vars or views, and build up in this order: stones, plazas, crowd, shots, album, game. On those stand ideas (the search for poses and blocks), lookahead and opponent, framing, outing (the saved game) and words. play.stet has the state, art/ paints the canvases, and views/ has the markup.
+It's in site/src. The rules have no vars or views, and build up in this order: stones, plazas, crowd, shots, album, game. On those stand ideas (the search for poses and blocks), lookahead and opponent, framing, outing (the saved game) and words. Only claims use rulebook.stet. play.stet has the state, art/ paints the canvases, and views/ has the markup.
 
 It uses Stet's look, icons, dialog and shortcuts. It leaves out extra/undo, since the saved list of moves is already a history that outlasts a reload. It leaves out toasts and tooltips, since news and previews go in the guide, where they cover no stones and work with a finger.
