@@ -40,7 +40,7 @@ The claims judge the code by rulebook.stet, which states the rules again with it
 - No album has a landmark twice. A side has won exactly when it has three, and both can't win.
 - The list of moves has every walk of one or two stones through nothing, by anyone who isn't holding still, and no other. It has a wait just when there's no walk, and is empty just when the game is won. A move shifts only the walker, who holds still for exactly one turn, and nobody shares a stone.
 - At every skill, the move that the computer chooses is legal, and if any legal move stops the other side from winning on the spot, so does that one (`choose_move`). It chooses only for the Blue Caps, at the skill that's saved with the game (`Outing.computers_move`).
-- The search finds every pose, block and double, as they're defined above, calls no other move one, and puts the doubles first (`ideas_in`, `finds_among`). Each shot that it names is one that the move does line up, spoil, head off or put one walk away. A block or a double never lets the rival score that turn.
+- The search finds every pose, block and double, as they're defined above, calls no other move one, and puts the doubles first (`ideas_in`, `finds_among`). Each shot that it names is one that the move does line up, spoil, head off or put one walk away, and a block or a double never lets the rival score that turn (`idea_of`).
 - Unless a viewfinder is showing a new photograph, its verdict is "perfect" exactly when that side has a shot ready. Whoever or whatever it blames is in the way, a hand that it calls too high or too low is so, and any distances that it gives are in the exact ratio (framing.stet).
 - A saved game takes a move exactly when it's legal, and then replays to the position after that move. Undo goes back to the latest earlier turn that was a person's (outing.stet).
 
