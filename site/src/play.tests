@@ -46,6 +46,16 @@ test "that photograph wins if it's left alone, and the hint is to spoil it" {
   expect status(tab).starts_with("The Red Hats get the album!")
 }
 
+test "Enter after a hint goes to the hint's stone, and not to the one that was tried before" {
+  tab = open_game("{before_the_threat}, Rosa c2")
+  tab.press("1")
+  tab.focus("Hugo to g4")
+  tab.press("h")
+  expect status(tab).ends_with("Hugo to e4 spoils their Dome. Press that stone to go.")
+  tab.press("enter")
+  expect stands(tab, "Hugo e4")
+}
+
 test "the computer stops once it has won, and Undo takes back just the losing move" {
   tab = open_game(
     "Pip d3, Mimi g3, Otto b2, Hugo f3, Rosa c2, Vera e3, Pip d1, Mimi g2, Rosa d3, Vera g5",
