@@ -159,6 +159,24 @@ test "the keys pick, move and undo, but not someone who's holding still" {
   expect stands(tab, "Rosa b1")
 }
 
+test "whichever key is pressed, Enter would make no move but the one in the preview" {
+  set_time_limit(120s)
+  tab = open_game("Otto c3")
+  for focused in [css(".destination:nth-child(2 of .destination)"), css(".find:last-child")] {
+    for key in commands.map(command => Text(command.keys)) + ["tab", "shift+tab"] {
+      for picked in ["1", "2", "3"] {
+        tab.press(picked)
+        tab.focus(focused)
+        tab.press(key)
+        is_previewing = tab.count(css(".tried")) > 0
+        is_on_another_move = tab.count(css(":is(.destination, .find):focus:not(.tried)")) > 0
+        expect not (is_previewing and is_on_another_move)
+        if tab.is_disabled("Undo") { walk(tab, "Otto", "c3") }
+      }
+    }
+  }
+}
+
 test "the keys leave the game alone while the rules are open" {
   tab = open_game("Otto c3")
   tab.click("Rules")
