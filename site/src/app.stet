@@ -38,7 +38,10 @@ fn run(chosen: Action) {
       Window.focus("member-{role.name}")
     }
     :put_down => play.put_down()
-    :hint => play.show_hint()
+    :hint => {
+      play.show_hint()
+      if play.held is some(:walk(walk)) { Window.focus("destination-{walk.to.name()}") }
+    }
     :undo => play.undo()
   }
 }

@@ -75,6 +75,7 @@ view Member(role: Role) {
     if idea.move is :walk(walk) and walk.role == role {
       <StoneButton
         stone={walk.to}
+        id="destination-{walk.to.name()}"
         class="destination"
         class.tried={play.tried == idea.move}
         aria-label={words.name_move(person.side, idea.move)}
