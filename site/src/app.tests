@@ -177,6 +177,14 @@ test "whichever key is pressed, Enter would make no move but the one in the prev
   }
 }
 
+test "holding U down takes back one move" {
+  tab = open_game("Otto c3, Mimi d4, Rosa b3")
+  tab.key_down("u")
+  for _ in 0..3 { tab.key_repeat("u") }
+  tab.key_up("u")
+  expect stands(tab, "Rosa b1, Pip d2, Otto c3, Hugo h1, Mimi d4")
+}
+
 test "the keys leave the game alone while the rules are open" {
   tab = open_game("Otto c3")
   tab.click("Rules")
