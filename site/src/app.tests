@@ -1,5 +1,5 @@
 import test_tabs { BrowserTab, css, open_blank_tab, open_tab, wait }
-import ./driving { board_canvas, color_in, open_game, stands, status, walk }
+import ./driving { board_canvas, color_in, nearly_won, open_game, stands, status, walk }
 
 with test_tabs
 
@@ -183,6 +183,20 @@ test "holding U down takes back one move" {
   for _ in 0..3 { tab.key_repeat("u") }
   tab.key_up("u")
   expect stands(tab, "Rosa b1, Pip d2, Otto c3, Hugo h1, Mimi d4")
+}
+
+test "a key that's held down does no more than its first press did" {
+  set_time_limit(120s)
+  tab = open_game(nearly_won)
+  shortcut_presses = commands.map(command => ("Undo", Text(command.keys)))
+  for (focused, key) in shortcut_presses + [("Undo", "enter"), ("New game", "enter")] {
+    tab.focus(focused)
+    tab.key_down(key)
+    after_one_press = (tab.stored(:local, "outing"), tab.screen())
+    for _ in 0..2 { tab.key_repeat(key) }
+    tab.key_up(key)
+    expect (tab.stored(:local, "outing"), tab.screen()) == after_one_press
+  }
 }
 
 test "the keys leave the game alone while the rules are open" {
