@@ -31,6 +31,13 @@ var listener = shortcuts.Listener()
 var is_choosing_game = false
 var is_reading_rules = false
 
+fn hear_key(event: KeyEvent) {
+  chosen = @listener.press(event, commands) else return
+
+  // A key that's held down acts once, since a move that's taken back can't be had again.
+  if not event.repeat { run(chosen) }
+}
+
 fn run(chosen: Action) {
   match chosen {
     :pick(role) => {
@@ -47,7 +54,7 @@ fn run(chosen: Action) {
 }
 
 view Page() {
-  <main class="light" on.keydown={if @listener.press(event, commands) is some(id) { run(id) }}>
+  <main class="light" on.keydown={hear_key(event)}>
     <Masthead/>
     <Board key={play.outing.plaza}/>
     <Guide/>
