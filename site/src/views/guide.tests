@@ -29,6 +29,15 @@ test "a pose that takes the stone a rival needs is listed as a block too" {
   expect status(tab).ends_with("Rosa to e4 lines up the Obelisk and heads off a shot of the Tower.")
 }
 
+test "on a small laptop, the one block that saves the game stays under the pointer" {
+  tab = open_game("Pip c3, Mimi e1, Rosa a2, Vera g3, Pip d3, Hugo g2, Otto a3, Vera f4, Rosa c2")
+  tab.resize(1366, 625)
+  tab.point_at(css(".find"), 40.0, 28.0)
+  tab.pointer_down()
+  tab.pointer_up()
+  expect stands(tab, "Hugo e4")
+}
+
 test "a hint shows a move without making it, and goes when someone else is picked" {
   tab = open_game("")
   tab.click("Hint")
