@@ -1,4 +1,4 @@
-import test_tabs { css }
+import test_tabs { BrowserTab, css }
 import ../driving { nearly_won, open_game, stands, status }
 
 with test_tabs
@@ -36,6 +36,34 @@ test "on a small laptop, the one block that saves the game stays under the point
   tab.pointer_down()
   tab.pointer_up()
   expect stands(tab, "Hugo e4")
+}
+
+// How far the finds are below the board, in short windows, where the board is at its narrowest.
+fn drops_to_finds(tab: BrowserTab) -> List<Int> {
+  var drops = List<Int>()
+  for width in [320, 350, 380, 440, 520, 1040] {
+    tab.resize(width, 600)
+    drop = tab.bounding_box(css(".finds")).y - tab.bounding_box(css(".board")).y
+    drops.push(drop.round().to_int() else panic("a box has a place"))
+  }
+
+  drops
+}
+
+test "at every width, the finds stay put between a short sentence and the longest" {
+  set_time_limit(120s)
+  tab = open_game("Otto b2, Mimi h2", plaza: :sunset)
+  at_rest = drops_to_finds(tab)
+  tab.click("Rosa")
+  tab.tap("Rosa to d1")
+  expect status(tab).ends_with(
+    "Rosa to d1 puts the Fountain one move away and lets them take the Fountain. Press that stone to go."
+  )
+  expect drops_to_finds(tab) == at_rest
+  tab.click("Pip")
+  tab.focus("Pip to d1")
+  expect status(tab).ends_with("Pip to d1 lets them take the Fountain.")
+  expect drops_to_finds(tab) == at_rest
 }
 
 test "a hint shows a move without making it, and goes when someone else is picked" {
