@@ -7,11 +7,16 @@ import ./plazas { Plaza }
 
 pub const board_canvas = ".board canvas"
 
-// Opens the page on a saved game, with moves such as "Otto c3, Vera g3".
-pub fn open_game(played: Str, rival: Rival = :friend, plaza: Plaza = :noon) -> BrowserTab {
+// What the browser keeps for a game, with moves such as "Otto c3, Vera g3".
+pub fn save_of(played: Str, rival: Rival, plaza: Plaza = :noon) -> Text {
   moves = played.split(',').list().filter(text => not text.is_blank()).map(text => move_of(text))
+  json.encode(Outing { plaza, rival, moves })
+}
+
+// Opens the page on such a game.
+pub fn open_game(played: Str, rival: Rival = :friend, plaza: Plaza = :noon) -> BrowserTab {
   tab = open_blank_tab()
-  tab.store(:local, "outing", json.encode(Outing { plaza, rival, moves }))
+  tab.store(:local, "outing", save_of(played, rival, plaza: plaza))
   tab.visit("/")
   tab.set_frame_rate(10)
   wait(200ms)

@@ -1,5 +1,5 @@
 import test_tabs { css, wait }
-import ./driving { open_game, stands, status, walk }
+import ./driving { open_game, save_of, stands, status, walk }
 import ./opponent { Skill }
 
 with test_tabs
@@ -76,4 +76,12 @@ test "the computer never moves for a friend" {
   tab = open_game("Otto c3")
   wait(3s)
   expect stands(tab, "Hugo h1, Mimi f2, Vera g1") and tab.is_enabled("Hugo")
+}
+
+test "the computer doesn't answer again, if another window has just saved its answer" {
+  tab = open_game("", rival: :computer(:dawdling))
+  walk(tab, "Otto", "c3")
+  tab.store(:local, "outing", save_of("Otto c3, Hugo h2", :computer(:dawdling)), is_heard: false)
+  wait(3s)
+  expect stands(tab, "Hugo h2, Mimi f2, Vera g1")
 }
