@@ -1,5 +1,5 @@
 import test_tabs { css, wait }
-import ./driving { open_game, save_of, stands, status, walk }
+import ./driving { nearly_won, open_game, save_of, stands, status, walk }
 import ./opponent { Skill }
 
 with test_tabs
@@ -84,4 +84,35 @@ test "the computer doesn't answer again, if another window has just saved its an
   tab.store(:local, "outing", save_of("Otto c3, Hugo h2", :computer(:dawdling)), is_heard: false)
   wait(3s)
   expect stands(tab, "Hugo h2, Mimi f2, Vera g1")
+}
+
+test "no move or undo replaces a save that this tab hasn't heard of" {
+  set_time_limit(120s)
+  tab = open_game("")
+
+  // The other tab has played on, taken a move back, chosen another move, or begun another game.
+  for elsewhere in [
+    save_of(nearly_won, :friend),
+    save_of("", :friend),
+    save_of("Pip e3", :friend),
+    save_of("Otto c3", :friend, plaza: :night),
+  ] {
+    for control in ["Undo", css(".find:first-child")] {
+      tab.store(:local, "outing", save_of("Otto c3", :friend))
+      wait(1s)
+      tab.store(:local, "outing", elsewhere, is_heard: false)
+      tab.click(control)
+      expect tab.stored(:local, "outing") == elsewhere
+    }
+  }
+}
+
+test "a saved game goes on when storage fills up, and is saved when there's room again" {
+  tab = open_game("Otto c3")
+  tab.set_storage_full(true)
+  walk(tab, "Mimi", "d4")
+  walk(tab, "Rosa", "b3")
+  tab.set_storage_full(false)
+  walk(tab, "Hugo", "h2")
+  expect tab.stored(:local, "outing") == save_of("Otto c3, Mimi d4, Rosa b3, Hugo h2", :friend)
 }
