@@ -69,8 +69,8 @@ pub fn show_hint() {
 
 fn make(move: Move) {
   next = @outing.with_move(move) else return
-  sounds.play(cue_for(@game, next.game()))
-  go_to(next)
+  cue = cue_for(@game, next.game())
+  if go_on_to(next) { sounds.play(cue) }
 }
 
 fn cue_for(earlier: Game, later: Game) -> Cue {
@@ -80,11 +80,23 @@ fn cue_for(earlier: Game, later: Game) -> Cue {
   if later.ready_shot(earlier.turn) is not none { :lined_up } else { :footsteps }
 }
 
-pub fn undo() { go_to(@outing.undone()) }
+pub fn undo() { _ = go_on_to(@outing.undone()) }
 
-pub fn go_to(next: Outing) {
+// Returns false if another tab has changed the game, and this one hadn't yet heard. That tab's game
+// is then kept, and shown.
+fn go_on_to(next: Outing) -> Bool {
+  shown = copy @outing
   put_down()
-  @saved.set(next)
+  @saved.change(newest => {
+    if newest != shown { return false }
+    newest = next
+    true
+  })
+}
+
+pub fn start(fresh: Outing) {
+  put_down()
+  @saved.set(fresh)
 }
 
 task answer {

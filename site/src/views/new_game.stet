@@ -26,7 +26,7 @@ pub view NewGame(on.close) {
   var rival = play.outing.rival
 
   fn start() {
-    play.go_to(Outing(@plaza, @rival))
+    play.start(Outing(@plaza, @rival))
     on.close()
   }
 
