@@ -25,6 +25,15 @@ test "undoing the last move takes back the win, and the album stays shut" {
   expect tab.count(css("dialog")) == 0 and status(tab).starts_with("Blue Caps to move.")
 }
 
+test "an album that's opened and closed at once stays closed" {
+  tab = open_game(nearly_won)
+  walk(tab, "Mimi", "h4")
+  tab.click("Open the album")
+  tab.click("Close")
+  wait(3s)
+  expect tab.count(css("dialog")) == 0
+}
+
 test "the album can be opened again, and saved as a picture" {
   tab = open_game("{nearly_won}, Mimi h4")
   wait(3s)
