@@ -34,6 +34,23 @@ test "an album that's opened and closed at once stays closed" {
   expect tab.count(css("dialog")) == 0
 }
 
+test "the album opens once for each win, however it's opened and closed" {
+  set_time_limit(120s)
+  tab = open_game(nearly_won)
+  for is_early in [true, false] {
+    for way_out in ["Close", "escape", "Play again"] {
+      walk(tab, "Mimi", "h4")
+      if is_early { tab.click("Open the album") } else { wait(3s) }
+      expect tab.is_visible("Save postcard")
+      if way_out == "escape" { tab.press(way_out) } else { tab.click(way_out) }
+      if way_out == "Play again" { tab.click("Cancel") }
+      wait(3s)
+      expect tab.count(css("dialog")) == 0
+      tab.click("Undo")
+    }
+  }
+}
+
 test "the album can be opened again, and saved as a picture" {
   tab = open_game("{nearly_won}, Mimi h4")
   wait(3s)
