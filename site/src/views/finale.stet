@@ -9,18 +9,20 @@ import ../play
 import ../words
 import ./tour_panel { Print }
 
-var is_open = false
+type Cover = unopened | open | closed
 
-pub fn open_album() { @is_open = true }
+var cover = Cover.unopened
 
-// The album waits until the last photograph has developed.
+pub fn open_album() { @cover = :open }
+
+// The album waits until the last photograph has developed, unless someone opens it first.
 task open_at_the_end {
   restart on play.game.is_over()
 
-  @is_open = false
+  @cover = :unopened
   if not play.game.is_over() { return }
   await sleep(2s)
-  @is_open = true
+  if @cover == :unopened { open_album() }
 }
 
 fn save_postcard(winner: Side) {
@@ -39,8 +41,8 @@ fn save_postcard(winner: Side) {
 pub view Finale(on.again) {
   winner = play.game.winner() else return
 
-  if not @is_open { return }
-  <dialog.Dialog class="roomy" aria-label="The album" on.close={@is_open = false}>
+  if @cover != :open { return }
+  <dialog.Dialog class="roomy" aria-label="The album" on.close={@cover = :closed}>
     <h2>{words.headline(play.game)}</h2>
     <p>"{play.outing.plaza.title}, in {play.outing.moves.size / 2} moves."</p>
     <div class="prints">
@@ -49,7 +51,7 @@ pub view Finale(on.again) {
       }
     </div>
     <footer>
-      <button class="ghost" on.click={@is_open = false}>"Close"</button>
+      <button class="ghost" on.click={@cover = :closed}>"Close"</button>
       <button on.click={await save_postcard(winner)}>
         <Icon name={icons.download}/>"Save postcard"
       </button>
@@ -58,7 +60,7 @@ pub view Finale(on.again) {
         autofocus
         on.click={
           on.again()
-          @is_open = false
+          @cover = :closed
         }
       >
         "Play again"
