@@ -46,7 +46,7 @@ pub view Help(children: view(), on.close) {
     <ol>
       <li>
         <b>"Move one person"</b>
-        " one or two stones, straight or diagonally. They hold still for your next turn."
+        " one or two stones, straight or diagonally, through nothing. They hold still for your next turn."
       </li>
       <li>
         <b>"Line up camera, hand and landmark,"</b>
@@ -54,7 +54,7 @@ pub view Help(children: view(), on.close) {
       </li>
       <li>
         <b>"Survive one move."</b>
-        " If anyone else is on a stone under the line, the shot is spoiled. If not, click!"
+        " If anyone else, or another landmark, is on a stone under the line, the shot is spoiled. If not, click!"
       </li>
       <li><b>"Three different landmarks"</b>" get the album."</li>
     </ol>
