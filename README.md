@@ -44,7 +44,7 @@ The claims judge the code by rulebook.stet, which states the rules again with it
 - Unless a viewfinder is showing a new photograph, its verdict is "perfect" exactly when that side has a shot ready. Whoever or whatever it blames is in the way, a hand that it calls too high or too low is so, and any distances that it gives are in the exact ratio (framing.stet).
 - A saved game takes a move exactly when it's legal, and then replays to the position after that move. Undo goes back to the latest earlier turn that was a person's (outing.stet).
 
-`Game.try_move` and the search for poses and blocks are proved never to panic. The other claims, including those about the computer's move, say nothing about a call that panics or never ends.
+`Game.try_move` and the search for poses and blocks are proved never to panic. `choose_move` is proved to end, and never to panic unless the stack runs out. The other claims say nothing about a call that panics or never ends.
 
 ## What's checked at run time
 

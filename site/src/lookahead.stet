@@ -47,7 +47,7 @@ table value_of_a_shot(turns_away: Int) -> Int {
 }
 
 // The spots for each landmark, in the order of Landmark.all.
-data Guidebook { spots: List<List<Spot>> }
+data Guidebook { spots: List<List<Spot>> } where spots.size == Landmark.all.size
 
 fn Guidebook.turns_from_shot(self, game: Game, side: Side, landmark: Landmark) -> Int {
   turns_to_get_clear = 2
@@ -74,6 +74,13 @@ fn Guidebook.prospects(self, game: Game, side: Side) -> Int {
 
 // How good the game is for the side that's to move, by alpha-beta search.
 fn Guidebook.value(self, game: Game, depth: Int, floor: Int, ceiling: Int) -> Int {
+  proved require 0 <= depth < win_value
+  proved require max(floor.abs(), ceiling.abs()) <= 2 * beyond_any_value
+
+  // No value strays far enough to overflow.
+  claim min(floor, -beyond_any_value) <= result <= max(max(floor, ceiling), beyond_any_value)
+  decreases depth
+
   // The winner is always the side that's to move, and a sooner win is better.
   if game.is_over() { return win_value + depth }
   if depth == 0 {
@@ -93,11 +100,15 @@ fn Guidebook.value(self, game: Game, depth: Int, floor: Int, ceiling: Int) -> In
 // less than `whim`, so that games differ.
 pub fn best_of(game: Game, choices: [Move], replies: Int, whim: Int, seed: Int) -> Move? {
   proved require every move in choices { game.is_legal(move) }
+  proved require 0 <= replies < win_value and 0 < whim < win_value
   claim if result is some(move) { choices.has(move) } else { choices.is_empty() }
 
   book = Guidebook { spots: Landmark.all.map(landmark => spots_for(game.scene.plaza, landmark)) }
   var dice = random.new(seed), best: Move? = none, best_value = -beyond_any_value
   for move in choices {
+    invariant best is not none or best_value == -beyond_any_value
+    invariant -beyond_any_value - whim <= best_value <= beyond_any_value + whim
+
     bonus = dice.below(whim)
     value = bonus - book.value(game.after(move), replies, -beyond_any_value, bonus - best_value)
     if best is none or value > best_value {

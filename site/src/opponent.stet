@@ -13,6 +13,10 @@ pub Skill is Json
 
 // Returns none if the game is over.
 pub fn choose_move(game: Game, skill: Skill, seed: Int) -> Move? {
+  // It always answers, given stack enough for a search that's `skill.replies` calls deep.
+  claim terminates
+  claim never panics except ["deep recursion"]
+
   claim if result is some(move) { game.is_legal(move) } else { game.is_over() }
 
   // At every skill, it spoils a winning photograph whenever a single move can.
