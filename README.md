@@ -41,7 +41,7 @@ The claims judge the code by rulebook.stet, which states the rules again with it
 - The list of moves has every walk of one or two stones through nothing, by anyone who isn't holding still, and no other. It has a wait just when there's no walk, and is empty just when the game is won. A move shifts only the walker, who holds still for exactly one turn, and nobody shares a stone.
 - At every skill, the move that the computer chooses is legal, and if any legal move stops the other side from winning on the spot, so does that one (`choose_move`). It chooses only for the Blue Caps, at the skill that's saved with the game (`Outing.computers_move`).
 - The search finds every pose, block and double, as they're defined above, calls no other move one, and puts the doubles first (`ideas_in`, `finds_among`). Each shot that it names is one that the move does line up, spoil, head off or put one walk away, and a block or a double never lets the rival score that turn (`idea_of`).
-- Unless a viewfinder is showing a new photograph, its verdict is "perfect" exactly when that side has a shot ready. Whoever or whatever it blames is in the way, a hand that it calls too high or too low is so, and any distances that it gives are in the exact ratio (framing.stet).
+- Unless a viewfinder is showing a new photograph, its verdict is "perfect" exactly when that side has a shot ready. Whoever or whatever it blames is in the way, a hand that it calls too high or too low is so, and a poser whom it calls out of line isn't on the line between camera and landmark. It gives the distances just when the poser is on that line, and they're in the exact ratio (framing.stet).
 - A saved game takes a move exactly when it's legal, and then replays to the position after that move. Undo goes back to the latest earlier turn that was a person's (outing.stet).
 
 `Game.try_move` and the search for poses and blocks are proved never to panic. `choose_move` is proved to end, and never to panic unless the stack runs out. The other claims say nothing about a call that panics or never ends.
@@ -54,7 +54,7 @@ A save is replayed whenever it's read. If one of its moves isn't legal, the page
 
 - That the page hands the game on the board to those functions, and makes the move that was chosen. Page tests tell the three skills apart by their replies, and have each find the one move that spoils a winning photograph. The compiler checks that the page reaches `choose_move` only through `Outing.computers_move` or for a hint.
 - Where the groups start, and the names of stones and people.
-- Where a camera points when no shot is ready, and that it gives the distances whenever the poser is on the line.
+- Where a camera points when no shot is ready.
 - How well the computer plays, and what a hint suggests.
 - Keeping the save in the browser, and two tabs at once.
 - All that the page draws and says, including the list of poses and blocks. Tests read back its words and some pixels, and check that from every scoring spot the hand is projected onto the landmark's top.

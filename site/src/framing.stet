@@ -34,8 +34,14 @@ pub fn distances(scene: Scene, shot: Shot) -> (Int, Int)? {
     0 < near < far and rulebook.poses_at(scene, shot, near, far)
   }
 
+  // They're given whenever the poser is on the line, between its ends.
+  spec line = rulebook.sight(scene, shot)
+  spec stone = rulebook.place(scene, rulebook.poser(shot))
+  claim (result is not none) == (line.across(stone) == 0 and line.passes_over(stone))
+
   sight = scene.sight(shot)
   poser = scene.crowd.stone_of(shot.poser())
+  proof stones.crosses_just_the_stones_under_it(sight, poser)
   if sight.across(poser) != 0 or not sight.crosses(poser) { return none }
   proof steps_keep_the_ratio(
     poser.x - sight.camera.x,
@@ -66,7 +72,7 @@ fn verdict_on(scene: Scene, shot: Shot) -> Verdict {
       and rulebook.hand(shot.pose) * far > rulebook.height(shot.landmark) * near
     :too_low => distances(scene, shot) is some((near, far))
       and rulebook.hand(shot.pose) * far < rulebook.height(shot.landmark) * near
-    :off_line => not rulebook.has_exact_ratio(scene, shot)
+    :off_line => not rulebook.has_exact_ratio(scene, shot) and distances(scene, shot) is none
     :perfect => true
     :taken => false
   }
