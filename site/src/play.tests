@@ -1,5 +1,6 @@
 import test_tabs { css, wait }
 import ./driving { nearly_won, open_game, save_of, stands, status, walk }
+import ./helpers { played }
 import ./opponent { Skill }
 
 with test_tabs
@@ -115,4 +116,17 @@ test "a saved game goes on when storage fills up, and is saved when there's room
   tab.set_storage_full(false)
   walk(tab, "Hugo", "h2")
   expect tab.stored(:local, "outing") == save_of("Otto c3, Mimi d4, Rosa b3, Hugo h2", :friend)
+}
+
+test "each kind of move has its own sound" {
+  (opening, move, cue) = each(
+    ("Otto c3, Mimi d4", "Rosa b3", Cue.footsteps),
+    ("Pip e3", "Vera g3", :lined_up),
+    ("Otto c3", "Mimi d4", :spoiled),
+    ("Otto c3", "Vera g3", :shutter),
+    (nearly_won, "Mimi h4", Cue.fanfare),
+  )
+
+  earlier = played(Game(:noon), opening)
+  expect cue_for(earlier, played(earlier, move)) == cue
 }
