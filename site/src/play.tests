@@ -2,6 +2,7 @@ import test_tabs { css, wait }
 import ./driving { nearly_won, open_game, save_of, stands, status, walk }
 import ./helpers { played }
 import ./opponent { Skill }
+import ./outing { Rival }
 
 with test_tabs
 
@@ -129,4 +130,19 @@ test "each kind of move has its own sound" {
 
   earlier = played(Game(:noon), opening)
   expect cue_for(earlier, played(earlier, move)) == cue
+}
+
+test "a tab that only heard of a move gives the other time to answer, and then answers itself" {
+  rival = Rival.computer(:dawdling)
+  tab = open_game("", rival: rival)
+  tab.store(:local, "outing", save_of("Otto c3", rival))
+  wait(2s)
+  expect stands(tab, "Otto c3") and stands(tab, "Mimi f2")
+  wait(2s)
+  expect stands(tab, "Mimi d4")
+
+  // A move that's made here is answered as soon as ever.
+  walk(tab, "Rosa", "b3")
+  wait(2s)
+  expect status(tab).starts_with("Red Hats to move.")
 }
