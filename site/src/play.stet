@@ -8,7 +8,10 @@ import ./outing { Outing }
 import ./sounds { Cue }
 
 live saved =
-  storage.slot("outing", Outing(:noon, :computer(:dawdling)), on.outside_change: put_down())
+  storage.slot("outing", Outing(:noon, :computer(:dawdling)), on.outside_change: look_on())
+
+// Whether the game was last changed in another tab.
+var is_onlooker = false
 
 pub var picked: Role? = none
 
@@ -35,6 +38,11 @@ pub fn put_down() {
   @picked = none
   @tried = none
   @held = none
+}
+
+fn look_on() {
+  put_down()
+  @is_onlooker = true
 }
 
 pub fn pick(role: Role) {
@@ -87,6 +95,7 @@ pub fn undo() { _ = go_on_to(@outing.undone()) }
 fn go_on_to(next: Outing) -> Bool {
   shown = copy @outing
   put_down()
+  @is_onlooker = false
   @saved.change(newest => {
     if newest != shown { return false }
     newest = next
@@ -105,5 +114,8 @@ task answer {
 
   // It lingers over a new photograph, so that there's time to see it.
   await sleep(if @game.new_photo() is none { 1100ms } else { 2200ms })
+
+  // Storage has no lock, so the tab where the move was made gets time to answer first.
+  if @is_onlooker { await sleep(2s) }
   make(@outing.computers_move(Random.below(1_000_000)) else return)
 }
