@@ -6,7 +6,19 @@ Two tour groups compete for trick photographs on a paved plaza, and step into ea
     stet test           # the page tests need Chromium
     stet prove
 
-Pick one of your group, and point at a stone to see that move through both cameras. Click to go there, or with a finger, tap it a second time. The poses and blocks that are one move away are listed under the board, led by any pose that doubles as a block. **Rules** has pictures and the keys. The game is saved in the browser, and the winner's album can be saved as a postcard.
+Pick one of your group, and point at a stone to see that move through both cameras. Click to go there, or with a finger, tap it a second time. The poses and blocks that are one move away are listed under the board, led by any pose that doubles as a block. **Rules** has pictures and the keys. A key that's held down acts once, and after H, Enter plays the hint. The winner's album can be saved as a postcard.
+
+The game is saved in the browser, and all tabs share it. If a tab hasn't yet heard that another has changed the game, it drops its own move or undo and catches up. The computer answers in the tab where the move was made, and in any other only if no answer has come two seconds later.
+
+## Questions for the owner
+
+The brief doesn't settle these.
+
+- **Should a double have to leave the rival with no shot to line up?** Today it's enough to ruin one of their walks. In 258 games between computers, 58 of the 229 doubles on offer left the rival another pose, and 2 left one of the same landmark, though the list said "and a block". The stricter rule would list those as plain poses.
+- **Should there be a draw?** Today two friends can shuffle about for ever. All of those 258 games ended, the longest in 124 moves.
+- **Should the page say so when a save can't be read?** Today it shows a new game without a word, and keeps the old text in the browser as "outing.unread".
+- **Should there be a redo, or a question before a new game?** Today a move that's taken back is gone, and so is a game or an album that a new game replaces.
+- **Should a click on a friend's head always pick them?** Today, if the person who's picked can walk to the stone behind that head, the click goes to the stone, as the preview shows. Otherwise part of that stone couldn't be clicked.
 
 ## The rules
 
@@ -56,10 +68,11 @@ A save is replayed whenever it's read. If one of its moves isn't legal, the page
 - Where the groups start, and the names of stones and people.
 - Where a camera points when no shot is ready.
 - How well the computer plays, and what a hint suggests.
-- Keeping the save in the browser, and two tabs at once.
+- Keeping the save in the browser, and two tabs at once. Storage has no lock, so of two saves within a few milliseconds, one may still be lost.
+- That no key leaves the focus on one move and the preview on another, and that the list of poses stays put while a move is tried. The guide keeps room for its longest sentence in Chromium's default font, so a longer one needs more room in style.css.
 - All that the page draws and says, including the list of poses and blocks. Tests read back its words and some pixels, and check that from every scoring spot the hand is projected onto the landmark's top.
 
-No test listens to the sounds, or looks at the icons or the postcard's picture.
+Tests check which sound a move gets, and that the three badges have different icons. None listens to a sound, or looks at what an icon or the postcard shows.
 
 ## The code
 
