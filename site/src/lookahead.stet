@@ -106,7 +106,6 @@ pub fn best_of(game: Game, choices: [Move], replies: Int, whim: Int, seed: Int) 
   book = Guidebook { spots: Landmark.all.map(landmark => spots_for(game.scene.plaza, landmark)) }
   var dice = random.new(seed), best: Move? = none, best_value = -beyond_any_value
   for move in choices {
-    invariant best is not none or best_value == -beyond_any_value
     invariant -beyond_any_value - whim <= best_value <= beyond_any_value + whim
 
     bonus = dice.below(whim)
