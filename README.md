@@ -6,9 +6,9 @@ Two tour groups compete for trick photographs on a paved plaza, and step into ea
     stet test           # the page tests need Chromium
     stet prove
 
-Pick one of your group, and point at a stone to see that move through both cameras. Click to go there, or with a finger, tap it a second time. The poses and blocks that are one move away are listed under the board, led by any pose that doubles as a block. **Rules** has pictures and the keys. A key that's held down acts once, and after H, Enter plays the hint. The winner's album can be saved as a postcard.
+Pick one of your group, and point at a stone to see that move through both cameras. Click to go there, or with a finger, tap it a second time. The poses and blocks that are one move away are listed under the board, led by any pose that doubles as a block. **Rules** has pictures and the keys. A shortcut that's held down acts once, and after H, Enter plays the hint. The winner's album can be saved as a postcard.
 
-The game is saved in the browser, and all tabs share it. If a tab hasn't yet heard that another has changed the game, it drops its own move or undo and catches up. The computer answers in the tab where the move was made, and in any other only if no answer has come two seconds later.
+The game is saved in the browser, and all tabs share it. If a tab hasn't yet heard that another has changed the game, it drops its own move or undo and catches up. The computer answers in the tab where the move was made, and in one that was looking on only if no answer has come two seconds later.
 
 ## Questions for the owner
 
