@@ -1,5 +1,6 @@
 import test_tabs { BrowserTab, css }
 import ../driving { nearly_won, open_game, stands, status }
+import ../plazas { Plaza }
 
 with test_tabs
 
@@ -27,6 +28,36 @@ test "a pose that takes the stone a rival needs is listed as a block too" {
   expect tab.texts(css(".find")) == ["Rosa to e4 Obelisk, and a block"]
   tab.hover(css(".find"))
   expect status(tab).ends_with("Rosa to e4 lines up the Obelisk and heads off a shot of the Tower.")
+}
+
+test "a pose that leaves the rival a shot to line up is a plain pose, wherever it's shown" {
+  tab = open_game("Otto b2, Mimi g3, Pip f4, Vera f1, Rosa d3, Mimi i1, Otto d2", plaza: :sunset)
+  expect tab.texts(css(".find")) == ["Vera to f3 Tower"]
+  tab.click("Vera")
+  expect tab.count(css(".find .pose")) == 1 and tab.count(css("#destination-f3 .pose")) == 1
+  tab.hover(css(".find"))
+  expect status(tab) == "Blue Caps to move. Vera to f3 lines up the Tower."
+
+  // Rosa spoils the ready Tower, so it doesn't matter that Mimi could line up the Fountain from h2.
+  tab.click(css(".find"))
+  expect tab.texts(css(".find"))[0] == "Rosa to d5 Fountain, and a block"
+}
+
+test "a pose is listed as a block too only if it leaves the rival no shot to line up" {
+  set_time_limit(120s)
+  for (plaza, opening, listed) in [
+    // It stops Rosa's Fountain from a2, but leaves Otto's Tower from c3.
+    (Plaza.noon, "Pip e3", "Vera to g3 Tower"),
+    // It takes the stone for Vera's Tower, but frees e2 for her Statue.
+    (:sunset, "Otto b2, Mimi h2, Pip e2, Vera f2, Rosa d3, Mimi i2", "Pip to f3 Fountain"),
+    (:sunset, "Otto e1, Mimi e3", "Pip to c3 Obelisk, and a block; Pip to e2 Fountain"),
+    // It stops Rosa's Fountain from both a3 and c3.
+    (:night, "Rosa b2, Hugo h2, Pip e3", "Mimi to g3 Dome, and a block"),
+  ] {
+    tab = open_game(opening, plaza: plaza)
+    expect tab.texts(css(".find")).join("; ") == listed
+    tab.close()
+  }
 }
 
 test "on a small laptop, the one block that saves the game stays under the pointer" {
