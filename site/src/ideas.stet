@@ -152,6 +152,50 @@ pub fn ideas_in(game: Game) -> List<Idea> {
   game.moves().map(move => idea_of(game, move)).sorted_by(idea => Int(idea.merit()))
 }
 
+// What a double is worth, judged by playing each reply and not by the rulebook's definition.
+pub proof fn doubles_leave_no_chance(game: Game, idea: Idea) {
+  require ideas_in(game).has(idea)
+
+  spec rival = game.turn.rival()
+  spec next = game.after(idea.move)
+
+  // After a double that spoils no ready shot, no reply leaves the rival with a shot ready.
+  claim if idea.merit() == :double and game.ready_shot(rival) is none { not has_a_chance(next) }
+
+  // Every pose that takes away all of their chances is listed as a double.
+  claim if next.ready_shot(game.turn) is not none
+      and next.new_photo() is none
+      and (any walk: Walk { rulebook.walk_works(game, rival, walk) })
+      and not has_a_chance(next) {
+    idea.merit() == :double
+  }
+
+  if next.new_photo() is none { has_a_chance_if_a_walk_works(next) }
+}
+
+// Whether the side that's to move has a move that leaves them with a shot ready.
+spec fn has_a_chance(game: Game) -> Bool {
+  any move: Move {
+    game.is_legal(move) and game.after(move).ready_shot(game.turn) is not none
+  }
+}
+
+proof fn has_a_chance_if_a_walk_works(game: Game) {
+  require not game.is_over() and game.ready_shot(game.turn) is none
+  claim has_a_chance(game) == any walk: Walk { rulebook.walk_works(game, game.turn, walk) }
+
+  prove every walk: Walk {
+    rulebook.walk_works(game, game.turn, walk)
+      == (game.is_legal(:walk(walk)) and game.after(:walk(walk)).ready_shot(game.turn) is not none)
+  } by {
+    if game.is_legal(:walk(walk)) {
+      prove game.after(:walk(walk)).scene == rulebook.scene_after(game.scene, game.turn, walk)
+    }
+  }
+
+  if game.is_legal(:wait) { prove game.after(:wait).scene == game.scene }
+}
+
 // The ideas that the page lists, in the same order.
 pub fn finds_among(ideas: [Idea]) -> List<Idea> {
   claim result
