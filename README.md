@@ -14,7 +14,6 @@ The game is saved in the browser, and all tabs share it. If a tab hasn't yet hea
 
 The brief doesn't settle these.
 
-- **Should a double have to leave the rival with no shot to line up?** Today it's enough to ruin one of their walks. In 258 games between computers, 58 of the 229 doubles on offer left the rival another pose, and 2 left one of the same landmark, though the list said "and a block". The stricter rule would list those as plain poses.
 - **Should there be a draw?** Today two friends can shuffle about for ever. All of those 258 games ended, the longest in 124 moves.
 - **Should the page say so when a save can't be read?** Today it shows a new game without a word, and keeps the old text in the browser as "outing.unread".
 - **Should there be a redo, or a question before a new game?** Today a move that's taken back is gone, and so is a game or an album that a new game replaces.
@@ -40,8 +39,8 @@ A side has a shot *ready* if it's lined up and clear, and their album lacks that
 
 - A **pose** leaves the mover with a shot ready, and doesn't lose the game on the spot.
 - A **block** leaves the rival with no shot ready, when they had one. Stepping into one of two isn't a block.
-- A pose **doubles as a block** if it's a block too, or if it lets the rival take no photograph and heads off one of their walks.
-- A walk is **headed off** if the rival could have made it before the move and had a shot ready, but now can't make it or would have none. So the mover may take its stone, bar the way there, or stand in the line. The rival may still have other walks that work.
+- A pose that's a block too is a **double**, whatever the rival could line up next.
+- Any other pose is a double exactly when it **heads off** the rival: it lets them take no photograph, they had a walk that would leave them a shot ready, and now they have none, for any landmark. The mover may take a walk's stone, bar the way there, or stand in the line. A walk that the pose itself opens up counts too.
 
 ## What's proved
 
@@ -53,6 +52,7 @@ The claims judge the code by rulebook.stet, which states the rules again with it
 - The list of moves has every walk of one or two stones through nothing, by anyone who isn't holding still, and no other. It has a wait just when there's no walk, and is empty just when the game is won. A move shifts only the walker, who holds still for exactly one turn, and nobody shares a stone.
 - At every skill, the move that the computer chooses is legal, and if any legal move stops the other side from winning on the spot, so does that one (`choose_move`). It chooses only for the Blue Caps, at the skill that's saved with the game (`Outing.computers_move`).
 - The search finds every pose, block and double, as they're defined above, calls no other move one, and puts the doubles first (`ideas_in`, `finds_among`). Each shot that it names is one that the move does line up, spoil, head off or put one walk away, and a block or a double never lets the rival score that turn (`idea_of`).
+- After a double that spoils no ready shot, no reply leaves the rival with a shot ready. A pose that lets them take no photograph, and takes away all of their chances, is listed as a double (`doubles_leave_no_chance`).
 - Unless a viewfinder is showing a new photograph, its verdict is "perfect" exactly when that side has a shot ready. Whoever or whatever it blames is in the way, a hand that it calls too high or too low is so, and a poser whom it calls out of line isn't on the line between camera and landmark. It gives the distances just when the poser is on that line, and they're in the exact ratio (framing.stet).
 - A saved game takes a move exactly when it's legal, and then replays to the position after that move. Undo goes back to the latest earlier turn that was a person's (outing.stet).
 

@@ -6,8 +6,8 @@ import ./shots { Shot }
 import ./stones { paving }
 
 // A legal move, and the mover's shot that it leaves ready. It `spoils` a shot that the rival has
-// ready now, and a pose `heads_off` one that they could have lined up next. It `prepares` a shot
-// that the mover's next walk could line up.
+// ready now. A pose `heads_off` one that they could have lined up next, if it leaves them no other.
+// It `prepares` a shot that the mover's next walk could line up.
 pub data Idea { move: Move, lines_up: Shot?, spoils: Shot?, heads_off: Shot?, prepares: Shot? }
 
 // The best comes first.
@@ -42,32 +42,6 @@ fn shot_after(game: Game, side: Side, walk: Walk) -> Shot? {
   game.tour(side).album.next_shot(later, side)
 }
 
-// A shot that the rival could have lined up with a walk in `game`, where that walk gets them
-// nothing in `next`.
-fn shot_headed_off(game: Game, next: Game) -> Shot? {
-  claim match result {
-    some(shot) => rulebook.heads_off(game, next, shot)
-    none => every shot: Shot { not rulebook.heads_off(game, next, shot) }
-  }
-
-  rival = next.turn
-  for role in Role.all {
-    for to in paving {
-      shot = shot_after(game, rival, Walk { role, to }) else continue
-      if shot_after(next, rival, Walk { role, to }) is none { return shot }
-    }
-  }
-
-  // Every walk has been tried.
-  prove every walk: Walk {
-    if rulebook.walk_works(game, rival, walk) { rulebook.walk_works(next, rival, walk) }
-  } by {
-    is_searched(walk)
-  }
-
-  none
-}
-
 // A shot that a side could line up with one more walk, if its rivals stayed where they are.
 fn shot_in_reach(game: Game, side: Side) -> Shot? {
   claim match result {
@@ -85,6 +59,17 @@ fn shot_in_reach(game: Game, side: Side) -> Shot? {
   prove every walk: Walk { not rulebook.walk_works(game, side, walk) } by { is_searched(walk) }
 
   none
+}
+
+// A shot that the rival could have lined up with a walk in `game`, if they can line up none in
+// `next`.
+fn shot_headed_off(game: Game, next: Game) -> Shot? {
+  claim match result {
+    some(shot) => rulebook.heads_off(game, next, shot)
+    none => every shot: Shot { not rulebook.heads_off(game, next, shot) }
+  }
+
+  if shot_in_reach(next, next.turn) is none { shot_in_reach(game, next.turn) } else { none }
 }
 
 fn idea_of(game: Game, move: Move) -> Idea {

@@ -23,11 +23,14 @@ test "nothing blocks two shots at once" {
 expect moves_with(:pose, Game(:noon)) == [move_of("Otto c3")]
 
 test "a pose also doubles as a block of a shot that's one move away" {
-  // Vera has yet to walk from g3 to e3. From h3, she couldn't get there.
-  near = ideas_in(Game.from_scene(scene_of("b1 a1 c4", blue: "e1 i1 g3")))[0]
+  // Vera has yet to walk from g1 to e3. From h1, she couldn't get there.
+  near = ideas_in(Game.from_scene(scene_of("b1 a1 c4", blue: "e1 i1 g1")))[0]
   expect near.move == move_of("Otto e4") and near.merit() == :double
   expect near.spoils is none and near.heads_off?.landmark == :tower
-  expect moves_with(:double, Game.from_scene(scene_of("b1 a1 c4", blue: "e1 i1 h3"))).is_empty()
+  expect moves_with(:double, Game.from_scene(scene_of("b1 a1 c4", blue: "e1 i1 h1"))).is_empty()
+
+  // With Vera on g3, Hugo could still go to c1 for the Fountain.
+  expect moves_with(:double, Game.from_scene(scene_of("b1 a1 c4", blue: "e1 i1 g3"))).is_empty()
 }
 
 test "a move prepares only a shot that someone else could finish" {
@@ -57,9 +60,9 @@ test "a pose doubles as a block by barring a rival's way" {
   expect listing(:noon, "Pip d4, Mimi e1, Otto c3, Hugo g2", "Pip f2") == (:double, some(:obelisk))
 }
 
-test "a pose doubles as a block of one walk, though the rival has another" {
+test "a pose that ruins one walk is no double if the rival has another" {
   // Vera is in the way of Rosa's Fountain from a2, but not of Otto's Tower from c3.
-  expect listing(:noon, "Pip e3", "Vera g3") == (:double, some(:fountain))
+  expect listing(:noon, "Pip e3", "Vera g3") == (:pose, none)
   expect played(Game(:noon), "Pip e3, Vera g3, Otto c3").ready_shot(:red)?.landmark == :tower
 }
 

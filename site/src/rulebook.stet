@@ -173,13 +173,12 @@ pub spec fn walk_works(game: Game, side: Side, walk: Walk) -> Bool {
   any shot: Shot { lines_up(game, side, walk, shot) }
 }
 
-// Whether the move from `game` to `next` ruins a walk by which the rival could have had this shot.
+// Whether the rival could have had this shot by a walk in `game`, and can have none in `next`.
 pub spec fn heads_off(game: Game, next: Game, shot: Shot) -> Bool {
   opaque
 
-  any walk: Walk {
-    lines_up(game, next.turn, walk, shot) and not walk_works(next, next.turn, walk)
-  }
+  (any walk: Walk { lines_up(game, next.turn, walk, shot) })
+    and (every walk: Walk { not walk_works(next, next.turn, walk) })
 }
 
 // What the move from `game` to `next` is listed as.
@@ -192,10 +191,10 @@ pub spec fn merit(game: Game, next: Game) -> Merit {
   rival_wins = rival_scores and rival_album.photos.size == 2
   is_pose = has_a_shot(game.tour(mover).album, next.scene, mover) and not rival_wins
   is_block = has_a_shot(rival_album, game.scene, rival) and not rival_scores
-  ruins_a_walk = not rival_scores and any shot: Shot { heads_off(game, next, shot) }
+  ruins_every_walk = not rival_scores and any shot: Shot { heads_off(game, next, shot) }
 
   if is_pose {
-    return if is_block or ruins_a_walk { :double } else { :pose }
+    return if is_block or ruins_every_walk { :double } else { :pose }
   }
 
   if is_block { :block } else { :stroll }
