@@ -15,8 +15,13 @@ pub fn save_of(played: Str, rival: Rival, plaza: Plaza = :noon) -> Text {
 
 // Opens the page on such a game.
 pub fn open_game(played: Str, rival: Rival = :friend, plaza: Plaza = :noon) -> BrowserTab {
+  open_save(save_of(played, rival, plaza: plaza))
+}
+
+// Opens the page in a browser that holds this text as its save.
+pub fn open_save(text: Str?) -> BrowserTab {
   tab = open_blank_tab()
-  tab.store(:local, "outing", save_of(played, rival, plaza: plaza))
+  tab.store(:local, "outing", text)
   tab.visit("/")
   tab.set_frame_rate(10)
   wait(200ms)

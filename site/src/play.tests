@@ -1,5 +1,5 @@
-import test_tabs { css, wait }
-import ./driving { nearly_won, open_game, save_of, stands, status, walk }
+import test_tabs { BrowserTab, css, role, wait }
+import ./driving { nearly_won, open_game, open_save, save_of, stands, status, walk }
 import ./helpers { played }
 import ./opponent { Skill }
 import ./outing { Rival }
@@ -145,4 +145,30 @@ test "a tab that only heard of a move gives the other time to answer, and then a
   walk(tab, "Rosa", "b3")
   wait(2s)
   expect status(tab).starts_with("Red Hats to move.")
+}
+
+// Whether the page says, to the eye and to a screen reader, that it couldn't read the save.
+fn owns_up(tab: BrowserTab) -> Bool {
+  sentence = "Your saved game couldn't be read, so this is a new one."
+  is_shown = tab.is_visible(sentence)
+  expect tab.texts(role(:alert)).has(sentence) == is_shown
+  is_shown
+}
+
+test "a save that can't be read is owned up to until the first move, and its text is kept" {
+  tab = open_save("not a game")
+  expect owns_up(tab)
+  expect stands(tab, "Noon on the Campo") and stands(tab, "Rosa b1, Pip d2, Otto c1")
+  expect tab.texts(css(".tour.blue header small")) == ["dawdling"]
+  walk(tab, "Otto", "c3")
+  expect not owns_up(tab)
+  tab.reload()
+  expect not owns_up(tab) and stands(tab, "Otto c3")
+  expect tab.stored(:local, "outing.unread") == "not a game"
+}
+
+test "a save with a move that isn't legal is owned up to, and a first visit says nothing" {
+  otto_to_c7 = save_of("Otto c3", :friend).replace(`"y":4`, `"y":0`)
+  expect owns_up(open_save(otto_to_c7))
+  expect not owns_up(open_save(none))
 }
