@@ -172,3 +172,108 @@ test "a save with a move that isn't legal is owned up to, and a first visit says
   expect owns_up(open_save(otto_to_c7))
   expect not owns_up(open_save(none))
 }
+
+fn is_kept(tab: BrowserTab, text: Str) -> Bool {
+  ["outing", "outing.unread"].any(key => tab.stored(:local, key) == text)
+}
+
+fn start_new_game(tab: BrowserTab, plaza: Str) {
+  tab.click("New game")
+  tab.click(plaza)
+  tab.click("Start")
+}
+
+// What a player can do that saves the game.
+type Saving = move | undo | same_new_game | other_new_game
+
+fn save_by(tab: BrowserTab, saving: Saving) {
+  match saving {
+    :move => tab.click(css(".find:first-child"))
+    :undo => tab.press("u")
+    :same_new_game => start_new_game(tab, "Noon on the Campo")
+    :other_new_game => start_new_game(tab, "Golden Hour")
+  }
+}
+
+test "whatever is wrong with a save, the page owns up to it, on opening or when it hears of it" {
+  set_time_limit(120s)
+  sound = save_of("Otto c3, Mimi d4", :computer(:keen))
+  tab = open_save(none)
+  for text in [
+    "",
+    "null",
+    "[]",
+    Text(sound.first_bytes(sound.size - 1)),
+    sound.replace("noon", "dawn"),
+    sound.replace("keen", "psychic"),
+    sound.replace("child", "photographer"),
+    sound.replace(`"x":2`, `"x":9`),
+  ] {
+    for earlier in [none, some(sound)] {
+      tab.store(:local, "outing", earlier)
+      wait(100ms)
+      expect not owns_up(tab)
+      tab.store(:local, "outing", text)
+      wait(100ms)
+      expect owns_up(tab)
+    }
+
+    tab.reload()
+    expect owns_up(tab) and is_kept(tab, text)
+  }
+}
+
+test "nothing replaces an unreadable save that this tab hasn't heard of without owning up" {
+  set_time_limit(120s)
+  tab = open_save(none)
+  for earlier in [none, some(save_of("Otto c3", :friend))] {
+    for saving in Saving.all {
+      tab.store(:local, "outing.unread", none)
+      tab.store(:local, "outing", earlier)
+      tab.reload()
+      tab.store(:local, "outing", "not a game", is_heard: false)
+      save_by(tab, saving)
+      expect owns_up(tab) and is_kept(tab, "not a game")
+    }
+  }
+}
+
+test "the page owns up until a move or a new game and no longer, even if storage is full" {
+  set_time_limit(120s)
+  tab = open_save(none)
+  for is_full in [false, true] {
+    for saving in Saving.all {
+      tab.store(:local, "outing.unread", none)
+      tab.store(:local, "outing", "not a game")
+      tab.reload()
+      tab.set_storage_full(is_full)
+      save_by(tab, saving)
+
+      // There was no move to take back.
+      expect owns_up(tab) == (saving == :undo)
+      tab.set_storage_full(false)
+      tab.reload()
+      expect owns_up(tab) == (saving == :undo or is_full)
+      expect is_kept(tab, "not a game")
+    }
+  }
+}
+
+test "looking around doesn't stop the page from owning up, where any screen shows it" {
+  set_time_limit(120s)
+  tab = open_save("not a game")
+  for control in ["Rosa", "Hint", "Mute", "Rules", "Got it", "New game", "Cancel"] {
+    tab.click(control)
+  }
+
+  wait(10s)
+  expect owns_up(tab)
+  for (width, height) in [(320, 480), (740, 340), (1366, 625)] {
+    tab.resize(width, height)
+    tab.reload()
+    notice = tab.bounding_box(role(:alert))
+    expect notice.x >= 0.0 and notice.x + notice.width <= F64(width)
+    expect notice.y >= 0.0 and notice.y + notice.height <= F64(height)
+    expect not tab.bounding_boxes(css(".stone")).any(stone => stone.overlaps(notice))
+  }
+}
