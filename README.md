@@ -10,12 +10,13 @@ Pick one of your group, and point at a stone to see that move through both camer
 
 The game is saved in the browser, and all tabs share it. If a tab hasn't yet heard that another has changed the game, it drops its own move or undo and catches up. The computer answers in the tab where the move was made, and in one that was looking on only if no answer has come two seconds later.
 
+If the save can't be read, the page shows the start of Noon against Dawdling, and an alert over the board says "Your saved game couldn't be read, so this is a new one." That stays until a move is made or a new game is started, and the old text is then kept in the browser as "outing.unread". A first visit says nothing. A tab that finds such a save only as it's about to replace it drops its move or its new game, and says so first. But a tab whose own saves are failing keeps the game that it has.
+
 ## Questions for the owner
 
 The brief doesn't settle these.
 
 - **Should there be a draw?** Today two friends can shuffle about for ever. All of those 258 games ended, the longest in 124 moves.
-- **Should the page say so when a save can't be read?** Today it shows a new game without a word, and keeps the old text in the browser as "outing.unread".
 - **Should there be a redo, or a question before a new game?** Today a move that's taken back is gone, and so is a game or an album that a new game replaces.
 - **Should a click on a friend's head always pick them?** Today, if the person who's picked can walk to the stone behind that head, the click goes to the stone, as the preview shows. Otherwise part of that stone couldn't be clicked.
 
@@ -60,7 +61,7 @@ The claims judge the code by rulebook.stet, which states the rules again with it
 
 ## What's checked at run time
 
-A save is replayed whenever it's read. If one of its moves isn't legal, the page starts a new game.
+A save is replayed whenever it's read. If one of its moves isn't legal, it counts as a save that can't be read.
 
 ## What's only tested
 
@@ -68,7 +69,7 @@ A save is replayed whenever it's read. If one of its moves isn't legal, the page
 - Where the groups start, and the names of stones and people.
 - Where a camera points when no shot is ready.
 - How well the computer plays, and what a hint suggests.
-- Keeping the save in the browser, and two tabs at once. Storage has no lock, so of two saves within a few milliseconds, one may still be lost.
+- Keeping the save in the browser, saying so when it can't be read, and two tabs at once. Storage has no lock, so of two saves within a few milliseconds, one may still be lost.
 - That no key leaves the focus on one move and the preview on another, and that the list of poses stays put while a move is tried. The guide keeps room for its longest sentence in Chromium's default font, so a longer one needs more room in style.css.
 - All that the page draws and says, including the list of poses and blocks. Tests read back its words and some pixels, and check that from every scoring spot the hand is projected onto the landmark's top.
 
@@ -78,4 +79,4 @@ Tests check which sound a move gets, and that the three badges have different ic
 
 It's in site/src. The rules have no vars or views, and build up in this order: stones, plazas, crowd, shots, album, game. On those stand ideas (the search for poses and blocks), lookahead and opponent, framing, outing (the saved game) and words. Only claims use rulebook.stet. play.stet has the state, art/ paints the canvases, and views/ has the markup.
 
-It uses Stet's look, icons, dialog and shortcuts. It leaves out extra/undo, since the saved list of moves is already a history that outlasts a reload. It leaves out toasts and tooltips, since news and previews go in the guide, where they cover no stones and work with a finger.
+It uses Stet's look, icons, dialog and shortcuts. It leaves out extra/undo, since the saved list of moves is already a history that outlasts a reload. It leaves out toasts and tooltips, since news and previews go in the guide, where they cover no stones and work with a finger. A lost save is told in the look's alert, which has to stay until the player moves on.

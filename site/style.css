@@ -43,6 +43,10 @@ h1 span { display: inline-block; color: #b8501f; rotate: 5deg }
 
 .board { grid-area: board; position: relative; container-type: inline-size; align-self: start; outline: none }
 .board canvas { border-radius: 14px; box-shadow: var(--lift) }
+
+/* It lies over the sky, so that it covers no stone, and nothing moves when it goes. */
+.board .alert { position: absolute; top: 1.5cqw; left: 1.5cqw; max-width: max(45%, 220px); margin: 0; padding: 0.4em 0.8em; box-shadow: var(--lift); font-size: max(13px, 2.2cqw); line-height: 1.3 }
+
 .stone { position: absolute; display: grid; place-items: center; min-height: 0; padding: 0; background: none; opacity: 1; touch-action: manipulation }
 .destination { z-index: 1 }
 .destination.tried .mark { opacity: 0 }

@@ -10,6 +10,10 @@ import ./sounds { Cue }
 live saved =
   storage.slot("outing", Outing(:noon, :computer(:dawdling)), on.outside_change: look_on())
 
+// Whether the game on the board only stands in for a save that couldn't be read. A move or a new
+// game ends that, even if there's no room to save it.
+pub live has_lost_save = @saved.is_unreadable and not @saved.has_failed
+
 // Whether the game was last changed in another tab.
 var is_onlooker = false
 
@@ -96,6 +100,7 @@ fn go_on_to(next: Outing) -> Bool {
   shown = copy @outing
   put_down()
   @is_onlooker = false
+  if discovers_lost_save() { return false }
   @saved.change(newest => {
     if newest != shown { return false }
     newest = next
@@ -105,7 +110,19 @@ fn go_on_to(next: Outing) -> Bool {
 
 pub fn start(fresh: Outing) {
   put_down()
+  if discovers_lost_save() { return }
+
+  // The slot doesn't save the game that it already shows, which would leave the unreadable text.
+  if @saved.is_unreadable { @saved.set(Outing(:noon, :friend)) }
   @saved.set(fresh)
+}
+
+// Returns true if the save has become unreadable, and this tab hadn't yet heard. The page has to
+// say so before anything replaces it.
+fn discovers_lost_save() -> Bool {
+  was_known = @has_lost_save
+  @saved.read_again()
+  @has_lost_save and not was_known
 }
 
 task answer {
