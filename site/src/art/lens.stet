@@ -90,6 +90,29 @@ fn part_ahead(corners: [Place]) -> List<Place> {
   kept
 }
 
+// A figure as it stands in the frame, where one of its units is `scale` high.
+data Cutout { figure: Figure, foot: Point, scale: F64, is_mirrored: Bool = false }
+
+// The figures in the order that they're drawn, from the back to the front.
+fn Lens.cutouts(self) -> List<Cutout> {
+  @figures.sorted_by(it => -@locate(it.place).y).filter_map(figure => @cutout_of(figure))
+}
+
+fn Lens.cutout_of(self, figure: Figure) -> Cutout? {
+  located = @locate(figure.place)
+  if located.y < nearest { return none }
+  scale = @zoom / located.y
+  shift = if figure.subject is :landmark(landmark) { touch_offset(landmark) } else { 0.0 }
+  (x, y) = @in_frame(located)
+  Cutout {
+    figure,
+    foot: (x - shift * scale, y - figure.hop * scale),
+    scale,
+    // A poser who's left of the landmark reaches for it with the other hand.
+    is_mirrored: figure.subject is :person(_, :posing(_)) and located.x < -0.05,
+  }
+}
+
 pub fn Lens.draw(self, brush: Brush) {
   @draw_backdrop(brush)
   for stone in paving {
@@ -97,16 +120,10 @@ pub fn Lens.draw(self, brush: Brush) {
     brush.polygon(@light.color_of(stone), corners.map(corner => @in_frame(corner)))
   }
 
-  for figure in @figures.sorted_by(it => -@locate(it.place).y) {
-    located = @locate(figure.place)
-    if located.y < nearest { continue }
-    scale = @zoom / located.y
-    shift = if figure.subject is :landmark(landmark) { touch_offset(landmark) } else { 0.0 }
-    (x, y) = @in_frame(located)
-    brush.standing_at((x - shift * scale, y - figure.hop * scale), scale, () => {
-      // A poser who's left of the landmark reaches for it with the other hand.
-      if figure.subject is :person(_, :posing(_)) and located.x < -0.05 { brush.pen.scale(-1, 1) }
-      figure.draw(brush)
+  for cutout in @cutouts() {
+    brush.standing_at(cutout.foot, cutout.scale, () => {
+      if cutout.is_mirrored { brush.pen.scale(-1, 1) }
+      cutout.figure.draw(brush)
     })
   }
 }

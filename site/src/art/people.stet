@@ -1,7 +1,7 @@
 // The tourists, each standing on the origin with y pointing up.
 import browser
 import math { pi }
-import ../crowd { Person, Pose, Side }
+import ../crowd { Person, Pose, Role, Side }
 import ./brush { Brush, Point }
 import ./landmarks { lens_height }
 
@@ -9,6 +9,7 @@ pub type Stance = standing | posing(Pose) | waving
 
 const ink = "#33282b"
 const hand_radius = 0.22
+pub const face_radius = 0.62
 
 pub table color_of(side: Side) -> Str {
   :red  => "#d9402e"
@@ -30,22 +31,31 @@ fn look_of(person: Person) -> Look {
 
 data Build { hips: F64, shoulders: F64, half_width: F64 }
 
-const child_build = Build { hips: 1.0, shoulders: 2.05, half_width: 0.46 }
-const adult_build = Build { hips: 2.0, shoulders: 3.7, half_width: 0.62 }
+table build_of(role: Role) -> Build {
+  :photographer => Build { hips: 0.7, shoulders: 2.15, half_width: 0.62 }
+  :child => Build { hips: 1.0, shoulders: 2.05, half_width: 0.46 }
+  :adult => Build { hips: 2.0, shoulders: 3.7, half_width: 0.62 }
+}
+
+// The middle of someone's face.
+pub fn face_of(person: Person, stance: Stance) -> Point {
+  build = build_of(person.role)
+
+  // A poser steps aside, so that it's the hand that is over the middle of the stone.
+  (if stance is :posing(_) { build.half_width + 0.85 } else { 0.0 }, build.shoulders + 0.6)
+}
 
 pub fn draw_person(brush: Brush, person: Person, stance: Stance) {
   match person.role {
     :photographer => draw_photographer(brush, person, stance)
-    :child => draw_poser(brush, person, child_build, stance)
-    :adult => draw_poser(brush, person, adult_build, stance)
+    :child | :adult => draw_poser(brush, person, stance)
   }
 }
 
-fn draw_poser(brush: Brush, person: Person, build: Build, stance: Stance) {
+fn draw_poser(brush: Brush, person: Person, stance: Stance) {
+  build = build_of(person.role)
   Build { hips, shoulders, half_width } = build
-
-  // A poser steps aside, so that it's the hand that is over the middle of the stone.
-  x = if stance is :posing(_) { half_width + 0.85 } else { 0.0 }
+  x = face_of(person, stance).0
   brush.oval("rgb(60 40 20 / 0.22)", x, 0.0, half_width + 0.55, 0.26)
   for side in [-1.0, 1.0] {
     draw_leg(brush, person, (x + side * half_width * 0.5, hips), side)
@@ -70,15 +80,15 @@ fn draw_poser(brush: Brush, person: Person, build: Build, stance: Stance) {
     }
   }
 
-  draw_head(brush, person, x, shoulders + 0.6, stance)
+  draw_head(brush, person, stance)
 }
 
 // A photographer sits on the ground, with the camera at lens height.
 fn draw_photographer(brush: Brush, person: Person, stance: Stance) {
   brush.oval("rgb(60 40 20 / 0.22)", 0.0, 0.0, 1.5, 0.3)
   brush.line("#5b5148", 0.55, [(0.3, 0.2), (-1.05, 0.35), (0.0, 0.6), (1.05, 0.35), (-0.3, 0.2)])
-  draw_shirt(brush, person, 0.0, Build { hips: 0.7, shoulders: 2.15, half_width: 0.62 })
-  draw_head(brush, person, 0.0, 2.75, stance)
+  draw_shirt(brush, person, 0.0, build_of(person.role))
+  draw_head(brush, person, stance)
   brush.box(ink, -0.7, lens_height - 0.45, 1.4, 0.9)
   brush.box("#e4e4e8", -0.7, lens_height + 0.25, 1.4, 0.28)
   brush.box(ink, -0.25, lens_height + 0.53, 0.5, 0.2)
@@ -126,11 +136,12 @@ fn draw_arm(brush: Brush, person: Person, shoulder: Point, hand: Point, bend: F6
   brush.disc(look_of(person).skin, hand.0, hand.1, hand_radius)
 }
 
-fn draw_head(brush: Brush, person: Person, x: F64, y: F64, stance: Stance) {
+fn draw_head(brush: Brush, person: Person, stance: Stance) {
+  (x, y) = face_of(person, stance)
   look = look_of(person)
   if look.has_long_hair { brush.oval(look.hair, x, y - 0.05, 0.85, 0.62) }
   brush.disc(look.hair, x, y + 0.12, 0.68)
-  brush.disc(look.skin, x, y - 0.04, 0.62)
+  brush.disc(look.skin, x, y - 0.04, face_radius)
   for side in [-0.23, 0.23] { brush.oval(ink, x + side, y + 0.02, 0.065, 0.09) }
   brush.pen.begin_path()
   brush.pen.arc(x, y - 0.17, if stance == :waving { 0.3 } else { 0.22 }, pi * 1.1, pi * 1.9)
