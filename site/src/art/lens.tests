@@ -2,6 +2,19 @@ import ../crowd { arrivals }
 import ../lookahead { spots_for }
 import ../plazas { Landmark, Plaza, site_of }
 import ../shots { Scene, Shot }
+import ./people { face_of }
+
+// Where the middle of someone's face is in a picture, and how large one unit is there.
+pub fn face_in(lens: Lens, person: Person) -> (Point, F64) {
+  for cutout in lens.cutouts() {
+    if cutout.figure.subject is :person(someone, stance) and someone == person {
+      (x, y) = face_of(person, stance)
+      return ((cutout.foot.0 + x * cutout.scale, cutout.foot.1 - y * cutout.scale), cutout.scale)
+    }
+  }
+
+  panic("{person.name()} isn't drawn")
+}
 
 test "from every scoring spot, the hand and the landmark's top are both drawn in the ring" {
   (plaza, landmark) = (each(Plaza.all), each(Landmark.all))

@@ -1,5 +1,8 @@
 import test_tabs { BrowserTab, css, wait }
+import ../art/lens { face_in }
 import ../driving { color_in, open_game }
+import ../game { Game }
+import ../helpers { played }
 
 with test_tabs
 
@@ -49,4 +52,28 @@ test "the Tower's belfry is just beside the hand that holds it up" {
   tab = open_game("Otto c3")
   sky = red_view(tab, 60.0, 66.0)
   expect red_view(tab, 100.0, 66.0) == sky and red_view(tab, 136.0, 66.0) != sky
+}
+
+// The colors of the cheeks, the eyes and the mouth of whoever a side's viewfinder blames.
+fn culprits_face(tab: BrowserTab, game: Game, side: Side) -> List<Text> {
+  aim = framing_for(game, side)
+  :spoiled(culprit) = aim.verdict else panic("nobody is in the way")
+  ((x, y), unit) = face_in(lens_for(aim), culprit)
+  [(-0.45, 0.15), (0.45, 0.15), (-0.23, -0.02), (0.23, -0.02), (0.0, 0.36)].map(((right, down)) => {
+    color_in(tab, ".tour.{side.name} .screen canvas", 300.0, x + right * unit, y + down * unit)
+  })
+}
+
+fn laughing_face(skin: Str) -> List<Text> { [skin, skin, "#33282b", "#33282b", "#7d2230"] }
+
+test "Mimi's face shows though she's behind Otto, whose hand is still at the Tower's top" {
+  opening = "Otto c3, Mimi d4"
+  tab = open_game(opening)
+  for width in [1280, 390] {
+    tab.resize(width, 800)
+    wait(200ms)
+    expect caption(tab, :red) == "Mimi is in the way of the Tower! Height 4/12 = Distance 2/6"
+    expect culprits_face(tab, played(Game(:noon), opening), :red) == laughing_face("#a8704a")
+    expect red_view(tab, 150.0, 58.0) == ottos_skin
+  }
 }
