@@ -1,8 +1,9 @@
 import test_tabs { BrowserTab, css, wait }
 import ../art/lens { face_in }
-import ../driving { color_in, open_game }
+import ../driving { color_in, open_game, save_of }
 import ../game { Game }
 import ../helpers { played }
+import ../plazas { Plaza }
 
 with test_tabs
 
@@ -75,5 +76,26 @@ test "Mimi's face shows though she's behind Otto, whose hand is still at the Tow
     expect caption(tab, :red) == "Mimi is in the way of the Tower! Height 4/12 = Distance 2/6"
     expect culprits_face(tab, played(Game(:noon), opening), :red) == laughing_face("#a8704a")
     expect red_view(tab, 150.0, 58.0) == ottos_skin
+  }
+}
+
+test "a child, an adult or a photographer who's blamed shows their face, from near or far" {
+  set_time_limit(120s)
+  tab = open_game("")
+  tab.resize(390, 800)
+  hugo_steps_in =
+    "Pip c3, Mimi e1, Rosa a2, Vera g3, Pip d3, Hugo g2, Otto a3, Vera f4, Rosa c2, Hugo e4"
+  for (plaza, opening, side, name, skin) in [
+    (Plaza.noon, "Otto c3, Mimi d4, Pip c2", Side.red, "Pip", "#e9b083"),
+    (:noon, "Otto c3, Mimi f4, Rosa b3, Vera g3", :blue, "Mimi", "#a8704a"),
+    (Plaza.noon, hugo_steps_in, Side.red, "Hugo", "#e6ac88"),
+    (Plaza.sunset, "Pip e2", Side.red, "Otto", ottos_skin),
+    (Plaza.sunset, "Pip e2, Mimi e3, Otto c3, Hugo f3", Side.blue, "Otto", ottos_skin),
+    (:sunset, "Pip e2, Mimi e1, Otto c3, Vera g3", :red, "Vera", "#96603f"),
+  ] {
+    tab.store(:local, "outing", save_of(opening, :friend, plaza: plaza))
+    wait(1s)
+    expect caption(tab, side).starts_with("{name} is in the way")
+    expect culprits_face(tab, played(Game(plaza), opening), side) == laughing_face(skin)
   }
 }
