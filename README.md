@@ -8,6 +8,8 @@ Two tour groups compete for trick photographs on a paved plaza, and step into ea
 
 Pick one of your group, and point at a stone to see that move through both cameras. Click to go there, or with a finger, tap it a second time. The poses and blocks that are one move away are listed under the board, led by any pose that doubles as a block. **Rules** has pictures and the keys. A shortcut that's held down acts once, and after H, Enter plays the hint. The winner's album can be saved as a postcard.
 
+Whenever a viewfinder says that someone is in the way, they pop up at the front of its picture, wherever they stand, so that their face shows below the hand. Everyone else is drawn where they are.
+
 The game is saved in the browser, and all tabs share it. If a tab hasn't yet heard that another has changed the game, it drops its own move or undo and catches up. The computer answers in the tab where the move was made, and in one that was looking on only if no answer has come two seconds later.
 
 If the save can't be read, the page shows the start of Noon against Dawdling, and an alert over the board says "Your saved game couldn't be read, so this is a new one." That stays until a move is made or a new game is started, and the old text is then kept in the browser as "outing.unread". A first visit says nothing. A tab that finds such a save only as it's about to replace it drops its move or its new game, and says so first. But a tab whose own saves are failing keeps the game that it has.
@@ -71,7 +73,7 @@ A save is replayed whenever it's read. If one of its moves isn't legal, it count
 - How well the computer plays, and what a hint suggests.
 - Keeping the save in the browser, saying so when it can't be read, and two tabs at once. Storage has no lock, so of two saves within a few milliseconds, one may still be lost.
 - That no key leaves the focus on one move and the preview on another, and that the list of poses stays put while a move is tried. The guide keeps room for its longest sentence in Chromium's default font, so a longer one needs more room in style.css.
-- All that the page draws and says, including the list of poses and blocks. Tests read back its words and some pixels, and check that from every scoring spot the hand is projected onto the landmark's top.
+- All that the page draws and says, including the list of poses and blocks. Tests read back its words and some pixels, and check that from every scoring spot the hand is projected onto the landmark's top, and that whoever is blamed has their face in view from every stone of its line.
 
 Tests check which sound a move gets, and that the three badges have different icons. None listens to a sound, or looks at what an icon or the postcard shows.
 

@@ -1,5 +1,6 @@
 // What a camera sees. It's a pinhole, so how high a thing looks is its height over its distance,
-// and the trick works on screen for the same reason that it does in the rules.
+// and the trick works on screen for the same reason that it does in the rules. Only whoever is
+// blamed for spoiling the shot is out of place, since they pop up at the front.
 import browser
 import math { tau }
 import ../crowd { Person }
@@ -9,7 +10,7 @@ import ./brush { Brush, Point }
 import ./cast { Figure, cast_between, cast_of }
 import ./landmarks { lens_height, touch_offset }
 import ./overlook { Place, place_of, stone_size }
-import ./people { Stance }
+import ./people { Stance, face_of }
 import ./town { Light, draw_town, light_of, town_width }
 
 pub const frame_size = 300.0
@@ -19,10 +20,16 @@ const horizon = 215.0
 // Nothing nearer than this many stones is drawn.
 const nearest = 0.3
 
+// Where the face of someone who's in the way goes, and how high one unit of them is. That's below
+// the hand and beside the poser, in every shot.
+const culprits_face = (112.0, 182.0)
+const culprits_scale = 50.0
+
 // `zoom` is how high one unit looks from one stone away. It puts the landmark's top at y = `tip`.
 pub data Lens {
   light: Light,
   holder: Person,
+  culprit: Person?,
   heading: F64,
   zoom: F64,
   tip: F64,
@@ -39,6 +46,7 @@ pub fn lens_for(framing: Framing) -> Lens {
     tip,
     light: light_of(framing.scene.plaza),
     holder: framing.shot.photographer(),
+    culprit: if framing.verdict is :spoiled(person) { person } else { none },
     heading: toward.y.atan2(toward.x),
     zoom: (horizon - tip) * toward.x.hypot(toward.y) / F64(framing.shot.landmark.height),
     figures: cast_of(framing.scene, person => stance_in(framing, person)),
@@ -95,10 +103,20 @@ data Cutout { figure: Figure, foot: Point, scale: F64, is_mirrored: Bool = false
 
 // The figures in the order that they're drawn, from the back to the front.
 fn Lens.cutouts(self) -> List<Cutout> {
-  @figures.sorted_by(it => -@locate(it.place).y).filter_map(figure => @cutout_of(figure))
+  @figures.sorted_by(it => (@is_culprit(it), -@locate(it.place).y)).filter_map(it => @cutout_of(it))
+}
+
+fn Lens.is_culprit(self, figure: Figure) -> Bool {
+  figure.subject is :person(person, _) and person == @culprit
 }
 
 fn Lens.cutout_of(self, figure: Figure) -> Cutout? {
+  // From their own stone, a culprit could be behind the poser or too near to fit in the frame.
+  if @is_culprit(figure) and figure.subject is :person(person, stance) {
+    foot = (culprits_face.0, culprits_face.1 + face_of(person, stance).1 * culprits_scale)
+    return Cutout { figure, foot, scale: culprits_scale }
+  }
+
   located = @locate(figure.place)
   if located.y < nearest { return none }
   scale = @zoom / located.y

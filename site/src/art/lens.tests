@@ -2,7 +2,7 @@ import ../crowd { Crowd, Side, arrivals, everyone }
 import ../lookahead { spots_for }
 import ../plazas { Landmark, Plaza, site_of }
 import ../shots { Scene, Shot }
-import ./people { face_of, face_radius }
+import ./people { face_radius }
 
 // Where the middle of someone's face is in a picture, and how large one unit is there.
 pub fn face_in(lens: Lens, person: Person) -> (Point, F64) {
