@@ -33,8 +33,8 @@ data Build { hips: F64, shoulders: F64, half_width: F64 }
 
 table build_of(role: Role) -> Build {
   :photographer => Build { hips: 0.7, shoulders: 2.15, half_width: 0.62 }
-  :child => Build { hips: 1.0, shoulders: 2.05, half_width: 0.46 }
-  :adult => Build { hips: 2.0, shoulders: 3.7, half_width: 0.62 }
+  :child        => Build { hips: 1.0, shoulders: 2.05, half_width: 0.46 }
+  :adult        => Build { hips: 2.0, shoulders: 3.7, half_width: 0.62 }
 }
 
 // The middle of someone's face.

@@ -25,7 +25,9 @@ pub view Board() {
       on.paint={paint(value, @figures.shown)}
     />
     if play.has_lost_save {
-      <p class="alert warning" role="alert">"Your saved game couldn't be read, so this is a new one."</p>
+      <p class="alert warning" role="alert">
+        "Your saved game couldn't be read, so this is a new one."
+      </p>
     }
     if play.can_move {
       for role in Role.all { <Member role={role}/> }
