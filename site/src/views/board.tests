@@ -1,6 +1,13 @@
-import test_tabs { BrowserTab, css }
+import json
+import random
+import test_tabs { BrowserTab, css, wait }
+import ../art/people { face_of, face_radius }
 import ../driving { board_canvas, color_in, open_game, stands, status }
+import ../game { Game }
 import ../helpers { stone }
+import ../ideas { ideas_in }
+import ../outing { Outing }
+import ../plazas { Plaza }
 
 with test_tabs
 
@@ -46,4 +53,111 @@ test "a click on a mark walks there, and one on the stone before it picks whoeve
   tab.click("Rosa")
   click_middle_of(tab, "c2")
   expect stands(tab, "Rosa c2, Pip d2, Otto c1")
+}
+
+// Where a face is on the board, and how large one unit is there.
+data Face { x: F64, y: F64, unit: F64 }
+
+fn faces_in(game: Game) -> List<Face> {
+  board_cast(game).filter_map(figure => {
+    :person(person, stance) = figure.subject else return none
+    (right, up) = face_of(person, stance)
+    (x, y) = figure.place.on_board(up)
+    Face { x: x + right * figure.place.unit(), y, unit: figure.place.unit() }
+  })
+}
+
+// How far a point is outside a face, in the board's units.
+fn Face.gap_to(self, point: (F64, F64)) -> F64 {
+  (point.0 - @x).hypot(point.1 - @y) - face_radius * @unit
+}
+
+fn brightness_at(tab: BrowserTab, x: F64, y: F64) -> Int {
+  color = color_on_board(tab, (x, y))
+  [1, 3, 5].sum(at => color[at..at + 2].parse_digits(16) else panic("a color is in hex"))
+}
+
+// How much darker each eye is than the skin between them.
+fn Face.contrasts(self, tab: BrowserTab) -> List<Int> {
+  y = @y - 0.02 * @unit
+  skin = brightness_at(tab, @x, y)
+  [-0.23, 0.23].map(right => skin - brightness_at(tab, @x + right * @unit, y))
+}
+
+// A drawn game, in which someone can walk to a stone that's just behind a face.
+fn crowded_outing(plaza: Plaza, seed: Int, needs_badge: Bool) -> (Outing, Role) {
+  var dice = random.new(seed), outing = Outing(plaza, :friend)
+  loop {
+    game = outing.game()
+    ideas = ideas_in(game)
+    for idea in ideas {
+      :walk(walk) = idea.move else continue
+      is_behind = faces_in(game).any(face => face.gap_to(point_on(walk.to, 0.0, 0.0)) < 15.0)
+      is_wanted = is_behind and (idea.merit() != :stroll) == needs_badge
+      if is_wanted and outing.moves.size >= 4 * seed { return (outing, walk.role) }
+    }
+
+    outing = if ideas.is_empty() {
+      Outing(plaza, :friend)
+    } else {
+      outing.with_move(ideas[dice.below(ideas.size)].move) else panic("an idea is legal")
+    }
+  }
+}
+
+fn show(tab: BrowserTab, outing: Outing) {
+  tab.store(:local, "outing", json.encode(outing))
+  wait(1s)
+}
+
+test "every mark is whole, whatever stands before it, and every face shows through" {
+  set_time_limit(120s)
+  tab = open_game("")
+  tab.set_reduced_motion(true)
+  tab.resize(700, 700, pixel_ratio: 2.0)
+  for seed in 0..9 {
+    (outing, role) = crowded_outing(Plaza.all[seed % 3], seed, false)
+    show(tab, outing)
+    faces = faces_in(outing.game())
+    unmarked = faces.flat_map(face => face.contrasts(tab))
+    tab.click(css("#member-{role.name}"))
+    for index, contrast in faces.flat_map(face => face.contrasts(tab)) {
+      expect 2 * contrast >= unmarked[index] > 0
+    }
+
+    for idea in ideas_in(outing.game()) {
+      :walk(walk) = idea.move else continue
+      if walk.role != role or idea.merit() != :stroll { continue }
+      for (right, up) in [(0.0, 0.0), (-1.0, 0.0), (1.0, 0.0), (0.0, -0.65), (0.0, 0.65)] {
+        point = point_on(walk.to, right, up)
+        if faces.any(face => face.gap_to(point) < 2.0) { continue }
+        expect color_on_board(tab, point) == if idea.prepares is none { white } else { yellow }
+      }
+    }
+  }
+}
+
+test "every badge is on its own stone and covers no face, on a laptop or a phone" {
+  set_time_limit(120s)
+  tab = open_game("")
+  tab.set_reduced_motion(true)
+  for seed in 0..9 {
+    (outing, role) = crowded_outing(Plaza.all[seed % 3], seed, true)
+    show(tab, outing)
+    tab.click(css("#member-{role.name}"))
+    for width in [340, 1280] {
+      tab.resize(width, 800)
+      board = tab.bounding_box(css(board_canvas))
+      scale = board_width / board.width
+      stones = tab.bounding_boxes(css(".destination:not(:has(.stroll))"))
+      expect not stones.is_empty()
+      for index, badge in tab.bounding_boxes(css(".destination .mark:not(.stroll)")) {
+        radius = badge.width / 2.0
+        expect 0.0 < badge.x + radius - stones[index].x < stones[index].width
+        expect 0.0 < badge.y + radius - stones[index].y < stones[index].height
+        middle = ((badge.x + radius - board.x) * scale, (badge.y + radius - board.y) * scale)
+        expect faces_in(outing.game()).all(face => face.gap_to(middle) > radius * scale)
+      }
+    }
+  }
 }
