@@ -8,6 +8,8 @@ Two tour groups compete for trick photographs on a paved plaza, and step into ea
 
 Pick one of your group, and point at a stone to see that move through both cameras. Click to go there, or with a finger, tap it a second time. The poses and blocks that are one move away are listed under the board, led by any pose that doubles as a block. **Rules** has pictures and the keys. A shortcut that's held down acts once, and after H, Enter plays the hint. The winner's album can be saved as a postcard.
 
+Every stone that the picked person can reach has a mark, which shows in front of whoever stands before it. A face shows through a plain spot, and a badge moves aside from it. A click on such a stone goes there, even on a friend's head, so pick that friend by their own stone.
+
 Whenever a viewfinder says that someone is in the way, they pop up at the front of its picture, wherever they stand, so that their face shows below the hand. Everyone else is drawn where they are.
 
 The game is saved in the browser, and all tabs share it. If a tab hasn't yet heard that another has changed the game, it drops its own move or undo and catches up. The computer answers in the tab where the move was made, and in one that was looking on only if no answer has come two seconds later.
@@ -20,7 +22,6 @@ The brief doesn't settle these.
 
 - **Should there be a draw?** Today two friends can shuffle about for ever. All of those 258 games ended, the longest in 124 moves.
 - **Should there be a redo, or a question before a new game?** Today a move that's taken back is gone, and so is a game or an album that a new game replaces.
-- **Should a click on a friend's head always pick them?** Today, if the person who's picked can walk to the stone behind that head, the click goes to the stone, as the preview shows. Otherwise part of that stone couldn't be clicked.
 
 ## The rules
 

@@ -77,8 +77,14 @@ h1 span { display: inline-block; color: #b8501f; rotate: 5deg }
 
 .mark { display: inline-grid; flex: none; place-items: center; width: 1.7em; height: 1.7em; border-radius: 50%; transition: opacity 0.15s }
 .board .mark { font-size: max(11px, 2.4cqw); box-shadow: 0 0 0 2px white, 0 3px 6px rgb(0 0 0 / 0.35) }
+
+/* A badge is solid, so it moves aside from the face of whoever stands before its stone. */
+.board :is(.face-on-left, .face-on-right) .mark { font-size: max(9px, 2cqw) }
+.face-on-left .mark { translate: calc(50% + 1.3cqw + 1px) }
+.face-on-right .mark { translate: calc(-50% - 1.3cqw - 1px) }
+
 .mark.stroll { visibility: hidden; width: 0 }
-.mark.footing { height: 1.15em; border: 1px solid rgb(70 45 20 / 0.4); background: var(--gold) }
+.mark.footing { height: 1.15em; border: 1px solid rgb(70 45 20 / 0.75); background: var(--gold) }
 .mark.pose { background: var(--gold); color: var(--ink) }
 .mark.block { background: var(--plum); color: white }
 .mark.double { background: linear-gradient(135deg, #e09a00 50%, var(--plum) 50%); color: white }

@@ -1,5 +1,6 @@
 // The plaza from above, with everyone in it.
 import browser
+import math { tau }
 import ../crowd { Person, Side }
 import ../framing { Framing, framing_for }
 import ../game { Game }
@@ -9,8 +10,8 @@ import ./brush { Brush }
 import ./cast { Figure, cast_of }
 import ./grounds { draw_grounds, fill_stone }
 import ./landmarks { lens_height }
-import ./overlook { place_of }
-import ./people { Stance, color_of }
+import ./overlook { board_height, board_width, place_of }
+import ./people { Stance, color_of, face_radius }
 import ./town { light_of }
 
 pub fn board_cast(game: Game) -> List<Figure> {
@@ -70,6 +71,26 @@ pub fn draw_cast(brush: Brush, figures: [Figure]) {
       () => draw_figure(brush, figure),
     )
   }
+}
+
+// Draws something in front of the cast, but lets their faces show through it.
+pub fn draw_over_cast(brush: Brush, figures: [Figure], draw: fn()) {
+  brush.faded(0.3, draw)
+  brush.pen.save()
+  for figure in figures {
+    (x, y) = figure.face_on_board() else continue
+    radius = face_radius * figure.place.unit()
+
+    // The hole leaves out the top of the head, which is under a hat.
+    brush.pen.begin_path()
+    brush.pen.ellipse(x, y + 0.3 * radius, radius, 0.75 * radius, 0, 0, tau)
+    brush.pen.close_path()
+    brush.pen.rect(0, 0, board_width, board_height)
+    brush.pen.clip(:evenodd)
+  }
+
+  draw()
+  brush.pen.restore()
 }
 
 pub fn draw_figure(brush: Brush, figure: Figure) {

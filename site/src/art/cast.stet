@@ -3,10 +3,10 @@ import math { pi }
 import ../crowd { Person, everyone }
 import ../plazas { Landmark, site_of }
 import ../shots { Scene }
-import ./brush { Brush }
+import ./brush { Brush, Point }
 import ./landmarks { draw_landmark }
 import ./overlook { Place, place_of }
-import ./people { Stance, draw_person }
+import ./people { Stance, draw_person, face_of }
 
 pub type Subject = person(Person, Stance) | landmark(Landmark)
 
@@ -34,6 +34,14 @@ pub fn cast_between(from: [Figure], to: [Figure], progress: F64) -> List<Figure>
     hop = if start == end { 0.0 } else { (progress * pi * 3.0).sin().abs() * 0.4 }
     Figure { subject: to[index].subject, place: end + (start - end) * (1.0 - progress), hop }
   })
+}
+
+// The middle of a person's face. A landmark has none.
+pub fn Figure.face_on_board(self) -> Point? {
+  :person(person, stance) = @subject else return none
+  (right, up) = face_of(person, stance)
+  (x, y) = @place.on_board(@hop + up)
+  (x + right * @place.unit(), y)
 }
 
 pub fn Figure.draw(self, brush: Brush) {

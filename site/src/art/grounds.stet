@@ -27,7 +27,7 @@ pub fn draw_footing(brush: Brush, stone: Stone, color: Str) {
   place = place_of(stone)
   brush.standing_at(place.on_board(), place.unit(), () => {
     brush.oval(color, 0.0, 0.0, 1.35, 0.85)
-    brush.stroke("rgb(70 45 20 / 0.4)", 0.1)
+    brush.stroke("rgb(70 45 20 / 0.75)", 0.1)
   })
 }
 

@@ -1,6 +1,6 @@
 // The plaza's canvas. Real buttons lie over its stones, so that it works by keyboard and by ear.
 import icons { Icon }
-import ../art/board_picture { board_cast, draw_cast, draw_figure, draw_ground }
+import ../art/board_picture { board_cast, draw_cast, draw_figure, draw_ground, draw_over_cast }
 import ../art/brush { Brush }
 import ../art/cast { Figure, cast_between }
 import ../art/grounds { draw_footing, fill_stone }
@@ -37,8 +37,14 @@ pub view Board() {
 
 fn paint(brush: Brush, figures: [Figure]) {
   draw_ground(brush, play.preview)
-  if play.picked is some(role) { paint_reach(brush, role) }
+  if play.picked is some(role) {
+    fill_stone(brush, "#fffaf0", play.game.scene.crowd.stone_of(Person(play.game.turn, role)))
+  }
+
   draw_cast(brush, figures)
+  if play.picked is some(role) {
+    draw_over_cast(brush, figures, () => paint_reach(brush, role))
+  }
 
   // A ghost stands where the move that's being tried would end.
   some(:walk(walk)) = play.tried_idea?.move else return
@@ -48,7 +54,6 @@ fn paint(brush: Brush, figures: [Figure]) {
 }
 
 fn paint_reach(brush: Brush, role: Role) {
-  fill_stone(brush, "#fffaf0", play.game.scene.crowd.stone_of(Person(play.game.turn, role)))
   for idea in play.ideas {
     if idea.move is :walk(walk) and walk.role == role and idea.merit() == :stroll {
       draw_footing(brush, walk.to, if idea.prepares is none { "white" } else { "#ffc93c" })
@@ -76,13 +81,19 @@ view Member(role: Role) {
     </span>
   </StoneButton>
   if play.picked != role { return }
+
+  cast = board_cast(play.game)
+
   for idea in play.ideas key idea.move {
     if idea.move is :walk(walk) and walk.role == role {
+      face_offset = offset_of_face_before(walk.to, cast)
       <StoneButton
         stone={walk.to}
         id="destination-{walk.to.name()}"
         class="destination"
         class.tried={play.tried == idea.move}
+        class.face-on-left={face_offset is some(offset) and offset < 0.0}
+        class.face-on-right={face_offset is some(offset) and offset >= 0.0}
         aria-label={words.name_move(person.side, idea.move)}
         on.pointerenter={play.try_out(idea.move)}
         on.pointerleave={play.stop_trying(idea.move)}
@@ -94,6 +105,12 @@ view Member(role: Role) {
       </StoneButton>
     }
   }
+}
+
+// How far right of a stone's middle the face is, if someone stands just before that stone.
+fn offset_of_face_before(stone: Stone, cast: [Figure]) -> F64? {
+  figure = try cast.first_where(it => it.place == place_of(stone) + Place(0.0, 1.0))
+  (try figure.face_on_board()).0 - place_of(stone).on_board().0
 }
 
 view StoneButton(stone: Stone, children: view(), ...button) {
