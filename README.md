@@ -6,7 +6,7 @@ Two tour groups compete for trick photographs on a paved plaza, and step into ea
     stet test           # the page tests need Chromium
     stet prove
 
-Pick one of your group, and point at a stone to see that move through both cameras. Click to go there, or with a finger, tap it a second time. The poses and blocks that are one move away are listed under the board, led by any pose that doubles as a block. **Rules** has pictures and the keys. A shortcut that's held down acts once, and after H, Enter plays the hint. The winner's album can be saved as a postcard.
+Pick one of your group, and point at a stone to see that move through both cameras. Click to go there, or with a finger, tap it a second time. The poses and blocks that are one move away are listed under the board, led by any pose that doubles as a block. **Rules** has pictures and the keys. A shortcut that's held down acts once, and after H, Enter plays the hint, which is always the top skill's move. The winner's album can be saved as a postcard.
 
 Every stone that the picked person can reach has a mark, which shows in front of whoever stands before it. A face shows through a plain spot, and a badge moves aside from it. A click on such a stone goes there, even on a friend's head, so pick that friend by their own stone.
 
@@ -55,6 +55,7 @@ The claims judge the code by rulebook.stet, which states the rules again with it
 - No album has a landmark twice. A side has won exactly when it has three, and both can't win.
 - The list of moves has every walk of one or two stones through nothing, by anyone who isn't holding still, and no other. It has a wait just when there's no walk, and is empty just when the game is won. A move shifts only the walker, who holds still for exactly one turn, and nobody shares a stone.
 - At every skill, the move that the computer chooses is legal, and if any legal move stops the other side from winning on the spot, so does that one (`choose_move`). It chooses only for the Blue Caps, at the skill that's saved with the game (`Outing.computers_move`).
+- A hint asks only for the top skill's move, whoever the rival is (`show_hint`).
 - The search finds every pose, block and double, as they're defined above, calls no other move one, and puts the doubles first (`ideas_in`, `finds_among`). Each shot that it names is one that the move does line up, spoil, head off or put one walk away, and a block or a double never lets the rival score that turn (`idea_of`).
 - After a double that spoils no ready shot, no reply leaves the rival with a shot ready. A pose that lets them take no photograph, and takes away all of their chances, is listed as a double (`doubles_leave_no_chance`).
 - Unless a viewfinder is showing a new photograph, its verdict is "perfect" exactly when that side has a shot ready. Whoever or whatever it blames is in the way, a hand that it calls too high or too low is so, and a poser whom it calls out of line isn't on the line between camera and landmark. It gives the distances just when the poser is on that line, and they're in the exact ratio (framing.stet).
@@ -71,7 +72,7 @@ A save is replayed whenever it's read. If one of its moves isn't legal, it count
 - That the page hands the game on the board to those functions, and makes the move that was chosen. Page tests tell the three skills apart by their replies, and have each find the one move that spoils a winning photograph. The compiler checks that the page reaches `choose_move` only through `Outing.computers_move` or for a hint.
 - Where the groups start, and the names of stones and people.
 - Where a camera points when no shot is ready.
-- How well the computer plays, and what a hint suggests.
+- How well the computer plays, and that a hint shows the move that was chosen for it.
 - Keeping the save in the browser, saying so when it can't be read, and two tabs at once. Storage has no lock, so of two saves within a few milliseconds, one may still be lost.
 - That no key leaves the focus on one move and the preview on another, and that the list of poses stays put while a move is tried. The guide keeps room for its longest sentence in Chromium's default font, so a longer one needs more room in style.css.
 - All that the page draws and says, including the list of poses and blocks. Tests read back its words and some pixels, and check that from every scoring spot the hand is projected onto the landmark's top, and that whoever is blamed has their face in view from every stone of its line.

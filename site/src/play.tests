@@ -30,6 +30,21 @@ test "a hint is the top skill's move" {
   expect tab.name_of(css(".destination.tried")) == "Mimi to g3"
 }
 
+test "a hint is the top skill's move, whoever the rival is" {
+  set_time_limit(120s)
+  tab = open_game("")
+  for rival in Skill.all.map(skill => Rival.computer(skill)) + [Rival.friend] {
+    // At the start, Dawdling would play Pip to c3. After the other opening, it would play Otto to
+    // a3, and Keen would play Rosa to c2.
+    for opening in ["", "Pip d3, Mimi g2"] {
+      tab.store(:local, "outing", save_of(opening, rival))
+      wait(200ms)
+      tab.click("Hint")
+      expect tab.name_of(css(".destination.tried")) == "Otto to c3"
+    }
+  }
+}
+
 test "at every skill, the computer makes the one move that spoils a winning photograph" {
   set_time_limit(120s)
   tab = open_game(before_the_threat, rival: :computer(each(Skill.all)))
