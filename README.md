@@ -60,6 +60,7 @@ The claims judge the code by rulebook.stet, which states the rules again with it
 - After a double that spoils no ready shot, no reply leaves the rival with a shot ready. A pose that lets them take no photograph, and takes away all of their chances, is listed as a double (`doubles_leave_no_chance`).
 - Unless a viewfinder is showing a new photograph, its verdict is "perfect" exactly when that side has a shot ready. Whoever or whatever it blames is in the way, a hand that it calls too high or too low is so, and a poser whom it calls out of line isn't on the line between camera and landmark. It gives the distances just when the poser is on that line, and they're in the exact ratio (framing.stet).
 - A saved game takes a move exactly when it's legal, and then replays to the position after that move. Undo goes back to the latest earlier turn that was a person's (outing.stet).
+- A postcard's greeting names the side that it's drawn for, and each print's caption is its landmark's (postcard.stet).
 
 `Game.try_move` and the search for poses and blocks are proved never to panic. `choose_move` is proved to end, and never to panic unless the stack runs out. The other claims say nothing about a call that panics or never ends.
 
@@ -75,9 +76,10 @@ A save is replayed whenever it's read. If one of its moves isn't legal, it count
 - How well the computer plays, and that a hint shows the move that was chosen for it.
 - Keeping the save in the browser, saying so when it can't be read, and two tabs at once. Storage has no lock, so of two saves within a few milliseconds, one may still be lost.
 - That no key leaves the focus on one move and the preview on another, and that the list of poses stays put while a move is tried. The guide keeps room for its longest sentence in Chromium's default font, so a longer one needs more room in style.css.
+- That the postcard is the winner's, with their three photographs in order. Tests decode the saved file for a win by each side, and compare it with the album.
 - All that the page draws and says, including the list of poses and blocks. Tests read back its words and some pixels, and check that from every scoring spot the hand is projected onto the landmark's top, and that whoever is blamed has their face in view from every stone of its line.
 
-Tests check which sound a move gets, and that the three badges have different icons. None listens to a sound, or looks at what an icon or the postcard shows.
+Tests check which sound a move gets, and that the three badges have different icons. None listens to a sound, or looks at what an icon shows.
 
 ## The code
 

@@ -12,6 +12,9 @@ pub const postcard_width = 1140.0
 pub const postcard_height = 580.0
 
 pub fn draw_postcard(brush: Brush, side: Side, album: Album) {
+  // No test can read the lettering, so it's claimed here and in draw_print.
+  claim Brush.write(text: "Greetings from the {side.title}") called
+
   middle = postcard_width / 2.0
   brush.box(color_of(side), 0.0, 0.0, postcard_width, postcard_height)
   brush.box("#f8efdc", 12.0, 12.0, postcard_width - 24.0, postcard_height - 24.0)
@@ -32,6 +35,8 @@ pub fn draw_postcard(brush: Brush, side: Side, album: Album) {
 }
 
 fn draw_print(brush: Brush, photo: Photo) {
+  claim Brush.write(text: photo.shot.landmark.caption) called
+
   brush.box("rgb(70 45 20 / 0.18)", -11.0, -9.0, frame_size + 28.0, frame_size + 70.0)
   brush.box("white", -14.0, -14.0, frame_size + 28.0, frame_size + 70.0)
   below = (frame_size / 2.0, frame_size + 28.0)

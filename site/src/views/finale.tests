@@ -1,5 +1,7 @@
-import test_tabs { css, wait }
-import ../driving { nearly_won, open_game, status, walk }
+import test_tabs { BrowserTab, css, wait }
+import ../driving { color_in, nearly_won, open_game, status, walk }
+import ../plazas { Plaza }
+import ../png { Picture, read_png }
 
 with test_tabs
 
@@ -60,4 +62,65 @@ test "the album can be opened again, and saved as a picture" {
   wait(1s)
   expect tab.downloads().map(file => file.name) == ["holding-up-the-tower.png"]
   expect tab.downloads()[0].body[1..4] == "PNG".bytes
+}
+
+// The postcard's color at a point of one of its tilted prints, each of which is 300 units across.
+fn color_in_print(card: Picture, index: Int, x: F64, y: F64) -> Text {
+  tilt = if index == 1 { 0.03 } else { -0.035 }
+  (right, down) = (x - 150.0, y - 150.0)
+  scale = F64(card.width) / postcard_width
+  card_x = (210.0 + 360.0 * F64(index) + right * tilt.cos() - down * tilt.sin()) * scale
+  card_y = (315.0 + right * tilt.sin() + down * tilt.cos()) * scale
+  card.color_at(card_x.to_int_clamped(0, card.width), card_y.to_int_clamped(0, card.height))
+}
+
+// Compares a print on the postcard with the album's, on a grid. The two aren't the same size, so it
+// passes over the points that are near an edge.
+fn expect_same_print(tab: BrowserTab, card: Picture, index: Int) {
+  canvas = "dialog .print:nth-child({index + 1}) canvas"
+  var compared = 0
+  for spot in 0..14 * 14 {
+    (x, y) = (20.0 + F64(spot % 14) * 20.0, 20.0 + F64(spot / 14) * 20.0)
+    color = color_in_print(card, index, x, y)
+    around = List.filled_by(49, at => {
+      color_in_print(card, index, x + F64(at % 7 - 3), y + F64(at / 7 - 3))
+    })
+
+    if around.any(other => other != color) { continue }
+    expect color == color_in(tab, canvas, 300.0, x, y)
+    compared += 1
+  }
+
+  expect compared >= 50
+}
+
+test "the postcard is the winner's, and has their three photographs in order" {
+  set_time_limit(120s)
+  blue_win =
+    "Pip d3, Mimi g3, Otto b2, Hugo f3, Rosa c2, Vera e3, Pip d1, Mimi g2, Rosa d3, Vera g5, Pip c2"
+  (plaza, game, border, prints) = each(
+    (
+      Plaza.noon,
+      "{nearly_won}, Mimi h4",
+      "#d9402e",
+      ["Otto with the Tower", "Pip with the Dome", "Otto with the Statue"],
+    ),
+    (
+      Plaza.sunset,
+      "{blue_win}",
+      "#2568c9",
+      ["Mimi with the Obelisk", "Mimi with the Fountain", "Vera with the Dome"],
+    ),
+  )
+
+  tab = open_game(game, plaza: plaza)
+  wait(3s)
+  tab.click("Save postcard")
+  wait(1s)
+  card = read_png(tab.downloads()[0].body)
+  expect card.color_at(5, 5) == border
+  for index, label in prints {
+    expect_same_print(tab, card, index)
+    expect tab.name_of(css("dialog .print:nth-child({index + 1}) canvas")) == label
+  }
 }
