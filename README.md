@@ -16,13 +16,6 @@ The game is saved in the browser, and all tabs share it. If a tab hasn't yet hea
 
 If the save can't be read, the page shows the start of Noon against Dawdling, and an alert over the board says "Your saved game couldn't be read, so this is a new one." That stays until a move is made or a new game is started, and the old text is then kept in the browser as "outing.unread". A first visit says nothing. A tab that finds such a save only as it's about to replace it drops its move or its new game, and says so first. But a tab whose own saves are failing keeps the game that it has.
 
-## Questions for the owner
-
-The brief doesn't settle these.
-
-- **Should there be a draw?** Today two friends can shuffle about for ever. All of those 258 games ended, the longest in 124 moves.
-- **Should there be a redo, or a question before a new game?** Today a move that's taken back is gone, and so is a game or an album that a new game replaces.
-
 ## The rules
 
 - A hand at height *h* meets a landmark of height *H* when the poser stands on the line from the camera, exactly *h*/*H* of the way along it. Heights are measured from the lens.
@@ -34,8 +27,11 @@ The brief left these open:
 
 - A move is one person walking one or two stones, straight or diagonally, through nothing.
 - A shot has to survive the rival's next move, and then it's taken by itself. If two survive, the taller landmark's is taken.
-- Whoever moved holds still for their group's next turn. Without that, many trial games never ended. There's no draw and no limit on moves.
+- Whoever moved holds still for their group's next turn. Without that, many trial games never ended.
+- There's no draw and no limit on moves.
 - A group with no room to walk waits a turn.
+- There's no redo. A new game replaces the one in progress, and its dialog, with its Cancel, is the only question that's asked.
+- A viewfinder may go on showing a new photograph in place of a second ready shot.
 
 ### Poses, blocks and doubles
 
