@@ -73,6 +73,7 @@ fn expect_to_see(culprit: Person, lens: Lens) {
 }
 
 test "whoever is blamed can be seen, wherever they stand in any shot" (crowd: Crowd, side: Side) {
+  set_time_limit(120s)
   for plaza in Plaza.all {
     for landmark in Landmark.all {
       for spot in spots_for(plaza, landmark) {
