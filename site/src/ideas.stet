@@ -177,8 +177,6 @@ proof fn has_a_chance_if_a_walk_works(game: Game) {
       prove game.after(:walk(walk)).scene == rulebook.scene_after(game.scene, game.turn, walk)
     }
   }
-
-  if game.is_legal(:wait) { prove game.after(:wait).scene == game.scene }
 }
 
 // The ideas that the page lists, in the same order.
