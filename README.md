@@ -21,11 +21,11 @@ If the save can't be read, the page shows the start of Noon against Dawdling, an
 - A hand at height *h* meets a landmark of height *H* when the poser stands on the line from the camera, exactly *h*/*H* of the way along it. Heights are measured from the lens.
 - Anyone else on a stone that the line passes over spoils the shot, even a friend. So does another landmark. Touching only a stone's corner doesn't count.
 - Each landmark counts once for each side, and the first side with three gets the album.
-- The computer spoils a winning photograph whenever a single move can.
+- The computer spoils a winning photograph whenever a walk or its photobomb can.
 
 The brief left these open:
 
-- A move is one person walking one or two stones, straight or diagonally, through nothing.
+- A move is a walk or a photobomb. A walk is one person going one or two stones, straight or diagonally, through nothing.
 - A shot has to survive the rival's next move, and then it's taken by itself. If two survive, the taller landmark's is taken.
 - Whoever moved holds still for their group's next turn. Without that, many trial games never ended.
 - There's no draw and no limit on moves.
@@ -33,14 +33,30 @@ The brief left these open:
 - There's no redo. A new game replaces the one in progress, and its dialog, with its Cancel, is the only question that's asked.
 - A viewfinder may go on showing a new photograph in place of a second ready shot.
 
+### The photobomb
+
+Each side has one in a game. Nobody is forced to use it, and only Undo gives it back.
+
+- In place of a walk, someone who isn't holding still dashes up to four steps, and then holds still as a walker does. Each step is to a neighboring stone, straight or diagonal, with no person or landmark on it. They may turn at any step.
+- It's legal only if the rival has a shot ready, and has none once the dash is over.
+- A move that the same person could make by walking is a walk, and costs nothing.
+- The list under the board has a photobomb only if it's a double, or no walk is a block. Among doubles, walks come first. The board marks every photobomb of the picked person.
+- The computer photobombs at every skill, and looks ahead at both sides' photobombs. Neither it nor the hint chooses one that the list leaves out.
+- A save keeps its photobombs, and one with an illegal dash can't be read. A save from before there were photobombs opens with both in hand.
+
+When the rival has a shot ready, the guide says "Step into the shot!" if a walk blocks, "Only your photobomb stops them." if only a photobomb does, and otherwise "No move stops them.", even to a group that has to wait.
+
+The preview of a pose or a double ends "No move stops you." if every legal reply gives the mover a photograph, and "Only their photobomb stops you." if every walk does but some photobomb doesn't. After a tap or a hint, "Press that stone to go." follows the preview.
+
 ### Poses, blocks and doubles
 
 A side has a shot *ready* if it's lined up and clear, and their album lacks that landmark. Among the legal moves:
 
 - A **pose** leaves the mover with a shot ready, and doesn't lose the game on the spot.
-- A **block** leaves the rival with no shot ready, when they had one. Stepping into one of two isn't a block.
+- A **block** leaves the rival with no shot ready, when they had one. Stepping into one of two isn't a block. Every photobomb is a block.
 - A pose that's a block too is a **double**, whatever the rival could line up next.
-- Any other pose is a double exactly when it **heads off** the rival: it lets them take no photograph, they had a walk that would leave them a shot ready, and now they have none, for any landmark. The mover may take a walk's stone, bar the way there, or stand in the line. A walk that the pose itself opens up counts too.
+- Any other pose is a double exactly when it **heads off** the rival: it lets them take no photograph, they had a walk that would leave them a shot ready, and now they have none, for any landmark. The mover may take a walk's stone, bar the way there, or stand in the line. A walk that the pose itself opens up counts too. A pose doesn't head them off if they could answer it with a photobomb that lines up a shot.
+- A shot is **one move away** if one walk would line it up. A photobomb doesn't count.
 
 ## What's proved
 
