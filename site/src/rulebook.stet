@@ -108,7 +108,7 @@ pub spec fn is_free(scene: Scene, stone: Stone) -> Bool {
 }
 
 // A step goes to a free stone that shares a side or a corner.
-spec fn can_step(scene: Scene, from: Stone, to: Stone) -> Bool {
+pub spec fn can_step(scene: Scene, from: Stone, to: Stone) -> Bool {
   (to.x - from.x).abs() <= 1 and (to.y - from.y).abs() <= 1 and is_free(scene, to)
 }
 
@@ -123,6 +123,30 @@ pub spec fn can_reach(scene: Scene, walker: Person, to: Stone) -> Bool {
       and to.x - middle.x == middle.x - from.x
       and to.y - middle.y == middle.y - from.y
   }
+}
+
+// A dash is up to four steps, each in any direction.
+pub spec fn can_dash(scene: Scene, from: Stone, to: Stone) -> Bool {
+  opaque
+
+  can_step(scene, from, to) or any first: Stone {
+    can_step(scene, from, first) and (can_step(scene, first, to) or any second: Stone {
+      can_step(scene, first, second) and (can_step(scene, second, to) or any third: Stone {
+        can_step(scene, second, third) and can_step(scene, third, to)
+      })
+    })
+  }
+}
+
+// Whether these are the stones of up to four steps, with nothing on any but the first and the last.
+pub spec fn is_route(scene: Scene, from: Stone, to: Stone, route: [Stone]) -> Bool {
+  2 <= route.size <= 5
+    and route[0] == from
+    and route[route.size - 1] == to
+    and (every at in 1..route.size - 1 { is_free(scene, route[at]) })
+    and every at in 1..route.size {
+      (route[at].x - route[at - 1].x).abs() <= 1 and (route[at].y - route[at - 1].y).abs() <= 1
+    }
 }
 
 pub spec fn is_ready(album: Album, scene: Scene, side: Side, shot: Shot) -> Bool {
