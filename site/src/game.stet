@@ -4,20 +4,31 @@ import json { Json }
 import ./album { Album }
 import ./crowd { Person, Role, Side, arrivals }
 import ./plazas { Landmark, Plaza }
+import ./routes { route_between }
 import ./rulebook
 import ./shots { Photo, Scene, Shot }
-import ./stones { Stone, columns, rows }
+import ./stones { Stone, columns, paving, rows }
 
+// Who goes where, at a walk or at a dash.
 pub data Walk { role: Role, to: Stone }
 pub Walk is Json
 
+const every_dash = Role.all.flat_map(role => paving.map(to => Walk { role, to }))
+
 // A group may wait only if it's so hemmed in that nobody can walk.
-pub type Move = walk(Walk) | wait
+pub type Move = walk(Walk) | photobomb(Walk) | wait
 pub Move is Json
+
+pub fn Move.trip(self) -> Walk? {
+  match self {
+    :walk(walk) | :photobomb(walk) => walk
+    :wait => none
+  }
+}
 
 // Whoever moved last holds still for their group's next turn. Without that, one person could
 // shuffle in and out of a shot for ever.
-pub data Tour { album: Album, resting: Role? }
+pub data Tour { album: Album, resting: Role?, has_photobomb: Bool }
 
 pub type Game {
   pub readonly scene: Scene,
@@ -44,13 +55,15 @@ pub fn Game.new(plaza: Plaza) -> Game {
     result.tour(side).album.photos.is_empty() and result.tour(side).resting is none
   }
 
+  claim every side: Side { result.tour(side).has_photobomb }
+
   Game.from_scene(Scene { plaza, crowd: arrivals })
 }
 
 pub fn Game.from_scene(scene: Scene) -> Game {
   require scene.has_room_for_everyone()
 
-  tour = Tour { album: Album(), resting: none }
+  tour = Tour { album: Album(), resting: none, has_photobomb: true }
   Game { scene, turn: :red, red: tour, blue: tour, has_just_clicked: false }
 }
 
@@ -123,9 +136,44 @@ fn Game.walks_of(self, role: Role) -> List<Move> {
   found
 }
 
+// Whether a dash is a photobomb, given a shot that the rival has ready.
+fn Game.can_photobomb(self, dash: Walk, threat: Shot) -> Bool {
+  spec rival = @turn.rival()
+  proved require @tour(@turn).has_photobomb
+  proved require rulebook.is_ready(@tour(rival).album, @scene, rival, threat)
+  claim result == rulebook.can_photobomb(self, dash)
+
+  // Only a stone under the line can spoil that shot, which rules out most of them cheaply.
+  if not @scene.sight(threat).crosses(dash.to) { return false }
+  if @tour(@turn).resting == dash.role or not @scene.is_free(dash.to) { return false }
+
+  dasher = Person(@turn, dash.role)
+  if can_reach(@scene, dasher, dash.to) { return false }
+  if route_between(@scene, @scene.crowd.stone_of(dasher), dash.to) is none { return false }
+
+  var later = copy @scene
+  later.crowd.place(dasher, dash.to)
+  @tour(@turn.rival()).album.next_shot(later, @turn.rival()) is none
+}
+
+fn Game.photobombs(self) -> List<Move> {
+  claim every move in result {
+    move is :photobomb(dash) and rulebook.can_photobomb(self, dash)
+  }
+
+  claim every dash: Walk {
+    if rulebook.can_photobomb(self, dash) { result.has(:photobomb(dash)) }
+  }
+
+  if not @tour(@turn).has_photobomb { return [] }
+  threat = @ready_shot(@turn.rival()) else return []
+  every_dash.filter(dash => @can_photobomb(dash, threat)).map(dash => Move.photobomb(dash))
+}
+
 pub spec fn Game.is_legal(self, move: Move) -> Bool {
   not @is_over() and match move {
     :walk(walk) => @can_walk(walk)
+    :photobomb(dash) => rulebook.can_photobomb(self, dash)
     :wait => every walk: Walk { not @can_walk(walk) }
   }
 }
@@ -141,7 +189,9 @@ pub fn Game.moves(self) -> List<Move> {
 
   if @is_over() { return [] }
   walks = @walks_of(:photographer) + @walks_of(:child) + @walks_of(:adult)
-  if walks.is_empty() { [:wait] } else { walks }
+
+  // A dash begins with a step that could be walked, so a group that has to wait has none.
+  if walks.is_empty() { [:wait] } else { walks + @photobombs() }
 }
 
 // Makes a move, and then lets the rival's shutter click.
@@ -150,20 +200,26 @@ pub fn Game.after(self, move: Move) -> Game {
   spec rival = @turn.rival()
   claim result.turn == rival and result.scene.plaza == @scene.plaza
 
-  // Only the walker moves.
+  // Only the walker or the dasher moves.
   claim every person: Person {
     rulebook.place(result.scene, person) == match move {
-      :walk(walk) if person.side == @turn and person.role == walk.role => walk.to
+      :walk(walk) | :photobomb(walk) if person.side == @turn and person.role == walk.role => walk.to
       else => rulebook.place(@scene, person)
     }
   }
 
-  // The walker holds still for their group's next turn, and for no longer.
+  // They hold still for their group's next turn, and for no longer.
   claim result.tour(rival).resting == @tour(rival).resting
   claim match move {
-    :walk(walk) => result.tour(@turn).resting == walk.role
+    :walk(walk) | :photobomb(walk) => result.tour(@turn).resting == walk.role
     :wait => result.tour(@turn).resting is none
   }
+
+  // Only a photobomb uses one up, and no move gives one back. The rival never scores from it.
+  claim result.tour(rival).has_photobomb == @tour(rival).has_photobomb
+  claim result.tour(@turn).has_photobomb
+    == (@tour(@turn).has_photobomb and move is not :photobomb(_))
+  claim if move is :photobomb(_) { result.tour(rival).album == @tour(rival).album }
 
   // The rival scores exactly when it has a perfect shot, with everyone where they now stand.
   claim result.tour(@turn).album == @tour(@turn).album
@@ -181,7 +237,8 @@ pub fn Game.after(self, move: Move) -> Game {
 
   var scene = @scene, mover = copy @tour(@turn), other = copy @tour(@turn.rival())
   mover.resting = none
-  if move is :walk(walk) {
+  if move is :photobomb(_) { mover.has_photobomb = false }
+  if move.trip() is some(walk) {
     scene.crowd.place(Person(@turn, walk.role), walk.to)
     mover.resting = walk.role
   }

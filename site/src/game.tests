@@ -43,3 +43,44 @@ test "a group waits only when it's hemmed in" {
   later = played(game.try_move(:wait) else panic("waiting is legal"), "Hugo a3")
   expect reach_of(later, :adult) == "d1 d2 e1 e3"
 }
+
+fn photobombs_in(plaza: Plaza, opening: Str) -> Text {
+  game = played(Game(plaza), opening)
+  var names = List<Text>()
+  for move in game.moves() {
+    :photobomb(dash) = move else continue
+    names.push("{Person(game.turn, dash.role).name()} {dash.to.name()}")
+  }
+
+  names.sorted().join(", ")
+}
+
+test "a photobomb is a dash of up to four steps into the rival's shot" {
+  // Rosa is five steps from f5, around Pip, who holds still.
+  expect photobombs_in(:noon, "Pip d3, Vera g3") == "Otto f4, Otto f5, Otto g2, Otto g4, Rosa f4"
+  expect photobombs_in(:sunset, "Pip b2, Mimi g2, Otto e4!") == "Hugo f5, Vera c2, Vera d3, Vera f5"
+  expect photobombs_in(:noon, "Pip d3, Vera g2") == ""
+}
+
+test "a photobomb has to leave the rival with no shot at all" {
+  // Vera is two steps from c2, but they aren't in a line. From there she's in both shots.
+  expect photobombs_in(:sunset, "Otto b2, Vera e1, Pip c3, Mimi g2, Otto e4!") == "Vera c2"
+
+  // Hugo could reach d4, but leaving g2 would clear their Fountain.
+  expect photobombs_in(:night, "Otto c3, Hugo g2, Pip e2, Mimi e3, Rosa a1") == "Vera d4, Vera e5"
+}
+
+test "a move that could be walked is a walk, and keeps the photobomb" {
+  game = played(Game(:noon), "Rosa c2, Vera g3")
+  expect game.try_move(move_of("Pip f4!")) is none and game.try_move(move_of("Otto f4")) is none
+  expect played(game, "Pip f4").tour(:red).has_photobomb
+  expect not played(game, "Otto f4!").tour(:red).has_photobomb
+}
+
+test "each side has one photobomb, which gives the rival nothing, and the dasher holds still" {
+  game = played(Game(:sunset), "Pip b2, Mimi g2, Otto e4!, Hugo f5!")
+  expect Side.all.all(side => not game.tour(side).has_photobomb)
+  expect Side.all.all(side => game.tour(side).album.photos.is_empty())
+  expect game.tour(:red).resting == :adult and reach_of(game, :adult) == ""
+  expect photobombs_in(:night, "Rosa c2, Hugo h2, Pip c3, Vera c4!, Rosa d2") == ""
+}

@@ -17,11 +17,12 @@ pub fn scene_of(red: Str, blue: Str = "g1 h1 i1", plaza: Plaza = :noon) -> Scene
   Scene { plaza, crowd: Crowd { red: group(red), blue: group(blue) } }
 }
 
-// Reads a move such as "Otto e3".
+// Reads a walk such as "Otto e3", or a photobomb such as "Otto e4!".
 pub fn move_of(text: Str) -> Move {
   [name, to] = text.words().list() else panic("a move is a name and a stone")
   person = everyone.first_where(someone => someone.name() == name) else panic("no such person")
-  :walk(Walk { role: person.role, to: stone(to) })
+  walk = Walk { role: person.role, to: stone(to) }
+  if to.ends_with("!") { :photobomb(walk) } else { :walk(walk) }
 }
 
 // Plays moves such as "Otto d3, Vera f2".
@@ -33,3 +34,7 @@ pub fn played(start: Game, moves: Str) -> Game {
 
   current
 }
+
+// In Lantern Night, the Red Hats then have the Obelisk lined up for the win, and only
+// a photobomb stops them.
+pub const last_chance = "Rosa c2, Hugo g2, Pip c3, Mimi e3, Rosa a2, Hugo g3, Pip a3"

@@ -8,7 +8,14 @@ import ./stones { paving }
 // A legal move, and the mover's shot that it leaves ready. It `spoils` a shot that the rival has
 // ready now. A pose `heads_off` one that they could have lined up next, if it leaves them no other.
 // It `prepares` a shot that the mover's next walk could line up.
-pub data Idea { move: Move, lines_up: Shot?, spoils: Shot?, heads_off: Shot?, prepares: Shot? }
+pub data Idea {
+  move: Move,
+  lines_up: Shot?,
+  spoils: Shot?,
+  heads_off: Shot?,
+  prepares: Shot?,
+  is_wasteful: Bool,
+}
 
 // The best comes first.
 pub type Merit = double | block | pose | stroll
@@ -72,12 +79,23 @@ fn shot_headed_off(game: Game, next: Game) -> Shot? {
   if shot_in_reach(next, next.turn) is none { shot_in_reach(game, next.turn) } else { none }
 }
 
+// Whether a move spends a photobomb on no more than a walk could do.
+pub fn is_wasteful(game: Game, move: Move) -> Bool {
+  proved require game.is_legal(move)
+  claim result == rulebook.is_wasteful(game, move)
+
+  move is :photobomb(_)
+    and game.after(move).ready_shot(game.turn) is none
+    and game.moves().any(other => other is :walk(_) and game.after(other).new_photo() is none)
+}
+
 fn idea_of(game: Game, move: Move) -> Idea {
   proved require game.is_legal(move)
   spec rival = game.turn.rival()
   spec later = game.after(move)
 
   claim result.move == move and result.merit() == rulebook.merit(game, later)
+  claim result.is_wasteful == rulebook.is_wasteful(game, move)
 
   // Each shot that it names is one that the move does line up, spoil, head off or prepare.
   claim if result.lines_up is some(shot) {
@@ -110,7 +128,12 @@ fn idea_of(game: Game, move: Move) -> Idea {
     // Stepping into one of two ready shots stops nothing, since the rival takes the other.
     spoils: if is_safe { game.ready_shot(game.turn.rival()) } else { none },
     heads_off: if is_safe and lines_up is not none { shot_headed_off(game, next) } else { none },
+    is_wasteful: is_wasteful(game, move),
   }
+}
+
+fn rank_of(idea: Idea) -> Int {
+  2 * Int(idea.merit()) + if idea.move is :photobomb(_) { 1 } else { 0 }
 }
 
 // What each legal move would do, with the doubles first.
@@ -128,13 +151,24 @@ pub fn ideas_in(game: Game) -> List<Idea> {
     game.is_legal(idea.move) and idea.merit() == rulebook.merit(game, game.after(idea.move))
   }
 
+  claim every idea in result { idea.is_wasteful == rulebook.is_wasteful(game, idea.move) }
+
   claim every later in 0..result.size {
     every earlier in 0..later {
       if result[later].merit() == :double { result[earlier].merit() == :double }
     }
   }
 
-  game.moves().map(move => idea_of(game, move)).sorted_by(idea => Int(idea.merit()))
+  // Among doubles, walks come first.
+  claim every later in 0..result.size {
+    every earlier in 0..later {
+      if result[later].merit() == :double and result[later].move is :walk(_) {
+        result[earlier].move is not :photobomb(_)
+      }
+    }
+  }
+
+  game.moves().map(move => idea_of(game, move)).sorted_by(rank_of)
 }
 
 // What a double is worth, judged by playing each reply and not by the rulebook's definition.
@@ -181,8 +215,9 @@ proof fn has_a_chance_if_a_walk_works(game: Game) {
 
 // The ideas that the page lists, in the same order.
 pub fn finds_among(ideas: [Idea]) -> List<Idea> {
-  claim result
-    == ideas.filter(idea => idea.merit() is :double | :block | :pose or idea.move == :wait)
+  claim result == ideas.filter(idea => {
+    (idea.merit() is :double | :block | :pose and not idea.is_wasteful) or idea.move == :wait
+  })
 
-  ideas.filter(idea => idea.merit() != :stroll or idea.move == :wait)
+  ideas.filter(idea => (idea.merit() != :stroll and not idea.is_wasteful) or idea.move == :wait)
 }

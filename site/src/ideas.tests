@@ -2,7 +2,7 @@ import ./helpers { move_of, played, scene_of }
 import ./plazas { Landmark, Plaza }
 
 fn moves_with(merit: Merit, game: Game) -> List<Move> {
-  ideas_in(game).filter(idea => idea.merit() == merit).map(idea => idea.move)
+  finds_among(ideas_in(game)).filter(idea => idea.merit() == merit).map(idea => idea.move)
 }
 
 test "a pose that doubles as a block is found, and comes first" {
@@ -11,7 +11,9 @@ test "a pose that doubles as a block is found, and comes first" {
   game = Game.from_scene(scene_of("b1 a1 c4", blue: "e1 i1 e3"))
   best = ideas_in(game)[0]
   expect best.lines_up?.landmark == :dome and best.spoils?.landmark == :tower
-  expect moves_with(:double, game) == [move_of("Otto e4")]
+
+  // Rosa could dash there, and would have Otto in line with the Statue.
+  expect moves_with(:double, game) == [move_of("Otto e4"), move_of("Rosa e4!")]
   expect moves_with(:block, game) == [move_of("Otto e6"), move_of("Otto e2")]
 }
 
@@ -82,4 +84,20 @@ test "a pose doesn't block a walk that lines up two shots, by stepping into one"
   // From d1, Hugo would have both the Dome and the Fountain.
   opening = "Pip b4, Vera g3, Otto b2, Hugo f3, Pip c3, Vera f4"
   expect listing(:sunset, opening, "Otto d2") == (:pose, none)
+}
+
+fn finds_after(plaza: Plaza, opening: Str) -> List<Move> {
+  finds_among(ideas_in(played(Game(plaza), opening))).map(idea => idea.move)
+}
+
+fn moves_of(names: Str) -> List<Move> { names.split(',').list().map(name => move_of(name)) }
+
+test "a photobomb is listed if no walk is a block, or if it's a double" {
+  expect finds_after(:noon, "Pip d3, Vera g3")[..5]
+    == moves_of("Rosa f4!, Otto f5!, Otto f4!, Otto g4!, Otto g2!")
+  expect finds_after(:noon, "Rosa c2, Vera g3") == moves_of("Pip f4, Pip d3")
+
+  finds = finds_after(:night, "Otto a3, Mimi e3, Rosa c1, Hugo g2")
+  expect finds.filter(move => move is :photobomb(_)) == [finds[0]]
+  expect finds[0] == move_of("Otto c4!")
 }

@@ -9,6 +9,11 @@ import ./stones { Sight, Stone, columns, paving }
 
 const win_value = 10_000
 const photo_value = 100
+
+// What it's worth to keep a photobomb for later. In trial games, Keen and Ruthless did worse if
+// they valued it at nothing, and no better if they valued it more.
+const photobomb_value = 40
+
 const beyond_any_value = 2 * win_value
 
 // A pair of stones from which a landmark can be photographed.
@@ -66,7 +71,8 @@ fn Guidebook.turns_from_shot(self, game: Game, side: Side, landmark: Landmark) -
 }
 
 fn Guidebook.prospects(self, game: Game, side: Side) -> Int {
-  Landmark.all.sum(landmark => {
+  in_hand = if game.tour(side).has_photobomb { photobomb_value } else { 0 }
+  in_hand + Landmark.all.sum(landmark => {
     if game.tour(side).album.has(landmark) { return photo_value }
     value_of_a_shot(@turns_from_shot(game, side, landmark))
   })

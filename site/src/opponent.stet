@@ -1,7 +1,9 @@
 // The computer's choice of move.
 import json { Json }
 import ./game { Game, Move }
+import ./ideas { is_wasteful }
 import ./lookahead
+import ./rulebook
 
 pub table Skill | replies: Int | whim: Int {
   dawdling      | 0            | 45
@@ -19,14 +21,17 @@ pub fn choose_move(game: Game, skill: Skill, seed: Int) -> Move? {
 
   claim if result is some(move) { game.is_legal(move) } else { game.is_over() }
 
-  // At every skill, it spoils a winning photograph whenever a single move can.
+  // It never chooses a photobomb that the list leaves out.
+  claim if result is some(move) { not rulebook.is_wasteful(game, move) }
+
+  // At every skill, it spoils a winning photograph whenever a walk or its photobomb can.
   claim every rescue: Move {
     if game.is_legal(rescue) and game.after(rescue).winner() != game.turn.rival() {
       result is some(move) and game.after(move).winner() != game.turn.rival()
     }
   }
 
-  moves = game.moves()
+  moves = game.moves().filter(move => not is_wasteful(game, move))
   safe_moves = moves.filter(move => game.after(move).winner() != game.turn.rival())
 
   // No safe move is overlooked.

@@ -1,5 +1,5 @@
 import ./crowd { Side }
-import ./helpers { move_of, played, scene_of }
+import ./helpers { last_chance, move_of, played, scene_of }
 import ./plazas { Plaza }
 
 fn winner_of(plaza: Plaza, red: Skill, blue: Skill, seed: Int) -> Side? {
@@ -30,4 +30,14 @@ test "games between equals come to an end" {
 test "the higher skill usually wins, even going second" {
   (weaker, stronger) = each((Skill.dawdling, Skill.keen), (Skill.keen, Skill.ruthless))
   expect Plaza.all.count(plaza => winner_of(plaza, weaker, stronger, 1) == :blue) >= 2
+}
+
+test "every skill photobombs a winning photograph that no walk spoils" {
+  game = played(Game(:night), last_chance)
+  expect choose_move(game, each(Skill.all), each(0..5)) == move_of("Mimi a4!")
+}
+
+test "no skill spends its photobomb on what a walk could do" {
+  game = played(Game(:noon), "Rosa c2, Vera g3")
+  expect choose_move(game, each(Skill.all), each(0..20)) is some(:walk(_))
 }

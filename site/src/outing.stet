@@ -39,6 +39,17 @@ fn replay(plaza: Plaza, moves: [Move]) -> Game? {
   game
 }
 
+// Judged by the saved moves alone: of any two photobombs in a game, one is each side's.
+pub proof fn nobody_photobombs_twice(outing: Outing) {
+  claim every later in 0..outing.moves.size {
+    every earlier in 0..later {
+      if outing.moves[earlier] is :photobomb(_) and outing.moves[later] is :photobomb(_) {
+        earlier % 2 != later % 2
+      }
+    }
+  }
+}
+
 pub fn Outing.game(self) -> Game {
   replay(@plaza, @moves) else panic("an outing's moves are legal")
 }

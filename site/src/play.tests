@@ -10,22 +10,25 @@ with test_tabs
 // Caps' 22 replies spoils that.
 const before_the_threat = "Pip c3, Mimi e1, Rosa a2, Vera g3, Pip d3, Hugo g2, Otto a3, Vera f4"
 
-// After these and Rosa to c2 in Golden Hour, no two skills chose the same reply in 200 seeds.
-const before_skills_differ = "Pip d3, Mimi g2, Otto b2, Vera e3"
+// After these and Pip to c3 in Golden Hour, no two skills chose the same reply in 200 seeds.
+const before_skills_differ = "Pip b2, Mimi f4, Otto d2, Vera i3"
 
 test "the computer plays at the skill that was chosen" {
   set_time_limit(120s)
-  (skill, replies) =
-    each((Skill.dawdling, "Mimi e4"), (:keen, "Mimi h2 or Hugo f1"), (:ruthless, "Mimi g3"))
+  (skill, replies) = each(
+    (Skill.dawdling, "Mimi d4 or Mimi d6 or Hugo d5"),
+    (:keen, "Mimi h2"),
+    (:ruthless, "Mimi g3"),
+  )
 
   tab = open_game(before_skills_differ, rival: :computer(skill), plaza: :sunset)
-  walk(tab, "Rosa", "c2")
+  walk(tab, "Pip", "c3")
   wait(3s)
   expect replies.split_text(" or ").any(reply => stands(tab, reply))
 }
 
 test "a hint is the top skill's move" {
-  tab = open_game("{before_skills_differ}, Rosa c2", plaza: :sunset)
+  tab = open_game("{before_skills_differ}, Pip c3", plaza: :sunset)
   tab.click("Hint")
   expect tab.name_of(css(".destination.tried")) == "Mimi to g3"
 }
@@ -36,7 +39,7 @@ test "a hint is the top skill's move, whoever the rival is" {
   for rival in Skill.all.map(skill => Rival.computer(skill)) + [Rival.friend] {
     // At the start, Dawdling would play Pip to c3. After the other opening, it would play Otto to
     // a3, and Keen would play Rosa to c2.
-    for opening in ["", "Pip d3, Mimi g2"] {
+    for opening in ["", "Pip d3, Mimi f1"] {
       tab.store(:local, "outing", save_of(opening, rival))
       wait(200ms)
       tab.click("Hint")

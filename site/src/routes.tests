@@ -1,5 +1,4 @@
 import ./helpers { scene_of, stone }
-import ./plazas { Plaza }
 import ./stones { paving }
 
 fn route_of(scene: Scene, from: Str, to: Str) -> Text? {

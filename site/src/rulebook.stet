@@ -4,7 +4,7 @@
 // Game.tour, so that a slip there can't change a claim too. Don't merge the two.
 import ./album { Album }
 import ./crowd { Crowd, Group, Person, Pose, Side }
-import ./game { Game, Walk }
+import ./game { Game, Move, Walk }
 import ./ideas { Merit }
 import ./plazas { Landmark, Plaza }
 import ./shots { Scene, Shot }
@@ -130,11 +130,13 @@ pub spec fn can_dash(scene: Scene, from: Stone, to: Stone) -> Bool {
   opaque
 
   can_step(scene, from, to) or any first: Stone {
-    can_step(scene, from, first) and (can_step(scene, first, to) or any second: Stone {
-      can_step(scene, first, second) and (can_step(scene, second, to) or any third: Stone {
-        can_step(scene, second, third) and can_step(scene, third, to)
+    can_step(scene, from, first)
+      and (can_step(scene, first, to) or any second: Stone {
+        can_step(scene, first, second)
+          and (can_step(scene, second, to) or any third: Stone {
+            can_step(scene, second, third) and can_step(scene, third, to)
+          })
       })
-    })
   }
 }
 
@@ -182,6 +184,20 @@ pub spec fn scene_after(scene: Scene, side: Side, walk: Walk) -> Scene {
   }
 }
 
+// Whether the side that's to move may make this dash as their photobomb.
+pub spec fn can_photobomb(game: Game, dash: Walk) -> Bool {
+  opaque
+
+  rival = if game.turn == :red { Side.blue } else { Side.red }
+  dasher = Person { side: game.turn, role: dash.role }
+  game.tour(game.turn).has_photobomb
+    and game.tour(game.turn).resting != dash.role
+    and can_dash(game.scene, place(game.scene, dasher), dash.to)
+    and not can_reach(game.scene, dasher, dash.to)
+    and has_a_shot(game.tour(rival).album, game.scene, rival)
+    and not has_a_shot(game.tour(rival).album, scene_after(game.scene, game.turn, dash), rival)
+}
+
 // Whether a side could make a walk if it were their turn, and would then have this shot ready.
 pub spec fn lines_up(game: Game, side: Side, walk: Walk, shot: Shot) -> Bool {
   opaque
@@ -222,4 +238,18 @@ pub spec fn merit(game: Game, next: Game) -> Merit {
   }
 
   if is_block { :block } else { :stroll }
+}
+
+// A photobomb that the list leaves out, since it's no double and some walk is a block.
+pub spec fn is_wasteful(game: Game, move: Move) -> Bool {
+  opaque
+
+  :photobomb(dash) = move else return false
+  (mover, rival) = (game.turn, if game.turn == :red { Side.blue } else { Side.red })
+  not has_a_shot(game.tour(mover).album, scene_after(game.scene, mover, dash), mover)
+    and any walk: Walk {
+      game.tour(mover).resting != walk.role
+        and can_reach(game.scene, Person { side: mover, role: walk.role }, walk.to)
+        and not has_a_shot(game.tour(rival).album, scene_after(game.scene, mover, walk), rival)
+    }
 }

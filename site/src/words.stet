@@ -15,7 +15,7 @@ pub fn describe_scene(scene: Scene) -> Text {
 
 pub fn name_move(side: Side, move: Move) -> Text {
   match move {
-    :walk(walk) => "{Person(side, walk.role).name()} to {walk.to.name()}"
+    :walk(walk) | :photobomb(walk) => "{Person(side, walk.role).name()} to {walk.to.name()}"
     :wait => "Wait a turn"
   }
 }
