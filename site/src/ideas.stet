@@ -68,15 +68,26 @@ fn shot_in_reach(game: Game, side: Side) -> Shot? {
   none
 }
 
+// Whether the side that's to move has a photobomb that lines up a shot.
+fn can_dash_into_a_pose(game: Game) -> Bool {
+  proved require not game.is_over()
+  claim result == any dash: Walk { rulebook.photobomb_works(game, dash) }
+
+  game.moves()
+    .any(move => move is :photobomb(_) and game.after(move).ready_shot(game.turn) is not none)
+}
+
 // A shot that the rival could have lined up with a walk in `game`, if they can line up none in
 // `next`.
 fn shot_headed_off(game: Game, next: Game) -> Shot? {
+  proved require not next.is_over()
   claim match result {
     some(shot) => rulebook.heads_off(game, next, shot)
     none => every shot: Shot { not rulebook.heads_off(game, next, shot) }
   }
 
-  if shot_in_reach(next, next.turn) is none { shot_in_reach(game, next.turn) } else { none }
+  if shot_in_reach(next, next.turn) is not none or can_dash_into_a_pose(next) { return none }
+  shot_in_reach(game, next.turn)
 }
 
 // Whether a move spends a photobomb on no more than a walk could do.
@@ -189,7 +200,7 @@ pub proof fn doubles_leave_no_chance(game: Game, idea: Idea) {
     idea.merit() == :double
   }
 
-  if next.new_photo() is none { has_a_chance_if_a_walk_works(next) }
+  if next.new_photo() is none { has_a_chance_if_a_move_works(next) }
 }
 
 // Whether the side that's to move has a move that leaves them with a shot ready.
@@ -199,9 +210,11 @@ spec fn has_a_chance(game: Game) -> Bool {
   }
 }
 
-proof fn has_a_chance_if_a_walk_works(game: Game) {
+proof fn has_a_chance_if_a_move_works(game: Game) {
   require not game.is_over() and game.ready_shot(game.turn) is none
-  claim has_a_chance(game) == any walk: Walk { rulebook.walk_works(game, game.turn, walk) }
+  claim has_a_chance(game) == any walk: Walk {
+    rulebook.walk_works(game, game.turn, walk) or rulebook.photobomb_works(game, walk)
+  }
 
   prove every walk: Walk {
     rulebook.walk_works(game, game.turn, walk)

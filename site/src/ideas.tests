@@ -101,3 +101,8 @@ test "a photobomb is listed if no walk is a block, or if it's a double" {
   expect finds.filter(move => move is :photobomb(_)) == [finds[0]]
   expect finds[0] == move_of("Otto c4!")
 }
+
+test "a pose heads nothing off if the rival could answer with a photobomb that lines up a shot" {
+  expect listing(:night, "Otto a3, Mimi e3, Rosa c1", "Hugo g2") == (:pose, none)
+  expect listing(:night, "Otto a3, Mimi e3, Rosa c1, Hugo g2", "Otto c4!").0 == :double
+}

@@ -213,12 +213,22 @@ pub spec fn walk_works(game: Game, side: Side, walk: Walk) -> Bool {
   any shot: Shot { lines_up(game, side, walk, shot) }
 }
 
-// Whether the rival could have had this shot by a walk in `game`, and can have none in `next`.
+// Whether the side that's to move may make this photobomb, and would then have a shot ready.
+pub spec fn photobomb_works(game: Game, dash: Walk) -> Bool {
+  opaque
+
+  can_photobomb(game, dash)
+    and has_a_shot(game.tour(game.turn).album, scene_after(game.scene, game.turn, dash), game.turn)
+}
+
+// Whether the rival could have had this shot by a walk in `game`, and can have none in `next`, by a
+// walk or by a photobomb.
 pub spec fn heads_off(game: Game, next: Game, shot: Shot) -> Bool {
   opaque
 
   (any walk: Walk { lines_up(game, next.turn, walk, shot) })
     and (every walk: Walk { not walk_works(next, next.turn, walk) })
+    and (every dash: Walk { not photobomb_works(next, dash) })
 }
 
 // What the move from `game` to `next` is listed as.
