@@ -89,12 +89,15 @@ h1 span { display: inline-block; color: #b8501f; rotate: 5deg }
 .mark.block { background: var(--plum); color: white }
 .mark.double { background: linear-gradient(135deg, #e09a00 50%, var(--plum) 50%); color: white }
 
-.guide { grid-area: guide; display: grid; grid-template-columns: 1fr auto; gap: 8px; align-items: start; align-self: start; padding: 10px 14px; border-radius: 14px; background: var(--print); box-shadow: var(--lift) }
+.guide { grid-area: guide; container-type: inline-size; display: grid; grid-template-columns: 1fr auto; gap: 8px; align-items: start; align-self: start; padding: 10px 14px; border-radius: 14px; background: var(--print); box-shadow: var(--lift) }
 .guide [role="status"] { margin: 0 }
 .guide [role="status"] strong { display: block; color: var(--side); font: 700 1.2rem var(--font-heading) }
 
 /* There's always room for the longest sentence, or trying a find would move it from under the pointer. */
 .guide [role="status"] span { display: block; min-height: 2lh }
+@container (width < 640px) { .guide [role="status"] span { min-height: 3lh } }
+@container (width < 450px) { .guide [role="status"] span { min-height: 4lh } }
+@container (width < 345px) { .guide [role="status"] span { min-height: 5lh } }
 
 .finds { grid-column: 1 / -1; display: flex; flex-wrap: wrap; gap: 6px; align-items: center; min-height: 34px; color: var(--faint-ink); outline: none }
 .find { display: flex; gap: 6px; align-items: center; padding: 3px 12px 3px 4px; border: 1px solid #dccbab; border-radius: 20px; background: var(--paper); color: var(--ink) }
@@ -172,9 +175,6 @@ dialog.roomy { width: min(760px, 100vw - 24px); max-width: none; background: var
   .viewfinder figcaption { font-size: 0.8rem }
   .tour .print figcaption { font-size: 0.7rem }
 }
-
-@media (width < 520px) { .guide [role="status"] span { min-height: 3lh } }
-@media (width < 380px) { .guide [role="status"] span { min-height: 4lh } }
 
 @keyframes flash { from { opacity: 1 } }
 @keyframes develop { from { filter: sepia(1) blur(3px); opacity: 0 } }

@@ -90,6 +90,28 @@ fn shot_headed_off(game: Game, next: Game) -> Shot? {
   shot_in_reach(game, next.turn)
 }
 
+// What it takes for the side that's to move to keep the rival from a photograph.
+pub type Remedy = ordinary_move | photobomb | nothing
+
+spec fn gives_a_photo(game: Game, move: Move) -> Bool {
+  rival = game.turn.rival()
+  game.after(move).tour(rival).album.photos.size > game.tour(rival).album.photos.size
+}
+
+pub fn remedy_in(game: Game) -> Remedy {
+  claim (result == :nothing) == every move: Move {
+    if game.is_legal(move) { gives_a_photo(game, move) }
+  }
+
+  claim (result == :ordinary_move) == any move: Move {
+    game.is_legal(move) and move is not :photobomb(_) and not gives_a_photo(game, move)
+  }
+
+  stops = game.moves().filter(move => game.after(move).new_photo() is none)
+  if stops.is_empty() { return :nothing }
+  if stops.all(move => move is :photobomb(_)) { :photobomb } else { :ordinary_move }
+}
+
 // Whether a move spends a photobomb on no more than a walk could do.
 pub fn is_wasteful(game: Game, move: Move) -> Bool {
   proved require game.is_legal(move)
@@ -97,7 +119,7 @@ pub fn is_wasteful(game: Game, move: Move) -> Bool {
 
   move is :photobomb(_)
     and game.after(move).ready_shot(game.turn) is none
-    and game.moves().any(other => other is :walk(_) and game.after(other).new_photo() is none)
+    and remedy_in(game) == :ordinary_move
 }
 
 fn idea_of(game: Game, move: Move) -> Idea {

@@ -3,7 +3,7 @@ import ./album { photos_to_win }
 import ./crowd { Person, Side, everyone }
 import ./framing { Framing }
 import ./game { Game, Move }
-import ./ideas { Idea }
+import ./ideas { Idea, Remedy, remedy_in }
 import ./plazas { Landmark, site_of }
 import ./shots { Scene }
 
@@ -22,8 +22,9 @@ pub fn name_move(side: Side, move: Move) -> Text {
 
 // The landmarks that a move is about.
 pub fn summarize(idea: Idea) -> Text {
-  own = idea.lines_up else return if idea.merit() == :block { "block" } else { "" }
-  if idea.merit() == :double { "{own.landmark.title}, and a block" } else { own.landmark.title }
+  block = if idea.move is :photobomb(_) { "photobomb" } else { "block" }
+  own = idea.lines_up else return if idea.merit() == :block { block } else { "" }
+  if idea.merit() == :double { "{own.landmark.title}, and a {block}" } else { own.landmark.title }
 }
 
 pub fn headline(game: Game) -> Text {
@@ -35,29 +36,36 @@ pub fn headline(game: Game) -> Text {
   "{game.turn.title} to move."
 }
 
+// What's said of a shot that's ready, to the side that has to answer it.
+table advice_on(remedy: Remedy) -> Str {
+  :ordinary_move => "Step into the shot!"
+  :photobomb     => "Only your photobomb stops them."
+  :nothing       => "No move stops them."
+}
+
+// What's said of a pose, to the side that's thinking of making it.
+table outlook_on(remedy: Remedy) -> Str? {
+  :ordinary_move => none
+  :photobomb     => "Only their photobomb stops you."
+  :nothing       => "No move stops you."
+}
+
+// The shot that the rival has ready, and what can be done about it.
+fn warning(game: Game) -> Text? {
+  rival = game.turn.rival()
+  subject = (try game.ready_shot(rival)).landmark.title
+  stakes = if game.tour(rival).album.photos.size == photos_to_win - 1 { " for the win" } else { "" }
+  "The {rival.title} have the {subject} lined up{stakes}. {advice_on(remedy_in(game))}"
+}
+
 // What a player should know before choosing among these moves.
 pub fn advice(game: Game, choices: [Idea], picked: Person?) -> Text {
-  rival = game.turn.rival()
   if choices.any(idea => idea.move == :wait) {
-    return "Nobody has room to walk, so you have to wait."
+    hemmed_in = "Nobody has room to walk, so you have to wait."
+    return if warning(game) is some(threat) { "{threat} {hemmed_in}" } else { hemmed_in }
   }
 
-  if game.ready_shot(rival) is some(threat) {
-    stakes = if game.tour(rival).album.photos.size == photos_to_win - 1 {
-      " for the win"
-    } else {
-      ""
-    }
-
-    remedy = if choices.any(idea => idea.spoils is not none) {
-      "Step into the shot!"
-    } else {
-      "No move stops them."
-    }
-
-    return "The {rival.title} have the {threat.landmark.title} lined up{stakes}. {remedy}"
-  }
-
+  if warning(game) is some(threat) { return threat }
   if picked is some(person) {
     can_walk = choices.any(idea => idea.move is :walk(walk) and walk.role == person.role)
     return if can_walk {
@@ -94,7 +102,13 @@ pub fn forecast(idea: Idea, next: Game) -> Text {
   }
 
   outcome = if effects.is_empty() { "lines nothing up yet" } else { effects.join(" and ") }
-  "{name_move(next.turn.rival(), idea.move)} {outcome}."
+  var sentences: List<Text> = ["{name_move(next.turn.rival(), idea.move)} {outcome}."]
+  if idea.move is :photobomb(_) { sentences.push("This uses up your photobomb.") }
+  if idea.lines_up is not none and outlook_on(remedy_in(next)) is some(outlook) {
+    sentences.push(outlook)
+  }
+
+  sentences.join(" ")
 }
 
 pub fn describe_framing(aim: Framing, is_preview: Bool) -> Text {

@@ -1,5 +1,7 @@
+import random
 import ./helpers { move_of, played, scene_of }
 import ./ideas { ideas_in }
+import ./plazas { Plaza }
 import ./shots { Shot }
 
 fn forecast_of(game: Game, move: Str) -> Text {
@@ -41,4 +43,73 @@ test "the advice doesn't ask for what no move can do" {
 
   cornered = Game.from_scene(scene_of("a1 a2 b1", blue: "b2 h1 i1"))
   expect advice_in(cornered, picked: Person(:red, :photographer)) == "Rosa has no room to walk."
+}
+
+test "a pose's forecast says what it would take to stop it" {
+  expect forecast_of(played(Game(:noon), "Pip d3"), "Vera g3")
+    == "Vera to g3 lines up the Tower. Only their photobomb stops you."
+  expect forecast_of(Game(:noon), "Otto c3") == "Otto to c3 lines up the Tower."
+
+  // The Blue Caps have their photobomb, but it doesn't help.
+  expect forecast_of(Game(:sunset), "Otto b2").ends_with(". No move stops you.")
+
+  // Here they've used it.
+  game = played(Game(:night), "Rosa c2, Hugo h2, Pip c3, Vera c4!")
+  expect forecast_of(game, "Rosa d2").ends_with(". No move stops you.")
+  expect advice_in(played(game, "Rosa d2"))
+    == "The Red Hats have the Obelisk lined up. No move stops them."
+}
+
+test "a photobomb's forecast says what it costs" {
+  expect forecast_of(played(Game(:noon), "Rosa c2, Vera g3"), "Otto f4!")
+    .ends_with("spoils their Tower. This uses up your photobomb.")
+  expect forecast_of(played(Game(:sunset), "Pip b2, Mimi g2"), "Otto e4!")
+    == "Otto to e4 lines up the Dome and spoils their Tower. This uses up your photobomb. "
+      + "Only their photobomb stops you."
+}
+
+test "a group that has to wait is told that no move stops the rival's shot" {
+  start = Game.from_scene(scene_of("a1 a2 c3", blue: "b1 a3 e5", plaza: :sunset))
+  expect advice_in(played(start, "Otto b2, Vera e4"))
+    == "The Blue Caps have the Dome lined up. No move stops them. "
+      + "Nobody has room to walk, so you have to wait."
+  expect advice_in(played(start, "Otto b2, Vera e6"))
+    == "Nobody has room to walk, so you have to wait."
+}
+
+// The legal moves after which the rival's album is no fuller than it was.
+fn stops_in(game: Game) -> List<Move> {
+  rival = game.turn.rival()
+  game.moves().filter(move => game.after(move).tour(rival).album == game.tour(rival).album)
+}
+
+test "the page says that no move stops a shot exactly when none does" (plaza: Plaza, seed: u16) {
+  var game = Game(plaza), dice = random.new(seed)
+  for _ in 0..12 {
+    ideas = ideas_in(game)
+    if ideas.is_empty() { break }
+
+    stops = stops_in(game)
+    is_threatened = game.ready_shot(game.turn.rival()) is not none
+    needs_photobomb = not stops.is_empty() and stops.all(move => move is :photobomb(_))
+    expect advice_in(game).contains("No move stops them.") == (is_threatened and stops.is_empty())
+    expect advice_in(game).contains("Only your photobomb stops them.") == needs_photobomb
+
+    for idea in ideas {
+      next = game.try_move(idea.move) else panic("an idea is legal")
+      said = forecast(idea, next)
+      if idea.merit() is :block | :stroll {
+        expect not said.contains("stops you")
+        continue
+      }
+
+      replies = stops_in(next)
+      expect said.ends_with("No move stops you.") == replies.is_empty()
+      expect said.ends_with("Only their photobomb stops you.")
+        == (not replies.is_empty() and replies.all(move => move is :photobomb(_)))
+    }
+
+    // The best ideas come first, and picking among those makes for a game with many shots.
+    game = game.try_move(ideas[dice.below(min(ideas.size, 6))].move) else panic("an idea is legal")
+  }
 }

@@ -1,5 +1,5 @@
 import test_tabs { BrowserTab, css }
-import ../driving { nearly_won, open_game, stands, status }
+import ../driving { nearly_won, open_game, stands, status, walk }
 import ../plazas { Plaza }
 
 with test_tabs
@@ -69,11 +69,13 @@ test "on a small laptop, the one block that saves the game stays under the point
   expect stands(tab, "Hugo e4")
 }
 
-// How far the finds are below the board, in short windows, where the board is at its narrowest.
+// How far the finds are below the board, in short windows, where the board is at its narrowest,
+// and in one where the guide is just wide enough to keep only two lines.
 fn drops_to_finds(tab: BrowserTab) -> List<Int> {
   var drops = List<Int>()
-  for width in [320, 350, 380, 440, 520, 1040] {
-    tab.resize(width, 600)
+  sizes = [320, 350, 380, 440, 485, 520, 1040].map(width => (width, 600)) + [(1366, 736)]
+  for (width, height) in sizes {
+    tab.resize(width, height)
     drop = tab.bounding_box(css(".finds")).y - tab.bounding_box(css(".board")).y
     drops.push(drop.round().to_int() else panic("a box has a place"))
   }
@@ -94,6 +96,18 @@ test "at every width, the finds stay put between a short sentence and the longes
   tab.click("Pip")
   tab.focus("Pip to d1")
   expect status(tab).ends_with("Pip to d1 lets them take the Fountain.")
+  expect drops_to_finds(tab) == at_rest
+}
+
+test "at every width, the finds stay put while the wordiest photobomb is tried" {
+  set_time_limit(120s)
+  tab = open_game("Rosa a1, Hugo f3, Pip e2, Mimi d4, Otto a3", plaza: :night)
+  at_rest = drops_to_finds(tab)
+  tab.tap(css(".find:first-child"))
+  expect status(tab).ends_with(
+    "Vera to h3 lines up the Fountain and spoils their Fountain. This uses up your photobomb. "
+      + "Only their photobomb stops you. Press that stone to go."
+  )
   expect drops_to_finds(tab) == at_rest
 }
 
@@ -119,4 +133,54 @@ test "a group that's hemmed in is offered a wait" {
   expect status(tab).ends_with("Nobody has room to walk, so you have to wait.")
   tab.click("Wait a turn")
   expect tab.is_enabled("Hugo")
+}
+
+test "when only a photobomb stops a shot, the guide says so and lists each one before the poses" {
+  tab = open_game("Pip d3")
+  tab.hover(css(".find", text: "Vera to g3 Tower"))
+  expect status(tab).ends_with("Vera to g3 lines up the Tower. Only their photobomb stops you.")
+  walk(tab, "Vera", "g3")
+  tab.hover("Undo")
+  expect status(tab)
+    == "Red Hats to move. The Blue Caps have the Tower lined up. Only your photobomb stops them."
+  expect tab.texts(css(".find")) == [
+    "Rosa to f4 photobomb",
+    "Otto to f5 photobomb",
+    "Otto to f4 photobomb",
+    "Otto to g4 photobomb",
+    "Otto to g2 photobomb",
+    "Rosa to c2 Dome",
+    "Otto to c3 Tower",
+  ]
+}
+
+test "when a walk blocks, the list has no photobomb but a double" {
+  tab = open_game("Rosa c2, Vera g3")
+  expect status(tab).ends_with("Step into the shot!")
+  expect tab.texts(css(".find")) == ["Pip to f4 block", "Pip to d3 Dome"]
+  tab.close()
+
+  night = open_game("Otto a3, Mimi e3, Rosa c1", plaza: :night)
+  expect night.texts(css(".find")) == ["Hugo to g2 Obelisk"]
+  night.click(css(".find"))
+  listed = night.texts(css(".find"))
+  expect listed[0] == "Otto to c4 Dome, and a photobomb"
+  expect listed.count(find => find.contains("photobomb")) == 1
+}
+
+test "a photobomb that lines up a shot leads the list, and can be answered by another" {
+  tab = open_game("Pip b2, Mimi g2", plaza: :sunset)
+  expect tab.texts(css(".find"))[..6] == [
+    "Otto to e4 Dome, and a photobomb",
+    "Rosa to d5 photobomb",
+    "Rosa to e4 photobomb",
+    "Rosa to f3 photobomb",
+    "Otto to d5 photobomb",
+    "Otto to f3 photobomb",
+  ]
+
+  tab.click(css(".find:first-child"))
+  tab.click(css(".find", text: "Hugo to f5 photobomb"))
+  expect stands(tab, "Otto e4, Hugo f5") and tab.is_disabled("Otto")
+  expect tab.texts(css(".score")) == ["0 of 3", "0 of 3"]
 }
