@@ -9,6 +9,7 @@
   --faint-ink: #6d5c52;
   --gold: #ffc93c;
   --plum: #7b3fb0;
+  --teal: #0a7a6e;
   --lift: 0 1px 2px rgb(70 45 20 / 0.2), 0 6px 16px rgb(70 45 20 / 0.12);
   --font-heading: "Iowan Old Style", Georgia, "Liberation Serif", serif;
 }
@@ -88,6 +89,8 @@ h1 span { display: inline-block; color: #b8501f; rotate: 5deg }
 .mark.pose { background: var(--gold); color: var(--ink) }
 .mark.block { background: var(--plum); color: white }
 .mark.double { background: linear-gradient(135deg, #e09a00 50%, var(--plum) 50%); color: white }
+.mark.photobomb { border-radius: 28%; background: var(--teal) }
+.mark.photobomb.double { background: linear-gradient(135deg, #e09a00 50%, var(--teal) 50%) }
 
 .guide { grid-area: guide; container-type: inline-size; display: grid; grid-template-columns: 1fr auto; gap: 8px; align-items: start; align-self: start; padding: 10px 14px; border-radius: 14px; background: var(--print); box-shadow: var(--lift) }
 .guide [role="status"] { margin: 0 }
@@ -111,6 +114,8 @@ h1 span { display: inline-block; color: #b8501f; rotate: 5deg }
 .tour h2 { margin: 0; color: inherit; font: 700 1.2rem var(--font-heading) }
 .tour > header small { overflow: hidden; color: inherit; text-overflow: ellipsis }
 .score { margin-inline-start: auto }
+.reserve { display: flex; gap: 6px; align-items: center; margin: -6px 0; padding-inline: 12px; color: var(--teal); font-size: 0.85rem; font-weight: 600 }
+.reserve.used { color: var(--faint-ink); font-weight: 400 }
 
 .viewfinder { margin: 0; padding: 8px; border-radius: 14px; background: #2b2528; box-shadow: var(--lift); --readout: #f1e9df }
 .viewfinder.clear { --readout: var(--gold) }
@@ -171,6 +176,7 @@ dialog.roomy { width: min(760px, 100vw - 24px); max-width: none; background: var
   .tour { gap: 8px }
   .tour > header { gap: 4px; padding: 3px 8px; font-size: 0.8rem }
   .tour h2 { font-size: 1rem }
+  .reserve { margin: -4px 0; padding-inline: 6px; font-size: 0.8rem }
   .viewfinder { padding: 5px }
   .viewfinder figcaption { font-size: 0.8rem }
   .tour .print figcaption { font-size: 0.7rem }

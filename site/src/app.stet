@@ -47,7 +47,7 @@ fn run(chosen: Action) {
     :put_down => play.put_down()
     :hint => {
       play.show_hint()
-      if play.held is some(:walk(walk)) { Window.focus("destination-{walk.to.name()}") }
+      if play.held?.trip() is some(walk) { Window.focus("destination-{walk.to.name()}") }
     }
     :undo => play.undo()
   }

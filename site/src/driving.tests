@@ -50,3 +50,6 @@ pub fn color_in(tab: BrowserTab, selector: Str, width: F64, x: F64, y: F64) -> T
 // After these moves, the Red Hats have the Tower and the Dome, and the Statue lined up.
 pub const nearly_won =
   "Pip e3, Vera g3, Otto c3, Hugo i2, Rosa c2, Mimi h2, Pip d3, Vera f3, Otto b3"
+
+// What the Red Hats' panel and then the Blue Caps' say of their photobombs.
+pub fn reserves(tab: BrowserTab) -> List<Text> { tab.texts(css(".tour .reserve")) }

@@ -61,7 +61,7 @@ pub fn stop_trying(move: Move) {
   if @tried == move { @tried = @held }
 }
 
-// A finger can't hover, so its first tap previews a walk, and its second makes it.
+// A finger can't hover, so its first tap previews a move, and its second makes it.
 pub fn press(move: Move, is_touch: Bool) {
   if not @can_move { return }
   sounds.wake()
@@ -69,7 +69,7 @@ pub fn press(move: Move, is_touch: Bool) {
 }
 
 fn hold(move: Move) {
-  if move is :walk(walk) { @picked = walk.role }
+  if move.trip() is some(walk) { @picked = walk.role }
   @held = move
   @tried = move
 }

@@ -1,8 +1,10 @@
-import test_tabs { BrowserTab, css, role, wait }
-import ./driving { nearly_won, open_game, open_save, save_of, stands, status, walk }
-import ./helpers { played }
+import json
+import test_tabs { BrowserTab, css, open_tab, role, wait }
+import ./driving { nearly_won, open_game, open_save, reserves, save_of, stands, status, walk }
+import ./helpers { last_chance, move_of, played }
 import ./opponent { Skill }
 import ./outing { Rival }
+import ./plazas { Plaza }
 
 with test_tabs
 
@@ -74,6 +76,41 @@ test "Enter after a hint goes to the hint's stone, and not to the one that was t
   expect status(tab).ends_with("Hugo to e4 spoils their Dome. Press that stone to go.")
   tab.press("enter")
   expect stands(tab, "Hugo e4")
+}
+
+test "at every skill, the computer photobombs a winning photograph that no walk spoils" {
+  set_time_limit(120s)
+  tab = open_game(last_chance, rival: :computer(each(Skill.all)), plaza: :night)
+  expect reserves(tab) == ["Photobomb in hand", "Photobomb in hand"]
+  wait(3s)
+  expect stands(tab, "Mimi a4") and tab.texts(css(".score")) == ["2 of 3", "1 of 3"]
+  expect reserves(tab) == ["Photobomb in hand", "Photobomb used"]
+}
+
+test "between friends that photobomb is the hint, and Enter plays it" {
+  tab = open_game(last_chance, plaza: :night)
+  tab.press("h")
+  expect tab.name_of(css(".destination.tried")) == "Mimi to a4"
+  tab.press("enter")
+  expect stands(tab, "Mimi a4")
+}
+
+test "a photobomb stays used after a reload and in another tab, until Undo gives it back" {
+  set_time_limit(120s)
+  tab = open_game("Pip d3, Vera g3")
+  other = open_tab("/")
+  other.set_frame_rate(10)
+  walk(tab, "Otto", "g2")
+  wait(200ms)
+  expect tab.texts(css(".score")) == ["0 of 3", "0 of 3"]
+  expect reserves(tab) == ["Photobomb used", "Photobomb in hand"]
+  expect reserves(other) == ["Photobomb used", "Photobomb in hand"]
+  tab.reload()
+  expect stands(tab, "Otto g2") and reserves(tab) == ["Photobomb used", "Photobomb in hand"]
+  tab.click("Undo")
+  wait(200ms)
+  expect reserves(tab) == ["Photobomb in hand", "Photobomb in hand"]
+  expect reserves(other) == reserves(tab)
 }
 
 test "the computer stops once it has won, and Undo takes back just the losing move" {
@@ -189,6 +226,31 @@ test "a save with a move that isn't legal is owned up to, and a first visit says
   otto_to_c7 = save_of("Otto c3", :friend).replace(`"y":4`, `"y":0`)
   expect owns_up(open_save(otto_to_c7))
   expect not owns_up(open_save(none))
+}
+
+// A save whose last move is added as text, so that it needn't be legal.
+fn save_ending_in(plaza: Plaza, opening: Str, last: Str) -> Text {
+  comma = if opening.is_empty() { "" } else { "," }
+  save_of(opening, :friend, plaza: plaza).replace("]", "{comma}{json.encode(move_of(last))}]")
+}
+
+test "a save with an illegal dash is owned up to" {
+  set_time_limit(120s)
+  tab = open_save(none)
+  for (plaza, opening, last) in [
+    // There's no shot to spoil, it's too far, it's their second, and it could be walked.
+    (Plaza.noon, "", "Otto e4"),
+    (:noon, "Pip d3, Vera g3", "Rosa f5"),
+    (:night, "Rosa c2, Hugo h2, Pip c3, Vera c4!, Rosa d2", "Mimi b4"),
+    (:noon, "Rosa c2, Vera g3", "Pip f4"),
+  ] {
+    tab.store(:local, "outing", save_ending_in(:noon, "Pip d3, Vera g3", "Rosa f4!"))
+    tab.reload()
+    expect not owns_up(tab) and stands(tab, "Rosa f4")
+    tab.store(:local, "outing", save_ending_in(plaza, opening, "{last}!"))
+    tab.reload()
+    expect owns_up(tab)
+  }
 }
 
 fn is_kept(tab: BrowserTab, text: Str) -> Bool {

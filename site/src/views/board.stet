@@ -47,7 +47,7 @@ fn paint(brush: Brush, figures: [Figure]) {
   }
 
   // A ghost stands where the move that's being tried would end.
-  some(:walk(walk)) = play.tried_idea?.move else return
+  walk = play.tried_idea?.move.trip() else return
   for ghost in board_cast(play.preview) {
     if ghost.place == place_of(walk.to) { brush.faded(0.65, () => draw_figure(brush, ghost)) }
   }
@@ -61,7 +61,7 @@ fn paint_reach(brush: Brush, role: Role) {
   }
 }
 
-// One of the group that's to move, and once they're picked, the stones that they can walk to.
+// One of the group that's to move, and once they're picked, the stones that they can go to.
 view Member(role: Role) {
   person = Person(play.game.turn, role)
   is_resting = play.game.tour(person.side).resting == role
@@ -85,7 +85,7 @@ view Member(role: Role) {
   cast = board_cast(play.game)
 
   for idea in play.ideas key idea.move {
-    if idea.move is :walk(walk) and walk.role == role {
+    if idea.move.trip() is some(walk) and walk.role == role {
       face_offset = offset_of_face_before(walk.to, cast)
       <StoneButton
         stone={walk.to}
@@ -95,13 +95,14 @@ view Member(role: Role) {
         class.face-on-left={face_offset is some(offset) and offset < 0.0}
         class.face-on-right={face_offset is some(offset) and offset >= 0.0}
         aria-label={words.name_move(person.side, idea.move)}
+        aria-description={if idea.move is :photobomb(_) { "photobomb" } else { none }}
         on.pointerenter={play.try_out(idea.move)}
         on.pointerleave={play.stop_trying(idea.move)}
         on.focus={play.try_out(idea.move)}
         on.blur={play.stop_trying(idea.move)}
         on.click={play.press(idea.move, event.touch)}
       >
-        <Mark merit={idea.merit()}/>
+        <Mark merit={idea.merit()} is_photobomb={idea.move is :photobomb(_)}/>
       </StoneButton>
     }
   }

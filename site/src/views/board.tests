@@ -2,12 +2,13 @@ import json
 import random
 import test_tabs { BrowserTab, css, wait }
 import ../art/people { face_of, face_radius }
-import ../driving { board_canvas, color_in, open_game, stands, status }
+import ../driving { board_canvas, color_in, open_game, reserves, stands, status }
 import ../game { Game }
 import ../helpers { stone }
 import ../ideas { ideas_in }
 import ../outing { Outing }
 import ../plazas { Plaza }
+import ../stones { paving }
 
 with test_tabs
 
@@ -84,17 +85,17 @@ fn Face.contrasts(self, tab: BrowserTab) -> List<Int> {
   [-0.23, 0.23].map(right => skin - brightness_at(tab, @x + right * @unit, y))
 }
 
-// A drawn game, in which someone can walk to a stone that's just behind a face.
+// A drawn game, in which someone can go to a stone that's just behind a face.
 fn crowded_outing(plaza: Plaza, seed: Int, needs_badge: Bool) -> (Outing, Role) {
   var dice = random.new(seed), outing = Outing(plaza, :friend)
   loop {
     game = outing.game()
     ideas = ideas_in(game)
     for idea in ideas {
-      :walk(walk) = idea.move else continue
-      is_behind = faces_in(game).any(face => face.gap_to(point_on(walk.to, 0.0, 0.0)) < 15.0)
+      trip = idea.move.trip() else continue
+      is_behind = faces_in(game).any(face => face.gap_to(point_on(trip.to, 0.0, 0.0)) < 15.0)
       is_wanted = is_behind and (idea.merit() != :stroll) == needs_badge
-      if is_wanted and outing.moves.size >= 4 * seed { return (outing, walk.role) }
+      if is_wanted and outing.moves.size >= 4 * seed { return (outing, trip.role) }
     }
 
     outing = if ideas.is_empty() {
@@ -160,4 +161,42 @@ test "every badge is on its own stone and covers no face, on a laptop or a phone
       }
     }
   }
+}
+
+fn stones_marked(tab: BrowserTab, mark: Str) -> Text {
+  names = paving.map(it => it.name()).sorted()
+  names.filter(name => tab.count(css("#destination-{name} {mark}")) == 1).join(" ")
+}
+
+test "the picked person's photobombs have their own mark, even those that the list leaves out" {
+  tab = open_game("Rosa c2, Vera g3")
+  tab.click("Pip")
+  expect stones_marked(tab, ".photobomb") == "e6 f5 f6 g2 g4 h2"
+  expect stones_marked(tab, ".block:not(.photobomb)") == "f4"
+  expect tab.attribute("Pip to g2", "aria-description") == "photobomb"
+  expect tab.attribute("Pip to f4", "aria-description") is none
+
+  tab.click("Pip to f4")
+  expect stands(tab, "Pip f4") and reserves(tab)[0] == "Photobomb in hand"
+  tab.click("Undo")
+  tab.click("Otto")
+  tab.click("Otto to f4")
+  expect stands(tab, "Otto f4") and reserves(tab)[0] == "Photobomb used"
+}
+
+test "a photobomb is previewed and played by a finger or by the keys, as a walk is" {
+  tab = open_game("Pip d3, Vera g3")
+  tab.tap("Otto")
+  tab.tap("Otto to g2")
+  expect status(tab).ends_with("This uses up your photobomb. Press that stone to go.")
+  expect stands(tab, "Otto c1") and reserves(tab)[0] == "Photobomb in hand"
+  tab.tap("Otto to g2")
+  expect stands(tab, "Otto g2")
+
+  tab.press("u")
+  tab.press("1")
+  tab.press("tab")
+  expect status(tab).ends_with("spoils their Tower. This uses up your photobomb.")
+  tab.press("enter")
+  expect stands(tab, "Rosa f4")
 }

@@ -51,7 +51,7 @@ view Find(idea: Idea) {
     on.blur={play.stop_trying(idea.move)}
     on.click={play.press(idea.move, event.touch)}
   >
-    <Mark merit={idea.merit()}/>
+    <Mark merit={idea.merit()} is_photobomb={idea.move is :photobomb(_)}/>
     <b>{words.name_move(play.game.turn, idea.move)}</b>
     " {words.summarize(idea)}"
   </button>

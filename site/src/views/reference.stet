@@ -11,6 +11,10 @@ pub view Legend() {
       <li><Mark merit={:pose}/>"Lines up a shot. It counts if it survives their next move."</li>
       <li><Mark merit={:block}/>"Spoils their shot."</li>
       <li><Mark merit={:double}/>"A pose that doubles as a block."</li>
+      <li>
+        <Mark merit={:block} is_photobomb={true}/>"Spoils their shot by using up your photobomb."
+      </li>
+      <li><Mark merit={:double} is_photobomb={true}/>"A photobomb that lines up a shot too."</li>
     </ul>
   </aside>
 }

@@ -1,4 +1,5 @@
-// One group's camera and photographs.
+// One group's camera, photographs and photobomb.
+import icons { Icon }
 import ../album { photos_to_win }
 import ../art/lens { frame_size, lens_for }
 import ../crowd { Side }
@@ -10,6 +11,7 @@ import ./viewfinder { Viewfinder }
 
 pub view TourPanel(side: Side, children: view()) {
   photos = play.game.tour(side).album.photos
+  has_photobomb = play.game.tour(side).has_photobomb
 
   <section class="tour {side.name}" class.current={play.game.turn == side} aria-label={side.title}>
     <header>
@@ -21,6 +23,10 @@ pub view TourPanel(side: Side, children: view()) {
       }
       <b class="score">"{photos.size} of {photos_to_win}"</b>
     </header>
+    <p class="reserve" class.used={not has_photobomb}>
+      <Icon name={if has_photobomb { icons.zap } else { icons.zap_off }}/>
+      if has_photobomb { "Photobomb in hand" } else { "Photobomb used" }
+    </p>
     <Viewfinder side={side} key={play.outing.plaza}/>
     <div class="prints">
       for index in 0..photos_to_win {
