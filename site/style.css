@@ -172,7 +172,11 @@ dialog.roomy { width: min(760px, 100vw - 24px); max-width: none; background: var
   .guide [role="status"] { font-size: 0.875rem }
   .guide [role="status"] strong { font-size: 1.05rem }
   .finds { flex-wrap: nowrap; overflow-x: auto; padding: 1px }
-  .find { flex: none; width: auto }
+  .find { flex: none; justify-content: start; width: auto }
+
+  /* A long list takes three rows, so it needs few swipes and its preview stays on the screen. */
+  .finds:has(.find:nth-child(6)) { display: grid; grid: repeat(3, auto) / auto-flow max-content }
+
   .tour { gap: 8px }
   .tour > header { gap: 4px; padding: 3px 8px; font-size: 0.8rem }
   .tour h2 { font-size: 1rem }

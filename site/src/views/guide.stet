@@ -26,12 +26,19 @@ live detail = if play.tried_idea is some(idea) {
 }
 
 pub view Guide() {
+  // On a phone the list scrolls sideways, and each new one has to start at its best find.
+  task rewind {
+    restart on play.outing
+
+    Window.scroll("finds", 0, 0)
+  }
+
   <section class="guide {play.game.turn.name}" aria-label="Guide">
     <p role="status"><strong>{words.headline(play.game)}</strong>" "<span>{@detail}</span></p>
     <button disabled={not play.can_move} on.click={play.show_hint()}>
       <Icon name={icons.lightbulb}/>"Hint"
     </button>
-    <div class="finds" tabindex="-1">
+    <div id="finds" class="finds" tabindex="-1">
       for idea in @finds key (play.game.turn, idea.move) { <Find idea={idea}/> }
       if play.can_move and @finds.is_empty() { <em>"No pose or block is one move away."</em> }
       if play.game.is_over() {

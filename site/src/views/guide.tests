@@ -1,4 +1,4 @@
-import test_tabs { BrowserTab, css }
+import test_tabs { BrowserTab, css, wait }
 import ../driving { nearly_won, open_game, stands, status, walk }
 import ../plazas { Plaza }
 
@@ -183,4 +183,46 @@ test "a photobomb that lines up a shot leads the list, and can be answered by an
   tab.click(css(".find", text: "Hugo to f5 photobomb"))
   expect stands(tab, "Otto e4, Hugo f5") and tab.is_disabled("Otto")
   expect tab.texts(css(".score")) == ["0 of 3", "0 of 3"]
+}
+
+// Whether all of a find can be seen, and isn't scrolled out of the list or the window.
+fn is_in_view(tab: BrowserTab, selector: Str, window_height: F64) -> Bool {
+  (list, find) = (tab.bounding_box(css(".finds")), tab.bounding_box(css(selector)))
+  list.x <= find.x
+    and find.x + find.width <= list.x + list.width
+    and find.y + find.height <= window_height
+}
+
+fn swipe_finds(tab: BrowserTab) {
+  tab.finger_down(css(".finds"), 290.0, 50.0)
+  tab.finger_move(css(".finds"), 10.0, 50.0)
+  tab.finger_up()
+  wait(500ms)
+}
+
+test "on a phone, a long list can be swiped to its end and tapped" {
+  set_time_limit(120s)
+  tab = open_game("Rosa c2, Mimi e1, Pip c3, Hugo f3, Rosa a2", plaza: :night)
+  tab.resize(340, 640)
+  expect tab.count(css(".find")) == 17 and not tab.overflows_horizontally(css("html"))
+  expect is_in_view(tab, ".find:nth-child(3)", 640.0)
+    and not is_in_view(tab, ".find:last-child", 640.0)
+  for _ in 0..4 { swipe_finds(tab) }
+  expect is_in_view(tab, ".find:last-child", 640.0) and stands(tab, "Mimi e1, Vera g1")
+  tab.tap(css(".find:last-child"))
+  expect status(tab).contains("Mimi to g3 lines up the Fountain")
+  expect is_in_view(tab, ".find:last-child", 640.0) and tab.bounding_box(css(".board")).y >= 0.0
+  tab.tap(css(".find:last-child"))
+  expect stands(tab, "Mimi g3")
+}
+
+test "on a phone, a new list starts at its best find, however far the last was swiped" {
+  tab = open_game("Pip b2, Mimi g2", plaza: :sunset)
+  tab.resize(340, 640)
+  swipe_finds(tab)
+  expect not is_in_view(tab, ".find:first-child", 640.0)
+  walk(tab, "Otto", "e4")
+  wait(200ms)
+  expect stands(tab, "Otto e4") and tab.overflows_horizontally(css(".finds"))
+  expect is_in_view(tab, ".find:first-child", 640.0)
 }
