@@ -85,6 +85,7 @@ test "at every skill, the computer photobombs a winning photograph that no walk 
   wait(3s)
   expect stands(tab, "Mimi a4") and tab.texts(css(".score")) == ["2 of 3", "1 of 3"]
   expect reserves(tab) == ["Photobomb in hand", "Photobomb used"]
+  expect status(tab).starts_with("Photobomb! Mimi dashed to a4. Red Hats to move.")
 }
 
 test "between friends that photobomb is the hint, and Enter plays it" {

@@ -27,10 +27,15 @@ pub fn summarize(idea: Idea) -> Text {
   if idea.merit() == :double { "{own.landmark.title}, and a {block}" } else { own.landmark.title }
 }
 
-pub fn headline(game: Game) -> Text {
+pub fn headline(game: Game, last_move: Move? = none) -> Text {
   if game.winner() is some(winner) { return "The {winner.title} get the album!" }
   if game.new_photo() is some(photo) {
     return "Click! The {game.turn.title} got the {photo.shot.landmark.title}, and move next."
+  }
+
+  if last_move is some(:photobomb(dash)) {
+    dasher = Person(game.turn.rival(), dash.role)
+    return "Photobomb! {dasher.name()} dashed to {dash.to.name()}. {game.turn.title} to move."
   }
 
   "{game.turn.title} to move."

@@ -2,6 +2,7 @@
 import math { pi }
 import ../crowd { Person, everyone }
 import ../plazas { Landmark, site_of }
+import ../routes { route_between }
 import ../shots { Scene }
 import ./brush { Brush, Point }
 import ./landmarks { draw_landmark }
@@ -27,13 +28,27 @@ pub fn cast_of(scene: Scene, stance_of: fn(Person) -> Stance) -> List<Figure> {
   tourists + sights
 }
 
-// The cast on its way from one arrangement to another, as `progress` goes from 0 to 1.
-pub fn cast_between(from: [Figure], to: [Figure], progress: F64) -> List<Figure> {
+// The cast on its way from one arrangement to another, as `progress` goes from 0 to 1. They go
+// around whatever stands in `scene`, which is how things will be once they've arrived.
+pub fn cast_between(from: [Figure], to: [Figure], scene: Scene, progress: F64) -> List<Figure> {
   List.filled_by(to.size, index => {
     (start, end) = (from[index].place, to[index].place)
-    hop = if start == end { 0.0 } else { (progress * pi * 3.0).sin().abs() * 0.4 }
-    Figure { subject: to[index].subject, place: end + (start - end) * (1.0 - progress), hop }
+    if start == end { return to[index] }
+    hop = (progress * pi * 3.0).sin().abs() * 0.4
+    Figure { ..to[index], place: along(way_between(scene, start, end), progress), hop }
   })
+}
+
+// Someone who's too far away for any move, as when a new game begins, goes straight there.
+fn way_between(scene: Scene, start: Place, end: Place) -> List<Place> {
+  route = route_between(scene, start.stone(), end.stone()) else return [start, end]
+  [start] + route[1..].map(stone => place_of(stone))
+}
+
+fn along(way: [Place], progress: F64) -> Place {
+  steps = progress * F64(way.size - 1)
+  done = steps.floor().to_int_clamped(0, way.size - 2)
+  way[done] + (way[done + 1] - way[done]) * (steps - F64(done))
 }
 
 // The middle of a person's face. A landmark has none.

@@ -31,6 +31,15 @@ pub fn draw_footing(brush: Brush, stone: Stone, color: Str) {
   })
 }
 
+// The way that a photobomb would go, with a dot on each stone that it steps on.
+pub fn draw_route(brush: Brush, route: [Stone]) {
+  points = route.map(stone => place_of(stone).on_board())
+  for (color, width) in [("white", 11.0), ("#0a7a6e", 6.0)] {
+    brush.line(color, width, points)
+    for (x, y) in points { brush.disc(color, x, y, width / 2.0 + 5.0) }
+  }
+}
+
 fn draw_paving(brush: Brush, light: Light) {
   joint = if light == :night { "#7b7492" } else { "#c4a97e" }
   for stone in paving { fill_stone(brush, joint, stone, reach: 0.56) }

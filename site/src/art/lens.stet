@@ -5,6 +5,7 @@ import browser
 import math { tau }
 import ../crowd { Person }
 import ../framing { Framing }
+import ../shots { Scene }
 import ../stones { paving }
 import ./brush { Brush, Point }
 import ./cast { Figure, cast_between, cast_of }
@@ -33,6 +34,7 @@ pub data Lens {
   heading: F64,
   zoom: F64,
   tip: F64,
+  scene: Scene,
   figures: List<Figure>,
 }
 
@@ -49,6 +51,7 @@ pub fn lens_for(framing: Framing) -> Lens {
     culprit: if framing.verdict is :spoiled(person) { person } else { none },
     heading: toward.y.atan2(toward.x),
     zoom: (horizon - tip) * toward.x.hypot(toward.y) / F64(framing.shot.landmark.height),
+    scene: framing.scene,
     figures: cast_of(framing.scene, person => stance_in(framing, person)),
   }
 }
@@ -66,7 +69,7 @@ pub fn lens_between(from: Lens, to: Lens, progress: F64) -> Lens {
     heading: from.heading + (turn - tau * (turn / tau).round()) * progress,
     zoom: from.zoom + (to.zoom - from.zoom) * progress,
     tip: from.tip + (to.tip - from.tip) * progress,
-    figures: cast_between(from.figures, to.figures, progress),
+    figures: cast_between(from.figures, to.figures, to.scene, progress),
   }
 }
 

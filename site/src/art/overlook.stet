@@ -21,6 +21,11 @@ pub fn Place.new(x: F64, y: F64) -> Place { Place { x, y } }
 
 pub fn place_of(stone: Stone) -> Place { Place(F64(stone.x), F64(stone.y)) }
 
+// The stone that's nearest.
+pub fn Place.stone(self) -> Stone {
+  Stone(@x.round().to_int_clamped(0, columns - 1), @y.round().to_int_clamped(0, rows - 1))
+}
+
 // How large things look here, compared with at the front edge.
 pub fn Place.nearness(self) -> F64 { 1.0 / (1.0 + shrink_per_row * (F64(rows) - 0.5 - @y)) }
 

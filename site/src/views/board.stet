@@ -3,18 +3,27 @@ import icons { Icon }
 import ../art/board_picture { board_cast, draw_cast, draw_figure, draw_ground, draw_over_cast }
 import ../art/brush { Brush }
 import ../art/cast { Figure, cast_between }
-import ../art/grounds { draw_footing, fill_stone }
+import ../art/grounds { draw_footing, draw_route, fill_stone }
 import ../art/overlook { Place, board_height, board_width, place_of }
 import ../crowd { Person, Role }
 import ../play
+import ../routes { route_between }
 import ../stones { Stone }
 import ../words
-import ./easel { Easel, glide }
+import ./easel { Easel, glide, glide_ms }
 import ./mark { Mark }
 
 pub view Board() {
-  live figures =
-    glide(board_cast(play.game), (from, to, progress) => cast_between(from, to, progress))
+  live figures = glide(
+    board_cast(play.game),
+    (from, to, progress) => cast_between(from, to, play.game.scene, progress),
+    // A dash is up to twice as long as a walk.
+    length_ms: if play.outing.moves.last() is some(:photobomb(_)) {
+      2.0 * glide_ms
+    } else {
+      glide_ms
+    },
+  )
 
   <div class="board {play.game.turn.name}" tabindex="-1">
     <Easel
@@ -44,6 +53,12 @@ fn paint(brush: Brush, figures: [Figure]) {
   draw_cast(brush, figures)
   if play.picked is some(role) {
     draw_over_cast(brush, figures, () => paint_reach(brush, role))
+  }
+
+  if play.tried_idea?.move is some(:photobomb(dash)) {
+    start = play.game.scene.crowd.stone_of(Person(play.game.turn, dash.role))
+    route = route_between(play.preview.scene, start, dash.to) else panic("a photobomb has a route")
+    draw_over_cast(brush, figures, () => draw_route(brush, route))
   }
 
   // A ghost stands where the move that's being tried would end.

@@ -1,6 +1,6 @@
 import json
 import random
-import test_tabs { BrowserTab, css, wait }
+import test_tabs { BrowserTab, becomes_true, css, wait }
 import ../art/people { face_of, face_radius }
 import ../driving { board_canvas, color_in, open_game, reserves, stands, status }
 import ../game { Game }
@@ -199,4 +199,37 @@ test "a photobomb is previewed and played by a finger or by the keys, as a walk 
   expect status(tab).ends_with("spoils their Tower. This uses up your photobomb.")
   tab.press("enter")
   expect stands(tab, "Rosa f4")
+}
+
+// The stones whose middles have the route's color.
+fn stones_on_route(tab: BrowserTab) -> Text {
+  wait(200ms)
+  dotted = paving.filter(it => color_on_board(tab, point_on(it, 0.0, 0.0)) == "#0a7a6e")
+  dotted.map(it => it.name()).sorted().join(" ")
+}
+
+test "the preview of a photobomb shows a route, and that of a walk doesn't" {
+  set_time_limit(120s)
+  tab = open_game("Rosa c2, Vera g3")
+  tab.click("Otto")
+  tab.hover("Otto to f4")
+
+  // It goes around Pip on d2, and Otto's ghost stands on its last dot.
+  expect stones_on_route(tab) == "c1 d1 e2 f3"
+  tab.hover("Otto to e1")
+  expect stones_on_route(tab) == ""
+}
+
+test "the dasher runs along that route" {
+  set_time_limit(120s)
+  tab = open_game("Rosa c2, Vera g3")
+  tab.set_frame_rate(30)
+  tab.click("Otto")
+  tab.click("Otto to f4")
+
+  // Otto's shirt passes over e2 and then f3, where a straight line wouldn't take him.
+  for name in ["e2", "f3"] {
+    shirt = point_on(stone(name), 0.0, 3.0)
+    expect becomes_true(1s, () => color_on_board(tab, shirt) == "#d9402e")
+  }
 }

@@ -2,7 +2,7 @@
 import browser
 import ../art/brush { Brush, brush_for }
 
-const glide_ms = 420.0
+pub const glide_ms = 420.0
 
 // Calls `on.paint` whenever the subject or the canvas's size changes. Whatever that size is, the
 // brush's picture is `width` by `height`.
@@ -41,7 +41,7 @@ pub view Easel<T: Copy + Equal + Owned>(
 }
 
 // After each change of `target`, `shown` eases toward it from wherever it had got to.
-pub helper glide<T: Copy + Equal + Owned>(target: T, blend: fn(T, T, F64) -> T) {
+pub helper glide<T: Copy + Equal + Owned>(target: T, blend: fn(T, T, F64) -> T, length_ms: F64 = glide_ms) {
   pub var shown = target
 
   task follow {
@@ -51,7 +51,7 @@ pub helper glide<T: Copy + Equal + Owned>(target: T, blend: fn(T, T, F64) -> T) 
     if from != target and not Window.matches_media("(prefers-reduced-motion: reduce)") {
       start = await Window.next_frame()
       loop {
-        time = (await Window.next_frame() - start) / glide_ms
+        time = (await Window.next_frame() - start) / length_ms
         if time >= 1.0 { break }
         @shown = blend(from, target, time * time * (3.0 - 2.0 * time))
       }

@@ -9,6 +9,8 @@ import ./mark { Mark }
 
 live finds = finds_among(play.ideas)
 
+live headline = words.headline(play.game, last_move: play.outing.moves.last())
+
 live detail = if play.tried_idea is some(idea) {
   prompt = if play.held == idea.move and idea.move != :wait {
     " Press that stone to go."
@@ -34,7 +36,7 @@ pub view Guide() {
   }
 
   <section class="guide {play.game.turn.name}" aria-label="Guide">
-    <p role="status"><strong>{words.headline(play.game)}</strong>" "<span>{@detail}</span></p>
+    <p role="status"><strong>{@headline}</strong>" "<span>{@detail}</span></p>
     <button disabled={not play.can_move} on.click={play.show_hint()}>
       <Icon name={icons.lightbulb}/>"Hint"
     </button>

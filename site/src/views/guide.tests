@@ -180,7 +180,9 @@ test "a photobomb that lines up a shot leads the list, and can be answered by an
   ]
 
   tab.click(css(".find:first-child"))
+  expect status(tab).starts_with("Photobomb! Otto dashed to e4. Blue Caps to move.")
   tab.click(css(".find", text: "Hugo to f5 photobomb"))
+  expect status(tab).starts_with("Photobomb! Hugo dashed to f5. Red Hats to move.")
   expect stands(tab, "Otto e4, Hugo f5") and tab.is_disabled("Otto")
   expect tab.texts(css(".score")) == ["0 of 3", "0 of 3"]
 }
