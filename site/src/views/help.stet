@@ -56,6 +56,10 @@ pub view Help(children: view(), on.close) {
         <b>"Survive one move."</b>
         " If anyone else, or another landmark, is on a stone under the line, the shot is spoiled. If not, click!"
       </li>
+      <li>
+        <b>"Photobomb once in a game."</b>
+        " In place of a walk, dash up to four steps, straight or diagonally, turning as you like but through nothing, and then hold still. Your rivals must have a shot lined up, and none once you've dashed. A move that could be walked is a walk, and costs nothing."
+      </li>
       <li><b>"Three different landmarks"</b>" get the album."</li>
     </ol>
     children()

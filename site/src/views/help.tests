@@ -10,6 +10,7 @@ test "the rules name all that can stop a walk or spoil a shot" {
     "Move one person one or two stones, straight or diagonally, through nothing. They hold still for your next turn.",
     "Line up camera, hand and landmark, at any angle. Posers pick the hand height that fits.",
     "Survive one move. If anyone else, or another landmark, is on a stone under the line, the shot is spoiled. If not, click!",
+    "Photobomb once in a game. In place of a walk, dash up to four steps, straight or diagonally, turning as you like but through nothing, and then hold still. Your rivals must have a shot lined up, and none once you've dashed. A move that could be walked is a walk, and costs nothing.",
     "Three different landmarks get the album.",
   ]
 }
