@@ -7,13 +7,11 @@ import ./plazas { Landmark, Plaza }
 import ./routes { route_between }
 import ./rulebook
 import ./shots { Photo, Scene, Shot }
-import ./stones { Stone, columns, paving, rows }
+import ./stones { Stone, columns, rows }
 
 // Who goes where, at a walk or at a dash.
 pub data Walk { role: Role, to: Stone }
 pub Walk is Json
-
-const every_dash = Role.all.flat_map(role => paving.map(to => Walk { role, to }))
 
 // A group may wait only if it's so hemmed in that nobody can walk.
 pub type Move = walk(Walk) | photobomb(Walk) | wait
@@ -121,8 +119,11 @@ fn Game.walks_of(self, role: Role) -> List<Move> {
     if @can_walk(Walk { role, to }) { result.has(:walk(Walk { role, to })) }
   }
 
+  claim result.size <= columns * rows
+
   var found = List<Move>()
   for index in 0..columns * rows {
+    invariant found.size <= index
     invariant every to: Stone {
       if to.y * columns + to.x < index and @can_walk(Walk { role, to }) {
         found.has(:walk(Walk { role, to }))
@@ -144,7 +145,17 @@ fn Game.can_photobomb(self, dash: Walk, threat: Shot) -> Bool {
   claim result == rulebook.can_photobomb(self, dash)
 
   // Only a stone under the line can spoil that shot, which rules out most of them cheaply.
-  if not @scene.sight(threat).crosses(dash.to) { return false }
+  if not @scene.sight(threat).crosses(dash.to) {
+    proof survives_a_move_off_its_line(@scene, threat, @turn, dash)
+    prove rulebook.is_ready(
+      @tour(rival).album,
+      rulebook.scene_after(@scene, @turn, dash),
+      rival,
+      threat,
+    )
+    return false
+  }
+
   if @tour(@turn).resting == dash.role or not @scene.is_free(dash.to) { return false }
 
   dasher = Person(@turn, dash.role)
@@ -153,7 +164,52 @@ fn Game.can_photobomb(self, dash: Walk, threat: Shot) -> Bool {
 
   var later = copy @scene
   later.crowd.place(dasher, dash.to)
+  prove later == rulebook.scene_after(@scene, @turn, dash)
   @tour(@turn.rival()).album.next_shot(later, @turn.rival()) is none
+}
+
+proof fn survives_a_move_off_its_line(scene: Scene, shot: Shot, side: Side, walk: Walk) {
+  require side != shot.side and rulebook.is_perfect(scene, shot)
+  require not rulebook.sight(scene, shot).crosses(walk.to)
+  claim rulebook.is_perfect(rulebook.scene_after(scene, side, walk), shot)
+
+  stones.crosses_just_the_stones_under_it(rulebook.sight(scene, shot), walk.to)
+}
+
+pub proof fn begins_with_a_walk(game: Game, dash: Walk) {
+  require rulebook.can_photobomb(game, dash)
+  claim any to: Stone { game.can_walk(Walk { role: dash.role, to }) }
+}
+
+fn Game.photobombs_of(self, role: Role, threat: Shot) -> List<Move> {
+  spec rival = @turn.rival()
+  proved require @tour(@turn).has_photobomb
+  proved require rulebook.is_ready(@tour(rival).album, @scene, rival, threat)
+
+  claim every move in result {
+    move is :photobomb(dash) and rulebook.can_photobomb(self, dash)
+  }
+
+  claim every to: Stone {
+    if rulebook.can_photobomb(self, Walk { role, to }) { result.has(:photobomb(Walk { role, to })) }
+  }
+
+  claim result.size <= columns * rows
+
+  var found = List<Move>()
+  for index in 0..columns * rows {
+    invariant found.size <= index
+    invariant every to: Stone {
+      if to.y * columns + to.x < index and rulebook.can_photobomb(self, Walk { role, to }) {
+        found.has(:photobomb(Walk { role, to }))
+      }
+    }
+
+    next = Walk { role, to: Stone(index % columns, index / columns) }
+    if @can_photobomb(next, threat) { found.push(:photobomb(next)) }
+  }
+
+  found
 }
 
 fn Game.photobombs(self) -> List<Move> {
@@ -165,9 +221,13 @@ fn Game.photobombs(self) -> List<Move> {
     if rulebook.can_photobomb(self, dash) { result.has(:photobomb(dash)) }
   }
 
+  claim result.size <= 3 * columns * rows
+
   if not @tour(@turn).has_photobomb { return [] }
   threat = @ready_shot(@turn.rival()) else return []
-  every_dash.filter(dash => @can_photobomb(dash, threat)).map(dash => Move.photobomb(dash))
+  @photobombs_of(:photographer, threat)
+    + @photobombs_of(:child, threat)
+    + @photobombs_of(:adult, threat)
 }
 
 pub spec fn Game.is_legal(self, move: Move) -> Bool {
@@ -179,6 +239,8 @@ pub spec fn Game.is_legal(self, move: Move) -> Bool {
 }
 
 pub fn Game.moves(self) -> List<Move> {
+  claim never panics
+  claim terminates
   claim every move in result { @is_legal(move) }
   claim every move: Move {
     if @is_legal(move) { result.has(move) }
@@ -191,7 +253,18 @@ pub fn Game.moves(self) -> List<Move> {
   walks = @walks_of(:photographer) + @walks_of(:child) + @walks_of(:adult)
 
   // A dash begins with a step that could be walked, so a group that has to wait has none.
+  prove every dash: Walk {
+    if rulebook.can_photobomb(self, dash) { not walks.is_empty() }
+  } by {
+    begins_with_a_walk(self, dash)
+  }
+
   if walks.is_empty() { [:wait] } else { walks + @photobombs() }
+}
+
+proof fn leaves_room(scene: Scene, side: Side, walk: Walk) {
+  require scene.has_room_for_everyone() and rulebook.is_free(scene, walk.to)
+  claim rulebook.scene_after(scene, side, walk).has_room_for_everyone()
 }
 
 // Makes a move, and then lets the rival's shutter click.
@@ -207,6 +280,8 @@ pub fn Game.after(self, move: Move) -> Game {
       else => rulebook.place(@scene, person)
     }
   }
+
+  claim if move.trip() is some(walk) { result.scene == rulebook.scene_after(@scene, @turn, walk) }
 
   // They hold still for their group's next turn, and for no longer.
   claim result.tour(rival).resting == @tour(rival).resting
@@ -240,9 +315,13 @@ pub fn Game.after(self, move: Move) -> Game {
   if move is :photobomb(_) { mover.has_photobomb = false }
   if move.trip() is some(walk) {
     scene.crowd.place(Person(@turn, walk.role), walk.to)
+    prove scene == rulebook.scene_after(@scene, @turn, walk)
+    prove rulebook.is_free(@scene, walk.to)
+    proof leaves_room(@scene, @turn, walk)
     mover.resting = walk.role
   }
 
+  prove if move is :photobomb(_) { not rulebook.has_a_shot(other.album, scene, rival) }
   has_just_clicked = other.album.shoot(scene, @turn.rival())
   match @turn {
     :red => Game { scene, turn: :blue, red: mover, blue: other, has_just_clicked }

@@ -1,6 +1,6 @@
 // The search for poses, blocks, and poses that double as blocks.
 import ./crowd { Person, Role, Side }
-import ./game { Game, Move, Walk, can_reach }
+import ./game { Game, Move, Walk, begins_with_a_walk, can_reach }
 import ./rulebook
 import ./shots { Shot }
 import ./stones { paving }
@@ -68,11 +68,34 @@ fn shot_in_reach(game: Game, side: Side) -> Shot? {
   none
 }
 
+// The rulebook judges a move without playing it, and comes to the same answer.
+proof fn plays_by_the_book(game: Game, move: Move, walk: Walk) {
+  require game.is_legal(move) and move.trip() == walk
+
+  spec (mover, rival) = (game.turn, game.turn.rival())
+  spec scene = rulebook.scene_after(game.scene, mover, walk)
+  claim (game.after(move).ready_shot(mover) is not none)
+    == rulebook.has_a_shot(game.tour(mover).album, scene, mover)
+  claim gives_a_photo(game, move) == rulebook.has_a_shot(game.tour(rival).album, scene, rival)
+}
+
+proof fn photobombs_work_when_played(game: Game) {
+  require not game.is_over()
+  claim every dash: Walk {
+    rulebook.photobomb_works(game, dash)
+      == (game.is_legal(:photobomb(dash))
+        and game.after(:photobomb(dash)).ready_shot(game.turn) is not none)
+  } by {
+    if game.is_legal(:photobomb(dash)) { plays_by_the_book(game, :photobomb(dash), dash) }
+  }
+}
+
 // Whether the side that's to move has a photobomb that lines up a shot.
 fn can_dash_into_a_pose(game: Game) -> Bool {
   proved require not game.is_over()
   claim result == any dash: Walk { rulebook.photobomb_works(game, dash) }
 
+  proof photobombs_work_when_played(game)
   game.moves()
     .any(move => move is :photobomb(_) and game.after(move).ready_shot(game.turn) is not none)
 }
@@ -107,9 +130,19 @@ pub fn remedy_in(game: Game) -> Remedy {
     game.is_legal(move) and move is not :photobomb(_) and not gives_a_photo(game, move)
   }
 
-  stops = game.moves().filter(move => game.after(move).new_photo() is none)
-  if stops.is_empty() { return :nothing }
-  if stops.all(move => move is :photobomb(_)) { :photobomb } else { :ordinary_move }
+  moves = game.moves()
+  var remedy = Remedy.nothing
+  for tried, move in moves {
+    invariant remedy != :ordinary_move
+    invariant (remedy == :nothing) == every other in moves[..tried] { gives_a_photo(game, other) }
+    invariant every other in moves[..tried] { other is :photobomb(_) or gives_a_photo(game, other) }
+
+    if game.after(move).new_photo() is not none { continue }
+    if move is not :photobomb(_) { return :ordinary_move }
+    remedy = :photobomb
+  }
+
+  remedy
 }
 
 // Whether a move spends a photobomb on no more than a walk could do.
@@ -117,9 +150,29 @@ pub fn is_wasteful(game: Game, move: Move) -> Bool {
   proved require game.is_legal(move)
   claim result == rulebook.is_wasteful(game, move)
 
-  move is :photobomb(_)
-    and game.after(move).ready_shot(game.turn) is none
-    and remedy_in(game) == :ordinary_move
+  // Leaving such a move out never costs a photograph.
+  claim if result {
+    any walk: Walk {
+      game.is_legal(:walk(walk)) and not gives_a_photo(game, :walk(walk))
+    }
+  }
+
+  :photobomb(dash) = move else return false
+  proof plays_by_the_book(game, move, dash)
+  proof begins_with_a_walk(game, dash)
+  prove every walk: Walk {
+    if game.is_legal(:walk(walk)) {
+      gives_a_photo(game, :walk(walk)) == rulebook.has_a_shot(
+        game.tour(game.turn.rival()).album,
+        rulebook.scene_after(game.scene, game.turn, walk),
+        game.turn.rival(),
+      )
+    }
+  } by {
+    plays_by_the_book(game, :walk(walk), walk)
+  }
+
+  game.after(move).ready_shot(game.turn) is none and remedy_in(game) == :ordinary_move
 }
 
 fn idea_of(game: Game, move: Move) -> Idea {
@@ -129,6 +182,7 @@ fn idea_of(game: Game, move: Move) -> Idea {
 
   claim result.move == move and result.merit() == rulebook.merit(game, later)
   claim result.is_wasteful == rulebook.is_wasteful(game, move)
+  claim if move is :photobomb(_) { result.merit() is :double | :block }
 
   // Each shot that it names is one that the move does line up, spoil, head off or prepare.
   claim if result.lines_up is some(shot) {
@@ -238,6 +292,7 @@ proof fn has_a_chance_if_a_move_works(game: Game) {
     rulebook.walk_works(game, game.turn, walk) or rulebook.photobomb_works(game, walk)
   }
 
+  photobombs_work_when_played(game)
   prove every walk: Walk {
     rulebook.walk_works(game, game.turn, walk)
       == (game.is_legal(:walk(walk)) and game.after(:walk(walk)).ready_shot(game.turn) is not none)

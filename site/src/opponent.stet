@@ -1,6 +1,6 @@
 // The computer's choice of move.
 import json { Json }
-import ./game { Game, Move }
+import ./game { Game, Move, Walk }
 import ./ideas { is_wasteful }
 import ./lookahead
 import ./rulebook
@@ -12,6 +12,8 @@ pub table Skill | replies: Int | whim: Int {
 }
 
 pub Skill is Json
+
+spec fn is_safe(game: Game, move: Move) -> Bool { game.after(move).winner() != game.turn.rival() }
 
 // Returns none if the game is over.
 pub fn choose_move(game: Game, skill: Skill, seed: Int) -> Move? {
@@ -31,12 +33,34 @@ pub fn choose_move(game: Game, skill: Skill, seed: Int) -> Move? {
     }
   }
 
-  moves = game.moves().filter(move => not is_wasteful(game, move))
-  safe_moves = moves.filter(move => game.after(move).winner() != game.turn.rival())
+  legal = game.moves()
+  var moves = List<Move>(), safe_moves = List<Move>()
+  for tried, move in legal {
+    invariant every kept in moves { game.is_legal(kept) and not rulebook.is_wasteful(game, kept) }
+    invariant every kept in safe_moves { moves.has(kept) and is_safe(game, kept) }
 
-  // No safe move is overlooked.
-  prove every move: Move {
-    safe_moves.has(move) == (moves.has(move) and game.after(move).winner() != game.turn.rival())
+    // No move is overlooked, unless a walk does as well.
+    invariant every seen in legal[..tried] {
+      if rulebook.is_wasteful(game, seen) {
+        any walk: Walk { game.is_legal(:walk(walk)) and is_safe(game, :walk(walk)) }
+      } else {
+        moves.has(seen) and (safe_moves.has(seen) or not is_safe(game, seen))
+      }
+    }
+
+    if is_wasteful(game, move) { continue }
+    moves.push(move)
+    if game.after(move).winner() != game.turn.rival() { safe_moves.push(move) }
+  }
+
+  prove every walk: Walk {
+    if game.is_legal(:walk(walk)) and is_safe(game, :walk(walk)) { safe_moves.has(:walk(walk)) }
+  } by {
+    prove legal.has(:walk(walk)) and not rulebook.is_wasteful(game, :walk(walk))
+  }
+
+  prove every move in legal {
+    if is_safe(game, move) { not safe_moves.is_empty() }
   }
 
   choices = if safe_moves.is_empty() { moves } else { safe_moves }

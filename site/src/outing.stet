@@ -21,16 +21,36 @@ spec fn game_after(plaza: Plaza, moves: [Move]) -> Game? {
   (try game_after(plaza, moves[..moves.size - 1])).try_move(last)
 }
 
+// The sides take turns, so one has the even moves and the other the odd.
+spec fn has_one_photobomb_each(moves: [Move]) -> Bool {
+  every later in 0..moves.size {
+    every earlier in 0..later {
+      if moves[earlier] is :photobomb(_) and moves[later] is :photobomb(_) {
+        earlier % 2 != later % 2
+      }
+    }
+  }
+}
+
 fn replay(plaza: Plaza, moves: [Move]) -> Game? {
   claim result == game_after(plaza, moves)
   claim if result is some(game) {
     game.scene.plaza == plaza and (game.turn == :blue) == (moves.size % 2 == 1)
   }
 
+  claim if result is not none { has_one_photobomb_each(moves) }
+
   var game = Game(plaza)
   spec var done = 0
   for move in moves {
     invariant game_after(plaza, moves[..done]) == game
+    invariant (game.turn == :blue) == (done % 2 == 1)
+    invariant has_one_photobomb_each(moves[..done])
+    invariant every at in 0..done {
+      if moves[at] is :photobomb(_) {
+        not game.tour(if at % 2 == 0 { :red } else { :blue }).has_photobomb
+      }
+    }
 
     game = try game.try_move(move)
     spec done += 1
@@ -39,16 +59,8 @@ fn replay(plaza: Plaza, moves: [Move]) -> Game? {
   game
 }
 
-// Judged by the saved moves alone: of any two photobombs in a game, one is each side's.
-pub proof fn nobody_photobombs_twice(outing: Outing) {
-  claim every later in 0..outing.moves.size {
-    every earlier in 0..later {
-      if outing.moves[earlier] is :photobomb(_) and outing.moves[later] is :photobomb(_) {
-        earlier % 2 != later % 2
-      }
-    }
-  }
-}
+// Judged by its moves alone, no game that can be saved or read has two photobombs by one side.
+pub proof fn nobody_photobombs_twice(outing: Outing) { claim has_one_photobomb_each(outing.moves) }
 
 pub fn Outing.game(self) -> Game {
   replay(@plaza, @moves) else panic("an outing's moves are legal")

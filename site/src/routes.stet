@@ -5,15 +5,31 @@ import ./stones { Stone, columns, rows }
 
 const longest_dash = 4
 
+spec fn is_toward(scene: Scene, from: Stone, next: Stone, to: Stone, steps: Int) -> Bool {
+  rulebook.can_step(scene, from, next) and next.steps_to(to) <= steps
+}
+
 // The free stones beside `from` that are at most `steps` from `to`, with the nearest first.
 fn steps_toward(scene: Scene, from: Stone, to: Stone, steps: Int) -> List<Stone> {
-  claim every next: Stone {
-    result.has(next) == (rulebook.can_step(scene, from, next) and next.steps_to(to) <= steps)
-  }
+  claim never panics
+  claim terminates
+  claim every next: Stone { result.has(next) == is_toward(scene, from, next, to, steps) }
 
   var found = List<Stone>()
   for y in max(from.y - 1, 0)..min(from.y + 2, rows) {
+    invariant found.size <= y * columns
+    invariant every stone: Stone {
+      found.has(stone) == (stone.y < y and is_toward(scene, from, stone, to, steps))
+    }
+
     for x in max(from.x - 1, 0)..min(from.x + 2, columns) {
+      invariant found.size <= y * columns + x
+      invariant every stone: Stone {
+        found.has(stone)
+          == ((stone.y < y or (stone.y == y and stone.x < x))
+            and is_toward(scene, from, stone, to, steps))
+      }
+
       next = Stone(x, y)
       if next.steps_to(to) <= steps and scene.is_free(next) { found.push(next) }
     }
@@ -22,7 +38,23 @@ fn steps_toward(scene: Scene, from: Stone, to: Stone, steps: Int) -> List<Stone>
   found.sorted_by(next => (to.x - next.x) * (to.x - next.x) + (to.y - next.y) * (to.y - next.y))
 }
 
-// There's a loop for each step, since a recursion can't be proved never to run out of stack.
+spec fn is_two_from(scene: Scene, from: Stone, to: Stone) -> Bool {
+  claim if result { from.steps_to(to) <= 2 }
+
+  rulebook.can_step(scene, from, to) or any next: Stone {
+    rulebook.can_step(scene, from, next) and rulebook.can_step(scene, next, to)
+  }
+}
+
+spec fn is_three_from(scene: Scene, from: Stone, to: Stone) -> Bool {
+  claim if result { from.steps_to(to) <= 3 }
+
+  rulebook.can_step(scene, from, to) or any next: Stone {
+    rulebook.can_step(scene, from, next) and is_two_from(scene, next, to)
+  }
+}
+
+// The steps are written out, since a recursion can't be proved never to run out of stack.
 fn route_within(scene: Scene, from: Stone, to: Stone, steps: Int) -> List<Stone>? {
   proved require 1 <= steps <= longest_dash
   claim if result is some(route) { rulebook.is_route(scene, from, to, route) }
@@ -30,11 +62,19 @@ fn route_within(scene: Scene, from: Stone, to: Stone, steps: Int) -> List<Stone>
   claim if result is none and steps == longest_dash { not rulebook.can_dash(scene, from, to) }
 
   if from.steps_to(to) <= 1 { return [from, to] }
-  for first in steps_toward(scene, from, to, steps - 1) {
+  firsts = steps_toward(scene, from, to, steps - 1)
+  for tried, first in firsts {
+    invariant steps < longest_dash
+      or every stone in firsts[..tried] { not is_three_from(scene, stone, to) }
+
     if first.steps_to(to) <= 1 { return [from, first, to] }
-    for second in steps_toward(scene, first, to, steps - 2) {
+    seconds = steps_toward(scene, first, to, steps - 2)
+    for done, second in seconds {
+      invariant steps < longest_dash
+        or every stone in seconds[..done] { not is_two_from(scene, stone, to) }
+
       if second.steps_to(to) <= 1 { return [from, first, second, to] }
-      for third in steps_toward(scene, second, to, steps - 3) {
+      if steps_toward(scene, second, to, steps - 3).first() is some(third) {
         return [from, first, second, third, to]
       }
     }

@@ -188,6 +188,8 @@ pub spec fn scene_after(scene: Scene, side: Side, walk: Walk) -> Scene {
 pub spec fn can_photobomb(game: Game, dash: Walk) -> Bool {
   opaque
 
+  claim if result { is_free(game.scene, dash.to) }
+
   rival = if game.turn == :red { Side.blue } else { Side.red }
   dasher = Person { side: game.turn, role: dash.role }
   game.tour(game.turn).has_photobomb

@@ -1,4 +1,3 @@
-import ../crowd { Role }
 import ../game { Game }
 import ../helpers { last_chance, move_of, played }
 import ../plazas { Plaza }

@@ -41,7 +41,11 @@ pub view Easel<T: Copy + Equal + Owned>(
 }
 
 // After each change of `target`, `shown` eases toward it from wherever it had got to.
-pub helper glide<T: Copy + Equal + Owned>(target: T, blend: fn(T, T, F64) -> T, length_ms: F64 = glide_ms) {
+pub helper glide<T: Copy + Equal + Owned>(
+  target: T,
+  blend: fn(T, T, F64) -> T,
+  length_ms: F64 = glide_ms,
+) {
   pub var shown = target
 
   task follow {
