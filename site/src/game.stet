@@ -123,7 +123,6 @@ fn Game.walks_of(self, role: Role) -> List<Move> {
 
   var found = List<Move>()
   for index in 0..columns * rows {
-    invariant found.size <= index
     invariant every to: Stone {
       if to.y * columns + to.x < index and @can_walk(Walk { role, to }) {
         found.has(:walk(Walk { role, to }))
@@ -147,12 +146,6 @@ fn Game.can_photobomb(self, dash: Walk, threat: Shot) -> Bool {
   // Only a stone under the line can spoil that shot, which rules out most of them cheaply.
   if not @scene.sight(threat).crosses(dash.to) {
     proof survives_a_move_off_its_line(@scene, threat, @turn, dash)
-    prove rulebook.is_ready(
-      @tour(rival).album,
-      rulebook.scene_after(@scene, @turn, dash),
-      rival,
-      threat,
-    )
     return false
   }
 
@@ -198,7 +191,6 @@ fn Game.photobombs_of(self, role: Role, threat: Shot) -> List<Move> {
 
   var found = List<Move>()
   for index in 0..columns * rows {
-    invariant found.size <= index
     invariant every to: Stone {
       if to.y * columns + to.x < index and rulebook.can_photobomb(self, Walk { role, to }) {
         found.has(:photobomb(Walk { role, to }))
@@ -316,7 +308,6 @@ pub fn Game.after(self, move: Move) -> Game {
   if move.trip() is some(walk) {
     scene.crowd.place(Person(@turn, walk.role), walk.to)
     prove scene == rulebook.scene_after(@scene, @turn, walk)
-    prove rulebook.is_free(@scene, walk.to)
     proof leaves_room(@scene, @turn, walk)
     mover.resting = walk.role
   }

@@ -85,8 +85,6 @@ proof fn photobombs_work_when_played(game: Game) {
     rulebook.photobomb_works(game, dash)
       == (game.is_legal(:photobomb(dash))
         and game.after(:photobomb(dash)).ready_shot(game.turn) is not none)
-  } by {
-    if game.is_legal(:photobomb(dash)) { plays_by_the_book(game, :photobomb(dash), dash) }
   }
 }
 
@@ -133,7 +131,6 @@ pub fn remedy_in(game: Game) -> Remedy {
   moves = game.moves()
   var remedy = Remedy.nothing
   for tried, move in moves {
-    invariant remedy != :ordinary_move
     invariant (remedy == :nothing) == every other in moves[..tried] { gives_a_photo(game, other) }
     invariant every other in moves[..tried] { other is :photobomb(_) or gives_a_photo(game, other) }
 
@@ -168,8 +165,6 @@ pub fn is_wasteful(game: Game, move: Move) -> Bool {
         game.turn.rival(),
       )
     }
-  } by {
-    plays_by_the_book(game, :walk(walk), walk)
   }
 
   game.after(move).ready_shot(game.turn) is none and remedy_in(game) == :ordinary_move
@@ -296,10 +291,6 @@ proof fn has_a_chance_if_a_move_works(game: Game) {
   prove every walk: Walk {
     rulebook.walk_works(game, game.turn, walk)
       == (game.is_legal(:walk(walk)) and game.after(:walk(walk)).ready_shot(game.turn) is not none)
-  } by {
-    if game.is_legal(:walk(walk)) {
-      prove game.after(:walk(walk)).scene == rulebook.scene_after(game.scene, game.turn, walk)
-    }
   }
 }
 

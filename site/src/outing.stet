@@ -45,7 +45,6 @@ fn replay(plaza: Plaza, moves: [Move]) -> Game? {
   for move in moves {
     invariant game_after(plaza, moves[..done]) == game
     invariant (game.turn == :blue) == (done % 2 == 1)
-    invariant has_one_photobomb_each(moves[..done])
     invariant every at in 0..done {
       if moves[at] is :photobomb(_) {
         not game.tour(if at % 2 == 0 { :red } else { :blue }).has_photobomb

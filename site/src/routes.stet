@@ -17,13 +17,7 @@ fn steps_toward(scene: Scene, from: Stone, to: Stone, steps: Int) -> List<Stone>
 
   var found = List<Stone>()
   for y in max(from.y - 1, 0)..min(from.y + 2, rows) {
-    invariant found.size <= y * columns
-    invariant every stone: Stone {
-      found.has(stone) == (stone.y < y and is_toward(scene, from, stone, to, steps))
-    }
-
     for x in max(from.x - 1, 0)..min(from.x + 2, columns) {
-      invariant found.size <= y * columns + x
       invariant every stone: Stone {
         found.has(stone)
           == ((stone.y < y or (stone.y == y and stone.x < x))
