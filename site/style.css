@@ -180,7 +180,7 @@ dialog.roomy { width: min(760px, 100vw - 24px); max-width: none; background: var
   .tour { gap: 8px }
   .tour > header { gap: 4px; padding: 3px 8px; font-size: 0.8rem }
   .tour h2 { font-size: 1rem }
-  .reserve { margin: -4px 0; padding-inline: 6px; font-size: 0.8rem }
+  .reserve { gap: 3px; margin: -4px 0; padding-inline: 2px; font-size: 0.8rem; white-space: nowrap }
   .viewfinder { padding: 5px }
   .viewfinder figcaption { font-size: 0.8rem }
   .tour .print figcaption { font-size: 0.7rem }

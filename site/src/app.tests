@@ -222,6 +222,13 @@ test "the page fits a phone, a tablet and a small laptop" {
   }
 }
 
+test "on the narrowest phone, the viewfinders stay level once a photobomb is used" {
+  tab = open_game("Pip d3, Vera g3, Otto g2!")
+  tab.resize(320, 600)
+  expect tab.bounding_box(css(".red .viewfinder")).y == tab.bounding_box(css(".blue .viewfinder")).y
+  expect not tab.overflows_horizontally(css(".blue .reserve"))
+}
+
 test "random pressing breaks nothing" {
   set_time_limit(120s)
   open_game("Otto c3", rival: :computer(:keen)).run_random_steps(40)
