@@ -6,9 +6,11 @@ Two tour groups compete for trick photographs on a paved plaza, and step into ea
     stet test           # the page tests need Chromium
     stet prove
 
-Pick one of your group, and point at a stone to see that move through both cameras. Click to go there, or with a finger, tap it a second time. The poses and blocks that are one move away are listed under the board, led by any pose that doubles as a block. **Rules** has pictures and the keys. A shortcut that's held down acts once, and after H, Enter plays the hint, which is always the top skill's move. The winner's album can be saved as a postcard.
+Pick one of your group, and point at a stone to see that move through both cameras. Click to go there, or with a finger, tap it a second time. The poses and blocks that are one move away are listed under the board, led by any pose that doubles as a block. On a phone the list is swiped sideways, in three rows if it's long. **Rules** has pictures and the keys. A shortcut that's held down acts once, and after H, Enter plays the hint, which is always the top skill's move. The winner's album can be saved as a postcard.
 
 Every stone that the picked person can reach has a mark, which shows in front of whoever stands before it. A face shows through a plain spot, and a badge moves aside from it. A click on such a stone goes there, even on a friend's head, so pick that friend by their own stone.
+
+A photobomb's mark is a square with a lightning bolt, and it's played as a walk is. Its preview draws a shortest route, and says "This uses up your photobomb." The dasher runs along that route, and the guide announces it, as in "Photobomb! Otto dashed to g2." Each side's panel says "Photobomb in hand" or "Photobomb used". After an Undo, and in a viewfinder, people go around things too, if they can in four steps.
 
 Whenever a viewfinder says that someone is in the way, they pop up at the front of its picture, wherever they stand, so that their face shows below the hand. Everyone else is drawn where they are.
 
@@ -65,11 +67,14 @@ The claims judge the code by rulebook.stet, which states the rules again with it
 - A shot counts exactly when it has the exact ratio, whichever way it faces, and the line passes over no other person's or landmark's stone (`Scene.is_perfect`). No photograph can exist with a wrong ratio, or through another person.
 - After each move, the rival gets one photograph if it has a shot ready, with everyone where they then stand, and it's of the tallest such landmark. Otherwise neither album changes (`Game.after`, `Album.next_shot`).
 - No album has a landmark twice. A side has won exactly when it has three, and both can't win.
-- The list of moves has every walk of one or two stones through nothing, by anyone who isn't holding still, and no other. It has a wait just when there's no walk, and is empty just when the game is won. A move shifts only the walker, who holds still for exactly one turn, and nobody shares a stone.
-- At every skill, the move that the computer chooses is legal, and if any legal move stops the other side from winning on the spot, so does that one (`choose_move`). It chooses only for the Blue Caps, at the skill that's saved with the game (`Outing.computers_move`).
+- The list of moves has every walk of one or two stones through nothing, by anyone who isn't holding still, and every photobomb that the rules above allow, and no other. It has a wait just when there's no walk, and is empty just when the game is won. A move shifts only the walker or the dasher, who holds still for exactly one turn, and nobody shares a stone.
+- Only a photobomb uses one up, no move gives one back, and the rival never gets a photograph from it (`Game.after`). No game that can be saved or read has two by one side (`nobody_photobombs_twice`).
+- A route has at most four steps, each to a neighboring stone, and passes through nobody and no landmark. One is found to a free stone exactly when there is one (`route_between`).
+- At every skill, the move that the computer chooses is legal, and isn't a photobomb that the list leaves out. If any legal move stops the other side from winning on the spot, so does that one (`choose_move`). It chooses only for the Blue Caps, at the skill that's saved with the game (`Outing.computers_move`).
 - A hint asks only for the top skill's move, whoever the rival is (`show_hint`).
-- The search finds every pose, block and double, as they're defined above, calls no other move one, and puts the doubles first (`ideas_in`, `finds_among`). Each shot that it names is one that the move does line up, spoil, head off or put one walk away, and a block or a double never lets the rival score that turn (`idea_of`).
-- After a double that spoils no ready shot, no reply leaves the rival with a shot ready. A pose that lets them take no photograph, and takes away all of their chances, is listed as a double (`doubles_leave_no_chance`).
+- The search finds every pose, block and double, as they're defined above, calls no other move one, and puts the doubles first, and the walks first among those. The list leaves out just the photobombs that aren't doubles when a walk is a block (`ideas_in`, `finds_among`). Each shot that it names is one that the move does line up, spoil, head off or put one walk away, and a block or a double never lets the rival score that turn (`idea_of`).
+- After a double that spoils no ready shot, no reply, not even a photobomb, leaves the rival with a shot ready. A pose that lets them take no photograph, and takes away all of their chances, is listed as a double (`doubles_leave_no_chance`).
+- The search finds that nothing stops a shot exactly when every legal move gives the rival a photograph, and that it takes a photobomb exactly when only photobombs don't (`remedy_in`). Turning that into the guide's sentences is only tested.
 - Unless a viewfinder is showing a new photograph, its verdict is "perfect" exactly when that side has a shot ready. Whoever or whatever it blames is in the way, a hand that it calls too high or too low is so, and a poser whom it calls out of line isn't on the line between camera and landmark. It gives the distances just when the poser is on that line, and they're in the exact ratio (framing.stet).
 - A saved game takes a move exactly when it's legal, and then replays to the position after that move. Undo goes back to the latest earlier turn that was a person's (outing.stet).
 - A postcard's greeting names the side that it's drawn for, and each print's caption is its landmark's (postcard.stet).
@@ -83,18 +88,21 @@ A save is replayed whenever it's read. If one of its moves isn't legal, it count
 ## What's only tested
 
 - That the page hands the game on the board to those functions, and makes the move that was chosen. Page tests tell the three skills apart by their replies, and have each find the one move that spoils a winning photograph. The compiler checks that the page reaches `choose_move` only through `Outing.computers_move` or for a hint.
+- That the guide and the previews say "No move stops" or "Only … photobomb" just when that's so. A test plays every reply, in drawn games.
+- That a route is a shortest one, that the preview draws it, and that the dasher follows it.
+- That a save from before there were photobombs opens as it was. A test has one that the old page wrote.
 - Where the groups start, and the names of stones and people.
 - Where a camera points when no shot is ready.
-- How well the computer plays, and that a hint shows the move that was chosen for it.
+- How well the computer plays, that it looks ahead at photobombs, and that a hint shows the move that was chosen for it.
 - Keeping the save in the browser, saying so when it can't be read, and two tabs at once. Storage has no lock, so of two saves within a few milliseconds, one may still be lost.
 - That no key leaves the focus on one move and the preview on another, and that the list of poses stays put while a move is tried. The guide keeps room for its longest sentence in Chromium's default font, so a longer one needs more room in style.css.
 - That the postcard is the winner's, with their three photographs in order. Tests decode the saved file for a win by each side, and compare it with the album.
 - All that the page draws and says, including the list of poses and blocks. Tests read back its words and some pixels, and check that from every scoring spot the hand is projected onto the landmark's top, and that whoever is blamed has their face in view from every stone of its line.
 
-Tests check which sound a move gets, and that the three badges have different icons. None listens to a sound, or looks at what an icon shows.
+Tests check which sound a move gets, and that the four kinds of badge have different icons. None listens to a sound, or looks at what an icon shows.
 
 ## The code
 
-It's in site/src. The rules have no vars or views, and build up in this order: stones, plazas, crowd, shots, album, game. On those stand ideas (the search for poses and blocks), lookahead and opponent, framing, outing (the saved game) and words. Only claims use rulebook.stet. play.stet has the state, art/ paints the canvases, and views/ has the markup.
+It's in site/src. The rules have no vars or views, and build up in this order: stones, plazas, crowd, shots, routes, album, game. On those stand ideas (the search for poses and blocks), lookahead and opponent, framing, outing (the saved game) and words. Only claims use rulebook.stet. play.stet has the state, art/ paints the canvases, and views/ has the markup.
 
 It uses Stet's look, icons, dialog and shortcuts. It leaves out extra/undo, since the saved list of moves is already a history that outlasts a reload. It leaves out toasts and tooltips, since news and previews go in the guide, where they cover no stones and work with a finger. A lost save is told in the look's alert, which has to stay until the player moves on.
