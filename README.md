@@ -60,6 +60,16 @@ A side has a shot *ready* if it's lined up and clear, and their album lacks that
 - Any other pose is a double exactly when it **heads off** the rival: it lets them take no photograph, they had a walk that would leave them a shot ready, and now they have none, for any landmark. The mover may take a walk's stone, bar the way there, or stand in the line. A walk that the pose itself opens up counts too. A pose doesn't head them off if they could answer it with a photobomb that lines up a shot.
 - A shot is **one move away** if one walk would line it up. A photobomb doesn't count.
 
+### Dawdling's gelato
+
+Dawdling starts each game with a gelato, and while it has one it lets the player take a shot that's ready, unless that photograph would win. Any photograph that the player takes finishes the gelato, and Dawdling gets another whenever it blocks, by a walk or by its photobomb.
+
+- **A winning photograph is still spoiled,** gelato or not. The gelato's ticket made no such exception, but the brief says that the computer spoils one whenever it can.
+- Letting a shot be taken means making a move that isn't a block, so Dawdling may step into one of two. It judges those moves as it does any others, and may line up a shot of its own. If there's no such move, no gelato or no shot ready, it picks among all its usual moves.
+- It never has more than one, and no other rival has any. A photograph finishes it even if no move could have stopped that, or if it's one that Dawdling uncovered by stepping aside.
+- Until the game is over, the Blue Caps' panel says "Eating gelato" just while Dawdling has one. A preview doesn't change that.
+- It follows from the moves played, and a save holds nothing about it. It isn't a rule of the game, so the legal moves, the list, the marks, the guide, the previews and the hint take no notice of it.
+
 ## What's proved
 
 The claims judge the code by rulebook.stet, which states the rules again with its own heights, layouts, cameras and posers. So a change to one of those has to be made in both places.
