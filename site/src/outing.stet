@@ -65,6 +65,24 @@ pub fn Outing.game(self) -> Game {
   replay(@plaza, @moves) else panic("an outing's moves are legal")
 }
 
+// Whether Dawdling has a gelato. That follows from the moves, so it isn't saved.
+pub fn Outing.has_gelato(self) -> Bool {
+  if @rival != :computer(:dawdling) { return false }
+
+  var game = Game(@plaza), has_one = true
+  for move in @moves {
+    next = game.after(move)
+    if game.turn == :blue {
+      was_ready = game.ready_shot(:red) is not none
+      has_one = next.new_photo() is none and (has_one or was_ready)
+    }
+
+    game = next
+  }
+
+  has_one
+}
+
 pub fn Outing.is_computers_turn(self) -> Bool {
   claim result == (@rival is :computer(_) and @game().turn == :blue)
 
