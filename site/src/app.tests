@@ -30,8 +30,8 @@ test "a walker is drawn on the new stone, and the shot's stones are tinted" {
   expect board_color(tab, 460.0, 375.0) == "#f0e0bf"
 }
 
-test "the computer steps into the first shot" {
-  tab = open_tab("/")
+test "Keen steps into the first shot" {
+  tab = open_game("", rival: :computer(:keen))
   expect status(tab) == "Red Hats to move. Pick someone, and line up camera, hand and landmark."
   walk(tab, "Otto", "c3")
   expect status(tab) == "Blue Caps to move. They're looking for an angle…"
@@ -117,7 +117,8 @@ test "a damaged save gives a new game, and full storage doesn't stop play" {
   tab.set_storage_full(true)
   walk(tab, "Otto", "c3")
   wait(2s)
-  expect stands(tab, "Otto c3") and stands(tab, "Mimi d4")
+  expect stands(tab, "Otto c3")
+  expect status(tab).starts_with("Click! The Red Hats got the Tower, and move next.")
 }
 
 test "a new game starts only when its form is sent" {

@@ -16,7 +16,7 @@ pub Skill is Json
 spec fn is_safe(game: Game, move: Move) -> Bool { game.after(move).winner() != game.turn.rival() }
 
 // Returns none if the game is over.
-pub fn choose_move(game: Game, skill: Skill, seed: Int) -> Move? {
+pub fn choose_move(game: Game, skill: Skill, seed: Int, has_gelato: Bool = false) -> Move? {
   // It always answers, given stack enough for a search that's `skill.replies` calls deep.
   claim terminates
   claim never panics except ["deep recursion"]
@@ -64,5 +64,10 @@ pub fn choose_move(game: Game, skill: Skill, seed: Int) -> Move? {
   }
 
   choices = if safe_moves.is_empty() { moves } else { safe_moves }
-  lookahead.best_of(game, choices, skill.replies, skill.whim, seed)
+
+  // A gelato only narrows those choices, so it never gives away the album.
+  is_distracted = has_gelato and game.ready_shot(game.turn.rival()) is not none
+  lapses = choices.filter(move => is_distracted and game.after(move).new_photo() is not none)
+  shortlist = if lapses.is_empty() { choices } else { lapses }
+  lookahead.best_of(game, shortlist, skill.replies, skill.whim, seed)
 }

@@ -93,12 +93,14 @@ pub fn Outing.is_computers_turn(self) -> Bool {
 pub fn Outing.computers_move(self, seed: Int) -> Move? {
   // The computer moves only the Blue Caps, and plays them at the skill that was chosen.
   claim match @rival {
-    :computer(skill) if @game().turn == :blue => result == choose_move(@game(), skill, seed)
+    :computer(skill) if @game().turn == :blue =>
+      result == choose_move(@game(), skill, seed, has_gelato: @has_gelato())
     else => result is none
   }
 
   :computer(skill) = @rival else return none
-  if @is_computers_turn() { choose_move(@game(), skill, seed) } else { none }
+  if not @is_computers_turn() { return none }
+  choose_move(@game(), skill, seed, has_gelato: @has_gelato())
 }
 
 // Returns none if the move isn't legal.

@@ -1,3 +1,4 @@
+import random
 import ./crowd { Side }
 import ./helpers { last_chance, move_of, played }
 import ./plazas { Landmark }
@@ -80,5 +81,96 @@ test "a photograph finishes the gelato, and a block brings another" {
     (Plaza.noon, "Otto c3, Vera g3, Pip f4", false),
   ] {
     expect outing_after(opening, plaza).has_gelato() == has_gelato
+  }
+}
+
+fn answered(outing: Outing, seed: Int) -> Outing {
+  move = outing.computers_move(seed) else panic("it's the computer's turn")
+  outing.with_move(move) else panic("its move is legal")
+}
+
+test "with a gelato, Dawdling lets a shot be taken that a walk or its photobomb could spoil" {
+  for (plaza, opening, album) in [
+    (Plaza.noon, "Otto c3", "Tower"),
+    (Plaza.night, "Rosa c2, Hugo g2, Pip c3", "Dome"),
+    (
+      Plaza.night,
+      "Otto c3, Hugo g2, Rosa a1, Mimi f1, Otto b4, Hugo c6!, Pip e2",
+      "Tower, Fountain",
+    ),
+  ] {
+    for seed in 0..20 {
+      next = answered(outing_after(opening, plaza), seed)
+      expect landmarks_of(next.game(), :red).map(landmark => landmark.title).join(", ") == album
+      expect next.moves.last() is some(:walk(_)) and not next.has_gelato()
+    }
+  }
+}
+
+test "while it lets a shot be taken, Dawdling may line up its own" {
+  next = answered(outing_after("Otto c3", :noon), 0)
+  expect next.moves.last() == move_of("Vera g3") and next.game().ready_shot(:blue) is not none
+}
+
+test "a gelato doesn't keep Dawdling from spoiling a winning photograph" {
+  // A walk spoils the first, and only a photobomb the second.
+  for (plaza, opening) in [
+    (
+      Plaza.noon,
+      "Otto c3, Vera i3, Rosa a2, Mimi g3, Otto a3, Hugo i2, Pip c3, Mimi f4, Otto b3, Hugo i1, Pip e3",
+    ),
+    (
+      Plaza.night,
+      "Rosa c2, Vera g3, Pip c3, Mimi f4, Rosa d2, Hugo g2, Pip c4, Vera h4, Otto g3!, Mimi f2, "
+        + "Rosa c3, Vera h3, Pip d4",
+    ),
+  ] {
+    outing = outing_after(opening, plaza)
+    expect outing.has_gelato() and landmarks_of(outing.game(), :red).size == 2
+    expect outing.game().ready_shot(:red) is not none
+    for seed in 0..20 {
+      next = answered(outing, seed)
+      expect not next.game().is_over() and next.has_gelato()
+    }
+  }
+}
+
+test "with no shot ready, Dawdling answers as it did before there was gelato" {
+  answers = ["Vera g3", "Mimi g3", "Mimi g2", "Vera g3", "Vera g3"]
+  for seed, answer in answers {
+    expect outing_after("Pip d3", :noon).computers_move(seed) == move_of(answer)
+  }
+
+  // It doesn't go out of its way to uncover a shot, as Mimi to b6 would.
+  covered = outing_after("Pip d3, Mimi d4, Otto c3, Vera g3, Pip f5", :noon)
+  for seed in 0..20 {
+    expect covered.computers_move(seed) == choose_move(covered.game(), :dawdling, seed)
+  }
+}
+
+test "in drawn games, Dawdling looks away just when it has a gelato" (plaza: Plaza, seed: u16) {
+  var outing = Outing(plaza, :computer(:dawdling)), dice = random.new(seed), has_gelato = true
+  for _ in 0..8 {
+    // The player is as keen on shots as Dawdling is without a gelato.
+    move = choose_move(outing.game(), :dawdling, dice.below(1000)) else break
+    outing = outing.with_move(move) else panic("the player's move is legal")
+    expect outing.has_gelato() == has_gelato
+    game = outing.game()
+    if game.is_over() { break }
+
+    photos = landmarks_of(game, :red).size
+    is_ready = game.ready_shot(:red) is not none
+    can_allow = game.moves().any(reply => landmarks_of(game.after(reply), :red).size > photos)
+    roll = dice.below(1000)
+    outing = answered(outing, roll)
+    is_taken = landmarks_of(outing.game(), :red).size > photos
+    if has_gelato and is_ready and can_allow and photos < 2 {
+      expect is_taken
+    } else {
+      expect outing.moves.last() == choose_move(game, :dawdling, roll)
+    }
+
+    if is_taken { has_gelato = false } else if is_ready { has_gelato = true }
+    expect outing.has_gelato() == has_gelato
   }
 }

@@ -77,7 +77,7 @@ fn hold(move: Move) {
 // The seed is fixed, so that asking twice gets the same answer.
 pub fn show_hint() {
   // A hint is the top skill's move, whoever the rival is.
-  claim before choose_move(_, skill, _) { skill == :ruthless }
+  claim before choose_move(_, skill, _, has_gelato) { skill == :ruthless and not has_gelato }
 
   if @can_move { hold(choose_move(@game, :ruthless, 0) else return) }
 }

@@ -12,21 +12,23 @@ with test_tabs
 // Caps' 22 replies spoils that.
 const before_the_threat = "Pip c3, Mimi e1, Rosa a2, Vera g3, Pip d3, Hugo g2, Otto a3, Vera f4"
 
-// After these and Pip to c3 in Golden Hour, no two skills chose the same reply in 200 seeds.
+// After these and Pip to c3 in Golden Hour, no two skills chose the same reply in 200 seeds, if
+// none had a gelato.
 const before_skills_differ = "Pip b2, Mimi f4, Otto d2, Vera i3"
 
 test "the computer plays at the skill that was chosen" {
   set_time_limit(120s)
-  (skill, replies) = each(
-    (Skill.dawdling, "Mimi d4 or Mimi d6 or Hugo d5"),
-    (:keen, "Mimi h2"),
-    (:ruthless, "Mimi g3"),
+  (skill, opening, stone, reply) = each(
+    // Dawdling has finished its gelato here, and the other two would play Mimi to h2.
+    (Skill.dawdling, "Otto b2, Mimi g2, Rosa c2, Vera f1", "d3", "Mimi e4"),
+    (Skill.keen, before_skills_differ, "c3", "Mimi h2"),
+    (Skill.ruthless, before_skills_differ, "c3", "Mimi g3"),
   )
 
-  tab = open_game(before_skills_differ, rival: :computer(skill), plaza: :sunset)
-  walk(tab, "Pip", "c3")
+  tab = open_game(opening, rival: :computer(skill), plaza: :sunset)
+  walk(tab, "Pip", stone)
   wait(3s)
-  expect replies.split_text(" or ").any(reply => stands(tab, reply))
+  expect stands(tab, reply)
 }
 
 test "a hint is the top skill's move" {
@@ -189,7 +191,7 @@ test "each kind of move has its own sound" {
 }
 
 test "a tab that only heard of a move gives the other time to answer, and then answers itself" {
-  rival = Rival.computer(:dawdling)
+  rival = Rival.computer(:keen)
   tab = open_game("", rival: rival)
   tab.store(:local, "outing", save_of("Otto c3", rival))
   wait(2s)
