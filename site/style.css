@@ -117,6 +117,10 @@ h1 span { display: inline-block; color: #b8501f; rotate: 5deg }
 .reserve { display: flex; gap: 6px; align-items: center; margin: -6px 0; padding-inline: 12px; color: var(--teal); font-size: 0.85rem; font-weight: 600 }
 .reserve.used { color: var(--faint-ink); font-weight: 400 }
 
+/* It's stuck on the viewfinder's top edge and takes no room, so nothing moves as it comes and goes. */
+.camera { position: relative }
+.gelato { position: absolute; z-index: 1; top: -3px; left: 50%; translate: -50%; display: flex; gap: 4px; align-items: center; margin: 0; padding: 0 0.6em; border-radius: 1em; background: #ffdce6; color: #8f1d48; font-size: 0.85rem; font-weight: 600; line-height: 1.45; white-space: nowrap }
+
 .viewfinder { margin: 0; padding: 8px; border-radius: 14px; background: #2b2528; box-shadow: var(--lift); --readout: #f1e9df }
 .viewfinder.clear { --readout: var(--gold) }
 .viewfinder.spoiled { --readout: #ff9d8f }
@@ -181,6 +185,7 @@ dialog.roomy { width: min(760px, 100vw - 24px); max-width: none; background: var
   .tour > header { gap: 4px; padding: 3px 8px; font-size: 0.8rem }
   .tour h2 { font-size: 1rem }
   .reserve { gap: 3px; margin: -4px 0; padding-inline: 2px; font-size: 0.8rem; white-space: nowrap }
+  .gelato { gap: 3px; font-size: 0.8rem }
   .viewfinder { padding: 5px }
   .viewfinder figcaption { font-size: 0.8rem }
   .tour .print figcaption { font-size: 0.7rem }

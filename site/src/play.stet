@@ -27,6 +27,7 @@ pub var held: Move? = none
 
 pub live outing = @saved.value
 pub live game = @outing.game()
+pub live is_eating_gelato = not @game.is_over() and @outing.has_gelato()
 pub live can_move = not @game.is_over() and not @outing.is_computers_turn()
 pub live ideas: List<Idea> = if @can_move { ideas_in(@game) } else { [] }
 pub live tried_idea = @ideas.first_where(idea => idea.move == @tried)

@@ -1,4 +1,4 @@
-// One group's camera, photographs and photobomb.
+// One group's camera, photographs and photobomb, and Dawdling's gelato.
 import icons { Icon }
 import ../album { photos_to_win }
 import ../art/lens { frame_size, lens_for }
@@ -27,7 +27,12 @@ pub view TourPanel(side: Side, children: view()) {
       <Icon name={if has_photobomb { icons.zap } else { icons.zap_off }}/>
       if has_photobomb { "Photobomb in hand" } else { "Photobomb used" }
     </p>
-    <Viewfinder side={side} key={play.outing.plaza}/>
+    <div class="camera">
+      if side == :blue and play.is_eating_gelato {
+        <p class="gelato"><Icon name={icons.ice_cream_cone}/>"Eating gelato"</p>
+      }
+      <Viewfinder side={side} key={play.outing.plaza}/>
+    </div>
     <div class="prints">
       for index in 0..photos_to_win {
         if photos.get(index) is some(photo) {

@@ -1,0 +1,180 @@
+import test_tabs { BoundingBox, BrowserTab, css, open_tab, wait }
+import ../driving { open_game, open_save, reserves, save_of, stands, status, walk }
+import ../outing { Rival }
+
+with test_tabs
+
+const dawdling = Rival.computer(:dawdling)
+
+// Whether the Blue Caps' panel says so. Nothing else on the page may.
+fn is_eating(tab: BrowserTab) -> Bool {
+  is_shown = tab.is_visible("Eating gelato")
+  expect tab.count(css(".gelato")) == if is_shown { 1 } else { 0 }
+  expect tab.has_text(css(".tour.blue"), "Eating gelato") == is_shown
+  is_shown
+}
+
+fn red_album(tab: BrowserTab) -> List<Text> { tab.texts(css(".tour.red .print figcaption")) }
+
+test "a newcomer's first shot is taken, which finishes the gelato until Undo" {
+  set_time_limit(120s)
+  tab = open_save(none)
+  expect is_eating(tab)
+  walk(tab, "Otto", "c3")
+  expect is_eating(tab)
+  wait(3s)
+  expect red_album(tab) == ["Tower"] and not stands(tab, "Mimi d4") and not is_eating(tab)
+  tab.click("Undo")
+  expect stands(tab, "Rosa b1, Pip d2, Otto c1, Hugo h1, Mimi f2, Vera g1") and is_eating(tab)
+}
+
+test "a preview takes no notice of the gelato, and Dawdling keeps its photobomb" {
+  set_time_limit(120s)
+  tab = open_game("Rosa c2, Hugo g2", rival: dawdling, plaza: :night)
+  tab.click("Pip")
+  tab.hover("Pip to c3")
+  expect status(tab).ends_with("Only their photobomb stops you.") and is_eating(tab)
+  tab.click("Pip to c3")
+  wait(3s)
+  expect red_album(tab) == ["Dome"] and reserves(tab)[1] == "Photobomb in hand"
+}
+
+test "a block brings another gelato, after a reload and in another tab too, until Undo" {
+  set_time_limit(120s)
+  tab = open_game("Rosa c2, Hugo g2, Pip c3, Mimi e2", rival: dawdling, plaza: :night)
+  other = open_tab("/")
+  other.set_frame_rate(10)
+  expect red_album(tab) == ["Dome"] and not is_eating(tab) and not is_eating(other)
+  walk(tab, "Rosa", "a2")
+  wait(3s)
+  expect stands(tab, "Hugo e4") and is_eating(tab) and is_eating(other)
+  tab.reload()
+  expect is_eating(tab)
+  expect tab.stored(:local, "outing")
+    == save_of("Rosa c2, Hugo g2, Pip c3, Mimi e2, Rosa a2, Hugo e4", dawdling, plaza: :night)
+  tab.click("Undo")
+  wait(200ms)
+  expect not is_eating(tab) and not is_eating(other)
+}
+
+test "a photobomb brings another gelato, and the next shot is taken" {
+  set_time_limit(120s)
+  opening = "Otto c3, Hugo g2, Rosa a1, Mimi f1, Otto b4, Hugo c6!"
+  tab = open_game(opening, rival: dawdling, plaza: :night)
+  expect red_album(tab) == ["Tower"] and is_eating(tab)
+  walk(tab, "Pip", "e2")
+  wait(3s)
+  expect red_album(tab) == ["Tower", "Fountain"] and not is_eating(tab)
+}
+
+test "a photograph that no move stops finishes the gelato too" {
+  set_time_limit(120s)
+  tab = open_game("", rival: dawdling, plaza: :sunset)
+  tab.click("Otto")
+  tab.hover("Otto to b2")
+  expect status(tab).ends_with("No move stops you.") and is_eating(tab)
+  tab.click("Otto to b2")
+  wait(3s)
+  expect red_album(tab) == ["Statue"] and not is_eating(tab)
+}
+
+test "Dawdling keeps its gelato if nothing is lined up" {
+  set_time_limit(120s)
+  tab = open_game("", rival: dawdling)
+  walk(tab, "Pip", "d3")
+  wait(3s)
+  expect status(tab).starts_with("Red Hats to move.") and is_eating(tab)
+}
+
+// As the page wrote it before there was gelato, when Dawdling answered Otto c3 with Mimi d4.
+const old_save = `{"plaza":"noon","rival":{"computer":"dawdling"},"moves":[{"walk":{"role":"adult","to":{"x":2,"y":4}}},`
+  + `{"walk":{"role":"child","to":{"x":3,"y":3}}}]}`
+
+test "a save from before there was gelato opens as it did, and a new one holds no more" {
+  tab = open_save(old_save)
+  expect stands(tab, "Rosa b1, Pip d2, Otto c3, Hugo h1, Mimi d4, Vera g1")
+  expect tab.texts(css(".score")) == ["0 of 3", "0 of 3"] and is_eating(tab)
+  expect save_of("Otto c3, Mimi d4", dawdling) == old_save
+}
+
+test "Keen and Ruthless have no gelato, and step into the first shot" {
+  set_time_limit(120s)
+  tab = open_game("", rival: each(Rival.computer(:keen), Rival.computer(:ruthless)))
+  expect not is_eating(tab)
+  walk(tab, "Otto", "c3")
+  wait(3s)
+  expect stands(tab, "Mimi d4") and not is_eating(tab)
+}
+
+test "a friend has no gelato, and the hint is to step into the first shot" {
+  tab = open_game("")
+  expect not is_eating(tab)
+  walk(tab, "Otto", "c3")
+  tab.click("Hint")
+  expect tab.name_of(css(".destination.tried")) == "Mimi to d4"
+}
+
+test "with a gelato, Dawdling still spoils a winning photograph" {
+  set_time_limit(120s)
+  tab = open_game(
+    "Otto c3, Vera i3, Rosa a2, Mimi g3, Otto a3, Hugo i2, Pip c3, Mimi f4, Otto b3, Hugo i1",
+    rival: dawdling,
+  )
+  expect red_album(tab).size == 2 and is_eating(tab)
+  walk(tab, "Pip", "e3")
+  expect tab.is_visible("Pip is lined up with the Fountain. Hold it!")
+  wait(3s)
+  expect red_album(tab).size == 2 and is_eating(tab)
+  expect status(tab).starts_with("Red Hats to move.")
+}
+
+test "the gelato goes when the game is over" {
+  set_time_limit(120s)
+  opening = "Pip d1, Vera g3, Otto d2, Mimi g2, Rosa b2, Vera h4, Otto e3, Hugo f1"
+  tab = open_game(opening, rival: dawdling)
+  expect is_eating(tab)
+  walk(tab, "Rosa", "a1")
+  wait(3s)
+  tab.click("Close")
+  expect status(tab).starts_with("The Blue Caps get the album!") and not is_eating(tab)
+  tab.click("Undo")
+  expect is_eating(tab)
+}
+
+test "a screen reader gets the gelato's words, and not its icon" {
+  tab = open_game("", rival: dawdling)
+  expect tab.texts(css(".gelato")) == ["Eating gelato"]
+  expect tab.attribute(css(".gelato svg"), "aria-hidden") == "true"
+  expect tab.count(css("[aria-hidden] .gelato, .gelato[aria-hidden]")) == 0
+}
+
+// Hugo can get to e4 before Rosa lines up the Statue, or as a block. The position ends up the same.
+fn save_by_way_of(middle: Str) -> Text {
+  moves = "Rosa c2, Hugo g2, Pip c3, Mimi e2, {middle}, Vera f1, Pip b3, Mimi d2"
+  save_of(moves, dawdling, plaza: :night)
+}
+
+fn layout_of(tab: BrowserTab) -> List<BoundingBox> {
+  tab.bounding_boxes(css("main, main > *, .tour > *, .viewfinder"))
+}
+
+test "at every width the gelato fits its panel, and nothing shifts as it comes and goes" {
+  set_time_limit(120s)
+  tab = open_save(none)
+  for width in [320, 390, 800, 1040, 1366] {
+    tab.resize(width, 800)
+    tab.store(:local, "outing", save_by_way_of("Otto d1, Hugo e4, Rosa a2"))
+    wait(200ms)
+    expect not is_eating(tab)
+    without = layout_of(tab)
+
+    tab.store(:local, "outing", save_by_way_of("Rosa a2, Hugo e4, Otto d1"))
+    wait(200ms)
+    expect is_eating(tab) and layout_of(tab) == without
+
+    (gelato, panel) = (tab.bounding_box(css(".gelato")), tab.bounding_box(css(".tour.blue")))
+    expect panel.x <= gelato.x and gelato.x + gelato.width <= panel.x + panel.width
+    expect not gelato.overlaps(tab.bounding_box(css(".blue .reserve")))
+    expect not tab.overflows_horizontally(css("html"))
+  }
+}
