@@ -62,6 +62,10 @@ pub view Help(children: view(), on.close) {
       </li>
       <li><b>"Three different landmarks"</b>" get the album."</li>
     </ol>
+    <p>
+      <b>"Dawdling"</b>
+      " starts with a gelato, and lets you take your shot while it has one, unless that would win the game. Any photograph of yours finishes the gelato, and Dawdling gets another whenever it spoils your shot."
+    </p>
     children()
     <footer><button class="primary" on.click={on.close()}>"Got it"</button></footer>
   </dialog.Dialog>

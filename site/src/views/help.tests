@@ -14,3 +14,11 @@ test "the rules name all that can stop a walk or spoil a shot" {
     "Three different landmarks get the album.",
   ]
 }
+
+test "the rules explain the gelato, apart from the rules of the game" {
+  tab = open_game("")
+  tab.click("Rules")
+  expect tab.texts(css("dialog ol + p")) == [
+    "Dawdling starts with a gelato, and lets you take your shot while it has one, unless that would win the game. Any photograph of yours finishes the gelato, and Dawdling gets another whenever it spoils your shot.",
+  ]
+}
