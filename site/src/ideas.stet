@@ -114,7 +114,7 @@ fn shot_headed_off(game: Game, next: Game) -> Shot? {
 // What it takes for the side that's to move to keep the rival from a photograph.
 pub type Remedy = ordinary_move | photobomb | nothing
 
-spec fn gives_a_photo(game: Game, move: Move) -> Bool {
+pub spec fn gives_a_photo(game: Game, move: Move) -> Bool {
   rival = game.turn.rival()
   game.after(move).tour(rival).album.photos.size > game.tour(rival).album.photos.size
 }

@@ -1,7 +1,7 @@
 // The computer's choice of move.
 import json { Json }
 import ./game { Game, Move, Walk }
-import ./ideas { is_wasteful }
+import ./ideas { gives_a_photo, is_wasteful }
 import ./lookahead
 import ./rulebook
 
@@ -15,6 +15,14 @@ pub Skill is Json
 
 spec fn is_safe(game: Game, move: Move) -> Bool { game.after(move).winner() != game.turn.rival() }
 
+// Whether the other side has a shot ready, and some move lets them take a photograph but not win.
+spec fn can_look_away(game: Game) -> Bool {
+  rival = game.turn.rival()
+  rulebook.has_a_shot(game.tour(rival).album, game.scene, rival) and any move: Move {
+    game.is_legal(move) and gives_a_photo(game, move) and is_safe(game, move)
+  }
+}
+
 // Returns none if the game is over.
 pub fn choose_move(game: Game, skill: Skill, seed: Int, has_gelato: Bool = false) -> Move? {
   // It always answers, given stack enough for a search that's `skill.replies` calls deep.
@@ -26,10 +34,50 @@ pub fn choose_move(game: Game, skill: Skill, seed: Int, has_gelato: Bool = false
   // It never chooses a photobomb that the list leaves out.
   claim if result is some(move) { not rulebook.is_wasteful(game, move) }
 
-  // At every skill, it spoils a winning photograph whenever a walk or its photobomb can.
+  // At every skill, gelato or not, it spoils a winning photograph whenever a walk or its photobomb
+  // can.
   claim every rescue: Move {
     if game.is_legal(rescue) and game.after(rescue).winner() != game.turn.rival() {
       result is some(move) and game.after(move).winner() != game.turn.rival()
+    }
+  }
+
+  // With a gelato, it lets any other photograph be taken if it can, and keeps its photobomb.
+  claim if has_gelato and can_look_away(game) {
+    result is some(move) and gives_a_photo(game, move) and move is not :photobomb(_)
+  }
+
+  // Otherwise a gelato changes nothing.
+  claim if not (has_gelato and can_look_away(game)) {
+    result == lookahead.best_of(game, choices_in(game), skill.replies, skill.whim, seed)
+  }
+
+  // A gelato only narrows the choices, so it never gives away the album.
+  choices = choices_in(game)
+  is_distracted = has_gelato and game.ready_shot(game.turn.rival()) is not none
+  lapses = if is_distracted { lapses_among(game, choices) } else { [] }
+  shortlist = if lapses.is_empty() { choices } else { lapses }
+  lookahead.best_of(game, shortlist, skill.replies, skill.whim, seed)
+}
+
+// The moves after which the other side takes a photograph.
+fn lapses_among(game: Game, choices: [Move]) -> List<Move> {
+  proved require every move in choices { game.is_legal(move) }
+  claim every move in result { choices.has(move) and gives_a_photo(game, move) }
+  claim every move in choices { result.has(move) or not gives_a_photo(game, move) }
+  claim if every move in choices { gives_a_photo(game, move) } { result == choices }
+
+  choices.filter(move => game.after(move).new_photo() is not none)
+}
+
+// The moves that any skill may choose from.
+fn choices_in(game: Game) -> List<Move> {
+  claim result.is_empty() == game.is_over()
+  claim every move in result { game.is_legal(move) and not rulebook.is_wasteful(game, move) }
+  claim every rescue: Move {
+    if game.is_legal(rescue) and is_safe(game, rescue) {
+      (result.has(rescue) or rulebook.is_wasteful(game, rescue))
+        and every move in result { is_safe(game, move) }
     }
   }
 
@@ -63,11 +111,5 @@ pub fn choose_move(game: Game, skill: Skill, seed: Int, has_gelato: Bool = false
     if is_safe(game, move) { not safe_moves.is_empty() }
   }
 
-  choices = if safe_moves.is_empty() { moves } else { safe_moves }
-
-  // A gelato only narrows those choices, so it never gives away the album.
-  is_distracted = has_gelato and game.ready_shot(game.turn.rival()) is not none
-  lapses = choices.filter(move => is_distracted and game.after(move).new_photo() is not none)
-  shortlist = if lapses.is_empty() { choices } else { lapses }
-  lookahead.best_of(game, shortlist, skill.replies, skill.whim, seed)
+  if safe_moves.is_empty() { moves } else { safe_moves }
 }

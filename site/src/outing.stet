@@ -3,6 +3,7 @@ import json { Json }
 import ./game { Game, Move }
 import ./opponent { Skill, choose_move }
 import ./plazas { Plaza }
+import ./rulebook
 
 // Who moves the Blue Caps.
 pub type Rival = friend | computer(Skill)
@@ -19,6 +20,13 @@ pub fn Outing.new(plaza: Plaza, rival: Rival) -> Outing { Outing { plaza, rival,
 spec fn game_after(plaza: Plaza, moves: [Move]) -> Game? {
   last = moves.last() else return Game(plaza)
   (try game_after(plaza, moves[..moves.size - 1])).try_move(last)
+}
+
+proof fn replays_up_to(plaza: Plaza, moves: [Move], count: Int) {
+  require game_after(plaza, moves) is not none and 0 <= count <= moves.size
+  claim game_after(plaza, moves[..count]) is not none
+
+  if count < moves.size { replays_up_to(plaza, moves[..moves.size - 1], count) }
 }
 
 // The sides take turns, so one has the even moves and the other the odd.
@@ -65,12 +73,33 @@ pub fn Outing.game(self) -> Game {
   replay(@plaza, @moves) else panic("an outing's moves are legal")
 }
 
+// The latest photograph of the player's, or block of Dawdling's, decides whether it has a gelato.
+spec fn leaves_a_gelato(plaza: Plaza, moves: [Move]) -> Bool {
+  if moves.is_empty() { return true }
+  earlier = moves[..moves.size - 1]
+  game = game_after(plaza, earlier) else return false
+  next = game_after(plaza, moves) else return false
+  album = game.tour(:red).album
+  if next.tour(:red).album.photos.size > album.photos.size { return false }
+
+  is_block = game.turn == :blue
+    and rulebook.has_a_shot(album, game.scene, :red)
+    and not rulebook.has_a_shot(album, next.scene, :red)
+  is_block or leaves_a_gelato(plaza, earlier)
+}
+
 // Whether Dawdling has a gelato. That follows from the moves, so it isn't saved.
 pub fn Outing.has_gelato(self) -> Bool {
+  claim result == (@rival == :computer(:dawdling) and leaves_a_gelato(@plaza, @moves))
+
   if @rival != :computer(:dawdling) { return false }
 
   var game = Game(@plaza), has_one = true
-  for move in @moves {
+  for done, move in @moves {
+    invariant game_after(@plaza, @moves[..done]) == game
+    invariant has_one == leaves_a_gelato(@plaza, @moves[..done])
+
+    proof replays_up_to(@plaza, @moves, done + 1)
     next = game.after(move)
     if game.turn == :blue {
       was_ready = game.ready_shot(:red) is not none
