@@ -23,7 +23,7 @@ If the save can't be read, the page shows the start of Noon against Dawdling, an
 - A hand at height *h* meets a landmark of height *H* when the poser stands on the line from the camera, exactly *h*/*H* of the way along it. Heights are measured from the lens.
 - Anyone else on a stone that the line passes over spoils the shot, even a friend. So does another landmark. Touching only a stone's corner doesn't count.
 - Each landmark counts once for each side, and the first side with three gets the album.
-- The computer spoils a winning photograph whenever a walk or its photobomb can.
+- The computer spoils a winning photograph whenever a walk or its photobomb can, even with a gelato.
 
 The brief left these open:
 
@@ -67,7 +67,7 @@ Dawdling starts each game with a gelato, and while it has one it lets the player
 - **A winning photograph is still spoiled,** gelato or not. The gelato's ticket made no such exception, but the brief says that the computer spoils one whenever it can.
 - Letting a shot be taken means making a move that isn't a block, so Dawdling may step into one of two. It judges those moves as it does any others, and may line up a shot of its own. If there's no such move, no gelato or no shot ready, it picks among all its usual moves.
 - It never has more than one, and no other rival has any. A photograph finishes it even if no move could have stopped that, or if it's one that Dawdling uncovered by stepping aside.
-- Until the game is over, the Blue Caps' panel says "Eating gelato" just while Dawdling has one. A preview doesn't change that.
+- Until the game is over, the Blue Caps' panel says "Eating gelato" just while Dawdling has one, on a label that's stuck to the top of their viewfinder and takes no room. A preview doesn't change that.
 - It follows from the moves played, and a save holds nothing about it. It isn't a rule of the game, so the legal moves, the list, the marks, the guide, the previews and the hint take no notice of it.
 
 ## What's proved
@@ -80,8 +80,10 @@ The claims judge the code by rulebook.stet, which states the rules again with it
 - The list of moves has every walk of one or two stones through nothing, by anyone who isn't holding still, and every photobomb that the rules above allow, and no other. It has a wait just when there's no walk, and is empty just when the game is won. A move shifts only the walker or the dasher, who holds still for exactly one turn, and nobody shares a stone.
 - Only a photobomb uses one up, no move gives one back, and the rival never gets a photograph from it (`Game.after`). No game that can be saved or read has two by one side (`nobody_photobombs_twice`).
 - A route has at most four steps, each to a neighboring stone, and passes through nobody and no landmark. One is found to a free stone exactly when there is one (`route_between`).
-- At every skill, the move that the computer chooses is legal, and isn't a photobomb that the list leaves out. If any legal move stops the other side from winning on the spot, so does that one (`choose_move`). It chooses only for the Blue Caps, at the skill that's saved with the game (`Outing.computers_move`).
-- A hint asks only for the top skill's move, whoever the rival is (`show_hint`).
+- At every skill, the move that the computer chooses is legal, and isn't a photobomb that the list leaves out. If any legal move stops the other side from winning on the spot, so does that one, gelato or not (`choose_move`). It chooses only for the Blue Caps, at the skill that's saved with the game, and with the gelato that the moves give it (`Outing.computers_move`).
+- Only Dawdling ever has a gelato. It has one exactly when the player has no photograph yet, or it has blocked since their latest (`Outing.has_gelato`).
+- If it has a gelato, the player has a shot ready, and some move lets them take a photograph that doesn't win, then it chooses such a move, and keeps its photobomb. In any other position a gelato makes no difference to its choice (`choose_move`).
+- A hint asks only for the top skill's move, with no gelato, whoever the rival is (`show_hint`).
 - The search finds every pose, block and double, as they're defined above, calls no other move one, and puts the doubles first, and the walks first among those. The list leaves out just the photobombs that aren't doubles when a walk is a block (`ideas_in`, `finds_among`). Each shot that it names is one that the move does line up, spoil, head off or put one walk away, and a block or a double never lets the rival score that turn (`idea_of`).
 - After a double that spoils no ready shot, no reply, not even a photobomb, leaves the rival with a shot ready. A pose that lets them take no photograph, and takes away all of their chances, is listed as a double (`doubles_leave_no_chance`).
 - The search finds that nothing stops a shot exactly when every legal move gives the rival a photograph, and that it takes a photobomb exactly when only photobombs don't (`remedy_in`). Turning that into the guide's sentences is only tested.
@@ -100,10 +102,11 @@ A save is replayed whenever it's read. If one of its moves isn't legal, it count
 - That the page hands the game on the board to those functions, and makes the move that was chosen. Page tests tell the three skills apart by their replies, and have each find the one move that spoils a winning photograph. The compiler checks that the page reaches `choose_move` only through `Outing.computers_move` or for a hint.
 - That the guide and the previews say "No move stops" or "Only … photobomb" just when that's so. A test plays every reply, in drawn games.
 - That a route is a shortest one, that the preview draws it, and that the dasher follows it.
-- That a save from before there were photobombs opens as it was. A test has one that the old page wrote.
+- That the panel says "Eating gelato" just while Dawdling has one and the game isn't over, and that this fits and moves nothing, at five widths from 320 pixels up.
+- That a save from before there were photobombs, or gelato, opens as it was, and that a new one holds nothing about gelato. Tests have one of each that the old page wrote.
 - Where the groups start, and the names of stones and people.
 - Where a camera points when no shot is ready.
-- How well the computer plays, that it looks ahead at photobombs, and that a hint shows the move that was chosen for it.
+- How well the computer plays, that it looks ahead at photobombs, which move Dawdling picks when it lets a shot be taken, and that a hint shows the move that was chosen for it.
 - Keeping the save in the browser, saying so when it can't be read, and two tabs at once. Storage has no lock, so of two saves within a few milliseconds, one may still be lost.
 - That no key leaves the focus on one move and the preview on another, and that the list of poses stays put while a move is tried. The guide keeps room for its longest sentence in Chromium's default font, so a longer one needs more room in style.css.
 - That the postcard is the winner's, with their three photographs in order. Tests decode the saved file for a win by each side, and compare it with the album.
@@ -113,6 +116,6 @@ Tests check which sound a move gets, and that the four kinds of badge have diffe
 
 ## The code
 
-It's in site/src. The rules have no vars or views, and build up in this order: stones, plazas, crowd, shots, routes, album, game. On those stand ideas (the search for poses and blocks), lookahead and opponent, framing, outing (the saved game) and words. Only claims use rulebook.stet. play.stet has the state, art/ paints the canvases, and views/ has the markup.
+It's in site/src. The rules have no vars or views, and build up in this order: stones, plazas, crowd, shots, routes, album, game. On those stand ideas (the search for poses and blocks), lookahead and opponent, framing, outing (the saved game, and the gelato that follows from it) and words. Only claims use rulebook.stet. play.stet has the state, art/ paints the canvases, and views/ has the markup.
 
 It uses Stet's look, icons, dialog and shortcuts. It leaves out extra/undo, since the saved list of moves is already a history that outlasts a reload. It leaves out toasts and tooltips, since news and previews go in the guide, where they cover no stones and work with a finger. A lost save is told in the look's alert, which has to stay until the player moves on.
