@@ -72,24 +72,43 @@ Dawdling starts each game with a gelato, and while it has one it lets the player
 
 ## What's proved
 
-The claims judge the code by rulebook.stet, which states the rules again with its own heights, layouts, cameras and posers. So a change to one of those has to be made in both places.
+The proofs are about the functions that work things out. That the page gives them the game on the board, and draws and says what they answer, is only tested.
 
-- A shot counts exactly when it has the exact ratio, whichever way it faces, and the line passes over no other person's or landmark's stone (`Scene.is_perfect`). No photograph can exist with a wrong ratio, or through another person.
-- After each move, the rival gets one photograph if it has a shot ready, with everyone where they then stand, and it's of the tallest such landmark. Otherwise neither album changes (`Game.after`, `Album.next_shot`).
+Most claims judge the code by rulebook.stet, which states the rules again with its own heights, layouts, cameras and posers. So a change to one of those has to be made in both places.
+
+**Photographs**
+
+- A shot is lined up and clear exactly when the poser is at the exact ratio, in any direction, and the line passes over no other person's or landmark's stone (`Scene.is_perfect`). No photograph can exist with a wrong ratio, or through another person.
+- After one side moves, the other gets a photograph if it then has a shot ready. It gets just one, of the tallest such landmark. No move changes an album in any other way (`Game.after`, `Album.next_shot`).
 - No album has a landmark twice. A side has won exactly when it has three, and both can't win.
-- The list of moves has every walk of one or two stones through nothing, by anyone who isn't holding still, and every photobomb that the rules above allow, and no other. It has a wait just when there's no walk, and is empty just when the game is won. A move shifts only the walker or the dasher, who holds still for exactly one turn, and nobody shares a stone.
-- Only a photobomb uses one up, no move gives one back, and the rival never gets a photograph from it (`Game.after`). No game that can be saved or read has two by one side (`nobody_photobombs_twice`).
-- A route has at most four steps, each to a neighboring stone, and passes through nobody and no landmark. One is found to a free stone exactly when there is one (`route_between`).
-- At every skill, the move that the computer chooses is legal, and isn't a photobomb that the list leaves out. If any legal move stops the other side from winning on the spot, so does that one, gelato or not (`choose_move`). It chooses only for the Blue Caps, at the skill that's saved with the game, and with the gelato that the moves give it (`Outing.computers_move`).
+
+**Moves**
+
+- The legal moves are exactly the walks and photobombs that the rules above allow, or a wait if there's no walk. There's always a legal move until the game is won, and none afterward (`Game.moves`).
+- Only the person who walks or dashes changes stone, and they hold still for exactly one turn. Nobody shares a stone.
+- A side keeps its photobomb until it plays it, and no move gives it back. The other side never gets a photograph from that move (`Game.after`). No game that can be saved or read has two photobombs by one side (`nobody_photobombs_twice`).
+- A dash's route has at most four steps, each to a neighboring stone, and passes through nobody and no landmark. If there's such a route to a free stone, one is found (`route_between`).
+
+**The computer**
+
+- It moves only the Blue Caps, at the skill that's saved with the game, and with a gelato just when it has one (`Outing.computers_move`).
+- At every skill its move is legal, and is never a photobomb that the list under the board leaves out. If any legal move stops the player from winning on the spot, it chooses one that does, gelato or not (`choose_move`).
 - Only Dawdling ever has a gelato. It has one exactly when the player has no photograph yet, or it has blocked since their latest (`Outing.has_gelato`).
-- If it has a gelato, the player has a shot ready, and some move lets them take a photograph that doesn't win, then it chooses such a move, and keeps its photobomb. In any other position a gelato makes no difference to its choice (`choose_move`).
-- A hint asks only for the top skill's move, with no gelato, whoever the rival is (`show_hint`).
-- The search finds every pose, block and double, as they're defined above, calls no other move one, and puts the doubles first, and the walks first among those. The list leaves out just the photobombs that aren't doubles when a walk is a block (`ideas_in`, `finds_among`). Each shot that it names is one that the move does line up, spoil, head off or put one walk away, and a block or a double never lets the rival score that turn (`idea_of`).
-- After a double that spoils no ready shot, no reply, not even a photobomb, leaves the rival with a shot ready. A pose that lets them take no photograph, and takes away all of their chances, is listed as a double (`doubles_leave_no_chance`).
-- The search finds that nothing stops a shot exactly when every legal move gives the rival a photograph, and that it takes a photobomb exactly when only photobombs don't (`remedy_in`). Turning that into the guide's sentences is only tested.
-- Unless a viewfinder is showing a new photograph, its verdict is "perfect" exactly when that side has a shot ready. Whoever or whatever it blames is in the way, a hand that it calls too high or too low is so, and a poser whom it calls out of line isn't on the line between camera and landmark. It gives the distances just when the poser is on that line, and they're in the exact ratio (framing.stet).
-- A saved game takes a move exactly when it's legal, and then replays to the position after that move. Undo goes back to the latest earlier turn that was a person's (outing.stet).
-- A postcard's greeting names the side that it's drawn for, and each print's caption is its landmark's (postcard.stet).
+- With a gelato, it lets a ready shot be taken and keeps its photobomb, if some move allows that without losing the game. In any other position a gelato makes no difference to its choice (`choose_move`).
+- A hint is never worked out at any skill but the top one, or with a gelato, whoever the rival is (`show_hint`).
+
+**The list, the guide and the viewfinders**
+
+- The search finds every pose, block and double, as they're defined above, and calls no other move one. Doubles come first, and among them walks come first. The list leaves out only the photobombs that aren't doubles, and only when some walk is a block (`ideas_in`, `finds_among`).
+- If the search finds that a move lines up a shot, spoils it, heads it off or puts it one move away, then the move does. A block or a double never lets the other side score that turn (`idea_of`).
+- After a double that heads off the other side, no reply leaves them with a shot ready, not even a photobomb. Every pose that heads them off is listed as a double (`doubles_leave_no_chance`).
+- The search finds that no move stops a shot, or that only a photobomb does, exactly when that's so (`remedy_in`).
+- A viewfinder finds its picture perfect exactly when that side has a shot ready, unless it's showing a new photograph. Any fault that it finds is real: someone or something in the way, a hand too high or too low, or a poser out of line (framing.stet).
+- It gives a distance, such as 3/6, just when the poser is on the line between camera and landmark. That's exactly how far along the line they stand (`distances`).
+
+**Saves**
+
+- A move can be added to a saved game exactly when it's legal, and the save then replays to the position after that move. Undo goes back to the latest earlier turn that was a person's (outing.stet).
 
 `Game.try_move` and the search for poses and blocks are proved never to panic. `choose_move` is proved to end, and never to panic unless the stack runs out. The other claims say nothing about a call that panics or never ends.
 
@@ -112,7 +131,7 @@ A save is replayed whenever it's read. If one of its moves isn't legal, it count
 - That the postcard is the winner's, with their three photographs in order. Tests decode the saved file for a win by each side, and compare it with the album.
 - All that the page draws and says, including the list of poses and blocks. Tests read back its words and some pixels, and check that from every scoring spot the hand is projected onto the landmark's top, and that whoever is blamed has their face in view from every stone of its line.
 
-Tests check which sound a move gets, and that the four kinds of badge have different icons. None listens to a sound, or looks at what an icon shows.
+Tests check which sound a move gets, and that the four kinds of badge have different icons. None listens to a sound, looks at what an icon shows, or reads the postcard's lettering. The claims in postcard.stet prove only that the greeting and each caption are handed over to be painted, and not that they appear.
 
 ## The code
 
