@@ -33,3 +33,33 @@ All of it was on the built page, in headless Chromium, in real time.
 - **Should a dropped move be announced?** README.md says that of two moves made at once in two tabs, one may be lost. In 12 such races the tabs always ended up agreeing, but the page has no message for the move that went.
 - **Should the page offer a way back to a save that it couldn't read?** The text is kept, as README.md says, and opens once it's mended and put back. That takes the browser's developer tools.
 - **Should the two panels stay level on a small phone?** Against Dawdling at 360 pixels, "Blue Caps" wraps beside "dawd…", which pushes the blue panel's contents down a line.
+
+## 2027-01-08, a second look, of 04d286e
+
+One more bug, in the hint's choice of move. The code hasn't changed since the review above, so its two bugs and three questions are still open.
+
+### What was tried
+
+It was in headless Chromium, with no real phone or screen reader, and on the built page unless it says otherwise.
+
+- Whether the hint and Ruthless finish a game that they've won. A separate model found positions with a winning pose that no move stops, and the page was asked for a hint in 300 of them.
+- 1,520 random clicks, keys and resizes in 38 games, fast enough to cut walks and dashes short. Nothing panicked, and after each game every canvas and all the text were the same as after a reload.
+- The picture from every scoring spot in the three plazas, drawn by the game's camera in a scratch page. Each shows the hand on its landmark's top.
+- Keys inside dialogs, with Ctrl or Caps Lock, and a held Enter. The album arriving over Rules or New game, and Undo before it opens.
+- Coming back with the Back button, or to a frozen tab, after moves in another. Storage that's cleared during a game.
+- Dark mode, high contrast, and the browser's larger fonts.
+
+### Bugs
+
+**1. The hint can pass over a sure win, and following it can go round in circles for ever.** Ruthless passes over such wins too.
+
+- Input: Noon, between friends: Otto c3, Mimi b2, Rosa c2, Vera e3, Pip d3, Mimi a3, Otto b3, Vera g1. The Red Hats have two photographs. Click Hint.
+- Right: Pip to f3, which wins whatever the Blue Caps reply. The page's own preview of it says "Pip to f3 lines up the Fountain. No move stops you." Getting the third photograph is the aim of the game, and the hint is meant to be the top skill's move.
+- Seen: "Rosa to c4 puts the Fountain one move away." The hint passed over such a win in 25 of the 300 positions. The win is put off and not lost, most often by one turn.
+- It can be put off without end. Golden Hour, between friends: Otto b2, Mimi g3, Pip f4, Vera h2, Rosa d3, Mimi g2, Pip f3, Vera e3, Rosa c2, Hugo f1, Otto a1, Vera g5, Pip d3, Mimi e4, Rosa b1, Hugo f3, Pip e2. From here, play the hint for the Blue Caps each turn. For the Red Hats play Rosa f4, Pip e3, Rosa g4, Pip d3, and then repeat Rosa f5, Pip c4, Rosa g4, Pip d3. The hints go round Mimi a5, Hugo h5, Mimi c5, Hugo f7, back to the same position. On all 16 turns that were played, the list had a winning pose that said "No move stops you.", and the hint was never that.
+- Against Ruthless, open a save of Lantern Night: Pip c3, Mimi g3, Rosa a2, Vera f4, Pip a3, Hugo f3, Otto e1, Vera g5, Rosa c2, Hugo g4, Pip c3. Vera to h5 wins whatever the reply. In 8 of 20 tries Ruthless moved Mimi instead.
+
+### For the owner to decide
+
+- **Should the list stay put with a larger font?** README.md promises room only in the default one. Set the browser's font to 24 pixels, in a window of 1280 by 600. In Golden Hour between friends, play Pip e1, Mimi g2, and point at the middle of "Otto to e4" in the list. Its preview pushes it from under the pointer, so the preview goes, and a click there plays nothing. At 20 pixels, a window of 390 or less also scrolls sideways.
+- **Should New game show what's chosen in high contrast?** With forced colors, as in Windows' contrast themes, no plaza or rival looks chosen. Clicking Golden Hour and Keen gives the same picture, pixel for pixel, as clicking Lantern Night and Ruthless.
