@@ -38,3 +38,7 @@ pub fn played(start: Game, moves: Str) -> Game {
 // In Lantern Night, the Red Hats then have the Obelisk lined up for the win, and only
 // a photobomb stops them.
 pub const last_chance = "Rosa c2, Hugo g2, Pip c3, Mimi e3, Rosa a2, Hugo g3, Pip a3"
+
+// In Lantern Night, only Vera to h5 is then a sure win, and it lets the Red Hats take the Dome.
+pub const costly_win = "Pip c3, Mimi g3, Rosa a2, Vera f4!, Pip a3, Hugo f3, Otto e1, Vera g5, "
+  + "Rosa c2, Hugo g4, Pip c3"

@@ -1,5 +1,5 @@
 import ./crowd { Side }
-import ./helpers { last_chance, move_of, played, scene_of }
+import ./helpers { costly_win, last_chance, move_of, played, scene_of }
 import ./plazas { Plaza }
 
 fn winner_of(plaza: Plaza, red: Skill, blue: Skill, seed: Int) -> Side? {
@@ -40,4 +40,16 @@ test "every skill photobombs a winning photograph that no walk spoils" {
 test "no skill spends its photobomb on what a walk could do" {
   game = played(Game(:noon), "Rosa c2, Vera g3")
   expect choose_move(game, each(Skill.all), each(0..20)) is some(:walk(_))
+}
+
+test "Keen and Ruthless play a sure win every time, even one that gives away a photograph" {
+  game = played(Game(:night), costly_win)
+  expect choose_move(game, each(Skill.keen, Skill.ruthless), each(0..20)) == move_of("Vera h5")
+
+  next = played(game, "Vera h5")
+  expect next.new_photo()?.shot.landmark == :dome
+  for reply in next.moves() {
+    end = next.after(reply)
+    expect end.winner() == :blue and end.new_photo()?.shot.landmark == :statue
+  }
 }

@@ -1,7 +1,7 @@
 import json
 import test_tabs { BrowserTab, css, open_tab, role, wait }
 import ./driving { nearly_won, open_game, open_save, reserves, save_of, stands, status, walk }
-import ./helpers { last_chance, move_of, played }
+import ./helpers { costly_win, last_chance, move_of, played }
 import ./opponent { Skill }
 import ./outing { Rival }
 import ./plazas { Plaza }
@@ -50,6 +50,41 @@ test "a hint is the top skill's move, whoever the rival is" {
       expect tab.name_of(css(".destination.tried")) == "Otto to c3"
     }
   }
+}
+
+const golden_chase = "Otto b2, Mimi g3, Pip f4, Vera h2, Rosa d3, Mimi g2, Pip f3, Vera e3!, "
+  + "Rosa c2, Hugo f1, Otto a1, Vera g5, Pip d3, Mimi e4, Rosa b1, Hugo f3, Pip e2"
+
+test "the hint is a sure win, when there is one" {
+  set_time_limit(120s)
+  (plaza, opening, hint) = each(
+    (Plaza.noon, "Otto c3, Mimi h2, Pip d3, Hugo i2, Rosa c2, Mimi i1", "Otto to b3"),
+    (
+      Plaza.noon,
+      "Otto c3, Mimi b2!, Rosa c2, Vera e3, Pip d3, Mimi a3, Otto b3, Vera g1",
+      "Pip to f3 lines up the Fountain.",
+    ),
+    (Plaza.sunset, golden_chase, "Mimi to e3 lines up the Dome and lets them take the Fountain."),
+    (
+      Plaza.sunset,
+      golden_chase + ", Mimi e5, Rosa f4!, Hugo h5, Pip e3, Mimi c5, Rosa g4, Hugo f7, Pip d3",
+      "Vera to g7",
+    ),
+  )
+
+  tab = open_game(opening, plaza: plaza)
+  tab.click("Hint")
+  expect tab.texts(css(".guide [role=status] span"))[0].starts_with(hint)
+  expect status(tab).ends_with(". No move stops you. Press that stone to go.")
+}
+
+test "Keen and Ruthless answer with a sure win, and then get the album" {
+  set_time_limit(120s)
+  tab = open_game(costly_win, rival: :computer(each(Skill.keen, Skill.ruthless)), plaza: :night)
+  wait(3s)
+  expect stands(tab, "Vera h5") and tab.texts(css(".score")) == ["2 of 3", "2 of 3"]
+  walk(tab, "Otto", "e2")
+  expect status(tab).starts_with("The Blue Caps get the album!")
 }
 
 test "at every skill, the computer makes the one move that spoils a winning photograph" {
