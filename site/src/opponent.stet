@@ -23,6 +23,24 @@ spec fn can_look_away(game: Game) -> Bool {
   }
 }
 
+// A pose or a double that no move stops, for a side that has two photographs.
+spec fn is_sure_win(game: Game, move: Move) -> Bool {
+  game.is_legal(move)
+    and game.tour(game.turn).album.photos.size == 2
+    and rulebook.merit(game, game.after(move)) is :pose | :double
+    and every reply: Move {
+      if game.after(move).is_legal(reply) { gives_a_photo(game.after(move), reply) }
+    }
+}
+
+// Whether the other side gets to reply, and has lost the game whichever reply it makes.
+spec fn wins_next_turn(game: Game, move: Move) -> Bool {
+  next = game.after(move)
+  not next.is_over() and every reply: Move {
+    if next.is_legal(reply) { next.after(reply).winner() == game.turn }
+  }
+}
+
 // Returns none if the game is over.
 pub fn choose_move(game: Game, skill: Skill, seed: Int, has_gelato: Bool = false) -> Move? {
   // It always answers, given stack enough for a search that's `skill.replies` calls deep.
@@ -40,6 +58,12 @@ pub fn choose_move(game: Game, skill: Skill, seed: Int, has_gelato: Bool = false
     if game.is_legal(rescue) and game.after(rescue).winner() != game.turn.rival() {
       result is some(move) and game.after(move).winner() != game.turn.rival()
     }
+  }
+
+  // Keen and Ruthless, who never have a gelato, play a sure win whenever there is one. So they
+  // never put off a game that they've won.
+  claim if skill != :dawdling and not has_gelato and any win: Move { is_sure_win(game, win) } {
+    result is some(move) and is_sure_win(game, move) and wins_next_turn(game, move)
   }
 
   // With a gelato, it lets any other photograph be taken if it can, and keeps its photobomb.

@@ -1,5 +1,7 @@
+import random
 import ./crowd { Side }
 import ./helpers { costly_win, last_chance, move_of, played, scene_of }
+import ./ideas { ideas_in }
 import ./plazas { Plaza }
 
 fn winner_of(plaza: Plaza, red: Skill, blue: Skill, seed: Int) -> Side? {
@@ -51,5 +53,33 @@ test "Keen and Ruthless play a sure win every time, even one that gives away a p
   for reply in next.moves() {
     end = next.after(reply)
     expect end.winner() == :blue and end.new_photo()?.shot.landmark == :statue
+  }
+}
+
+// The poses and doubles after which every reply loses the game, found by playing each reply.
+fn winning_poses(game: Game) -> List<Move> {
+  poses = ideas_in(game).filter(idea => idea.merit() is :pose | :double).map(idea => idea.move)
+  poses.filter(move => {
+    next = game.after(move)
+    next.moves().all(reply => next.after(reply).winner() == game.turn)
+  })
+}
+
+test "in drawn games, Keen and Ruthless never put off a win" {
+  set_time_limit(120s)
+  var dice = random.new(1), game = Game(:noon), wins_met = 0
+  while wins_met < 40 {
+    if game.is_over() { game = Game(Plaza.all[dice.below(3)]) }
+    wins = winning_poses(game)
+    if not wins.is_empty() {
+      wins_met += 1
+      for skill in [Skill.keen, Skill.ruthless] {
+        expect choose_move(game, skill, dice.below(1000)) is some(move) and wins.has(move)
+      }
+    }
+
+    // The best ideas come first, and picking among those makes for a game with many shots.
+    ideas = ideas_in(game)
+    game = game.after(ideas[dice.below(min(ideas.size, 6))].move)
   }
 }
