@@ -60,6 +60,10 @@ A side has a shot *ready* if it's lined up and clear, and their album lacks that
 - Any other pose is a double exactly when it **heads off** the rival: it lets them take no photograph, they had a walk that would leave them a shot ready, and now they have none, for any landmark. The mover may take a walk's stone, bar the way there, or stand in the line. A walk that the pose itself opens up counts too. A pose doesn't head them off if they could answer it with a photobomb that lines up a shot.
 - A shot is **one move away** if one walk would line it up. A photobomb doesn't count.
 
+### Sure wins
+
+A **sure win** is a pose or a double that no move stops, for a side that has two photographs. Whenever there is one, the hint, Ruthless and Keen choose one, even if it gives the rival a first or second photograph. Dawdling may miss it.
+
 ### Dawdling's gelato
 
 Dawdling starts each game with a gelato, and while it has one it lets the player take a shot that's ready, unless that photograph would win. Any photograph that the player takes finishes the gelato, and Dawdling gets another whenever it blocks, by a walk or by its photobomb.
@@ -93,8 +97,9 @@ Most claims judge the code by rulebook.stet, which states the rules again with i
 
 - It moves only the Blue Caps, at the skill that's saved with the game, and with a gelato just when it has one (`Outing.computers_move`).
 - At every skill its move is legal, and is never a photobomb that the list under the board leaves out. If any legal move stops the player from winning on the spot, it chooses one that does, gelato or not (`choose_move`).
+- Whenever there's a sure win, Keen and Ruthless choose one, and then every reply loses the game (`choose_move`). The hint is Ruthless's choice.
 - Only Dawdling ever has a gelato. It has one exactly when the player has no photograph yet, or it has blocked since their latest (`Outing.has_gelato`).
-- With a gelato, it lets a ready shot be taken and keeps its photobomb, if some move allows that without losing the game. In any other position a gelato makes no difference to its choice (`choose_move`).
+- With a gelato, it lets a ready shot be taken and keeps its photobomb, if some move allows that without losing the game. In any other position a gelato makes no difference to Dawdling's choice (`choose_move`).
 - A hint is never worked out at any skill but the top one, or with a gelato, whoever the rival is (`show_hint`).
 
 **The list, the guide and the viewfinders**

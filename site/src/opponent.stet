@@ -1,7 +1,8 @@
 // The computer's choice of move.
 import json { Json }
+import ./album { photos_to_win }
 import ./game { Game, Move, Walk }
-import ./ideas { gives_a_photo, is_wasteful }
+import ./ideas { gives_a_photo, is_wasteful, remedy_in }
 import ./lookahead
 import ./rulebook
 
@@ -25,6 +26,14 @@ spec fn can_look_away(game: Game) -> Bool {
 
 // A pose or a double that no move stops, for a side that has two photographs.
 spec fn is_sure_win(game: Game, move: Move) -> Bool {
+  opaque
+
+  claim if result {
+    game.is_legal(move) and is_safe(game, move) and wins_next_turn(game, move)
+  }
+
+  claim if result { not rulebook.is_wasteful(game, move) }
+
   game.is_legal(move)
     and game.tour(game.turn).album.photos.size == 2
     and rulebook.merit(game, game.after(move)) is :pose | :double
@@ -35,6 +44,8 @@ spec fn is_sure_win(game: Game, move: Move) -> Bool {
 
 // Whether the other side gets to reply, and has lost the game whichever reply it makes.
 spec fn wins_next_turn(game: Game, move: Move) -> Bool {
+  opaque
+
   next = game.after(move)
   not next.is_over() and every reply: Move {
     if next.is_legal(reply) { next.after(reply).winner() == game.turn }
@@ -60,19 +71,21 @@ pub fn choose_move(game: Game, skill: Skill, seed: Int, has_gelato: Bool = false
     }
   }
 
-  // Keen and Ruthless, who never have a gelato, play a sure win whenever there is one. So they
-  // never put off a game that they've won.
-  claim if skill != :dawdling and not has_gelato and any win: Move { is_sure_win(game, win) } {
-    result is some(move) and is_sure_win(game, move) and wins_next_turn(game, move)
-  }
-
   // With a gelato, it lets any other photograph be taken if it can, and keeps its photobomb.
-  claim if has_gelato and can_look_away(game) {
+  spec looks_away = has_gelato and can_look_away(game)
+  claim if looks_away {
     result is some(move) and gives_a_photo(game, move) and move is not :photobomb(_)
   }
 
-  // Otherwise a gelato changes nothing.
-  claim if not (has_gelato and can_look_away(game)) {
+  // Keen and Ruthless, who never have a gelato, play a sure win whenever there is one. So they
+  // never put off a game that they've won.
+  spec must_win = skill != :dawdling and any win: Move { is_sure_win(game, win) }
+  claim if must_win and not looks_away {
+    result is some(move) and is_sure_win(game, move) and wins_next_turn(game, move)
+  }
+
+  // Otherwise it picks among all its usual moves, gelato or not.
+  claim if not looks_away and not must_win {
     result == lookahead.best_of(game, choices_in(game), skill.replies, skill.whim, seed)
   }
 
@@ -80,8 +93,29 @@ pub fn choose_move(game: Game, skill: Skill, seed: Int, has_gelato: Bool = false
   choices = choices_in(game)
   is_distracted = has_gelato and game.ready_shot(game.turn.rival()) is not none
   lapses = if is_distracted { lapses_among(game, choices) } else { [] }
-  shortlist = if lapses.is_empty() { choices } else { lapses }
+  allowed = if lapses.is_empty() { choices } else { lapses }
+
+  // The search's whim can outweigh how soon a win comes, so a sure win isn't left to it.
+  wins = if skill == :dawdling { [] } else { sure_wins_among(game, allowed) }
+  shortlist = if wins.is_empty() { allowed } else { wins }
   lookahead.best_of(game, shortlist, skill.replies, skill.whim, seed)
+}
+
+fn sure_wins_among(game: Game, choices: [Move]) -> List<Move> {
+  proved require every move in choices { game.is_legal(move) }
+  claim every move in result { choices.has(move) and is_sure_win(game, move) }
+  claim every move in choices { result.has(move) or not is_sure_win(game, move) }
+
+  choices.filter(move => clinches(game, move))
+}
+
+fn clinches(game: Game, move: Move) -> Bool {
+  proved require game.is_legal(move)
+  claim result == is_sure_win(game, move)
+
+  if game.tour(game.turn).album.photos.size != photos_to_win - 1 { return false }
+  next = game.after(move)
+  not next.is_over() and next.ready_shot(game.turn) is not none and remedy_in(next) == :nothing
 }
 
 // The moves after which the other side takes a photograph.
