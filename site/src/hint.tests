@@ -1,8 +1,13 @@
 // The H key, and what Enter does after it.
+import json
 import test_tabs { BrowserTab, css, wait }
 import ./art/overlook { board_width, place_of }
-import ./driving { board_canvas, color_in, open_game, stands, status }
-import ./helpers { stone }
+import ./driving { board_canvas, color_in, open_game, save_of, stands, status }
+import ./helpers { last_chance, stone }
+import ./opponent { choose_move }
+import ./outing { Outing }
+import ./plazas { Plaza }
+import ./words { name_move }
 
 with test_tabs
 
@@ -75,4 +80,57 @@ test "when the hint is to wait, Enter after H waits, even if Undo was the last t
   press_h(tab)
   tab.press("enter")
   expect status(tab).starts_with("Blue Caps to move.") and stands(tab, "Hugo c2")
+}
+
+// All that the guide and the viewfinders say, and each move that's marked as the one being tried.
+fn preview_in(tab: BrowserTab) -> (List<Text>, Int) {
+  (tab.texts(css(".guide [role=status], .viewfinder")), tab.count(css(".tried")))
+}
+
+test "wherever the mouse and the focus are, H shows the hint, and Enter plays it and no more" {
+  set_time_limit(240s)
+
+  // The hints are a walk, a photobomb and a wait.
+  (plaza, opening) =
+    each((Plaza.noon, one_way_out), (Plaza.night, last_chance), (Plaza.noon, hemmed_in))
+  save = save_of(opening, :friend, plaza: plaza)
+  outing = json.decode<Outing>(save)
+  game = outing.game()
+  hint = choose_move(game, :ruthless, 0) else panic("the game isn't over")
+  after_hint = json.encode(outing.with_move(hint) else panic("a hint is legal"))
+
+  tab = open_game(opening, plaza: plaza)
+  tab.set_reduced_motion(true)
+  tab.click("Hint")
+  expected = preview_in(tab)
+  expect status(tab).contains(name_move(game.turn, hint))
+
+  // Each turn has the mouse on another stone, and the focus on another control.
+  stones = game.moves().filter_map(move => move.trip()).filter(it => it.role == hint.trip()?.role)
+  controls = ["Undo", "Rules", "New game", "Mute", "Hint", css(".find:last-child"), css(".board")]
+  for turn in 0..max(stones.size, controls.size + 1) {
+    tab.press("escape")
+    tab.press("{1 + turn % 3}")
+    point_at_stone(tab, if stones.get(turn) is some(walk) { walk.to.name() } else { "e2" })
+    if controls.get(turn) is some(control) { tab.focus(control) } else { tab.press("tab") }
+    press_h(tab)
+    expect preview_in(tab) == expected
+    tab.press("enter")
+    expect tab.stored(:local, "outing") == after_hint
+    expect tab.count(css("dialog")) == 0 and tab.is_visible("Mute")
+    tab.press("u")
+  }
+}
+
+test "a key that scrolls the page under a resting mouse leaves the preview with the focus" {
+  set_time_limit(120s)
+  tab = open_game("Otto c3, Mimi d4, Rosa b3, Vera g3")
+  tab.resize(800, 240)
+  tab.press("2")
+  tab.hover("Pip to d3")
+  for _ in 0..tab.count(css(".destination")) {
+    tab.press("tab")
+    wait(300ms)
+    expect tab.count(css(".destination.tried:focus")) == 1
+  }
 }
