@@ -6,7 +6,9 @@ Two tour groups compete for trick photographs on a paved plaza, and step into ea
     stet test           # the page tests need Chromium
     stet prove
 
-Pick one of your group, and point at a stone to see that move through both cameras. Click to go there, or with a finger, tap it a second time. The poses and blocks that are one move away are listed under the board, led by any pose that doubles as a block. On a phone the list is swiped sideways, in three rows if it's long. **Rules** has pictures and the keys. A shortcut that's held down acts once, and after H, Enter plays the hint, which is always the top skill's move. The winner's album can be saved as a postcard.
+Pick one of your group, and point at a stone to see that move through both cameras. Click to go there, or with a finger, tap it a second time. The poses and blocks that are one move away are listed under the board, led by any pose that doubles as a block. On a phone the list is swiped sideways, in three rows if it's long. **Rules** has pictures and the keys. A shortcut that's held down acts once. The winner's album can be saved as a postcard.
+
+The hint is always the top skill's move. After H, the guide, the ghost and the viewfinders show it, and Enter plays it, even if it's to wait, wherever the mouse rests and whatever had the focus. A move that only comes to lie under the mouse doesn't take the preview from another, but moving the mouse to another marked stone does.
 
 Every stone that the picked person can reach has a mark, which shows in front of whoever stands before it. A face shows through a plain spot, and a badge moves aside from it. A click on such a stone goes there, even on a friend's head, so pick that friend by their own stone.
 
@@ -132,6 +134,7 @@ A save is replayed whenever it's read. If one of its moves isn't legal, it count
 - Where a camera points when no shot is ready.
 - How well the computer plays, that it looks ahead at photobombs, which move Dawdling picks when it lets a shot be taken, and that a hint shows the move that was chosen for it.
 - Keeping the save in the browser, saying so when it can't be read, and two tabs at once. Storage has no lock, so of two saves within a few milliseconds, one may still be lost.
+- That H shows the hint, and Enter then plays it and does nothing else. A test tries a walk, a photobomb and a wait, with the mouse on each of the mover's stones and the focus on one control after another.
 - That no key leaves the focus on one move and the preview on another, and that the list of poses stays put while a move is tried. The guide keeps room for its longest sentence in Chromium's default font, so a longer one needs more room in style.css.
 - That the postcard is the winner's, with their three photographs in order. Tests decode the saved file for a win by each side, and compare it with the album.
 - All that the page draws and says, including the list of poses and blocks. Tests read back its words and some pixels, and check that from every scoring spot the hand is projected onto the landmark's top, and that whoever is blamed has their face in view from every stone of its line.

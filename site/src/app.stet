@@ -47,7 +47,11 @@ fn run(chosen: Action) {
     :put_down => play.put_down()
     :hint => {
       play.show_hint()
-      if play.held?.trip() is some(walk) { Window.focus("destination-{walk.to.name()}") }
+      hint = play.held else return
+      match hint {
+        :walk(walk) | :photobomb(walk) => Window.focus("destination-{walk.to.name()}")
+        :wait => Window.focus("wait")
+      }
     }
     :undo => play.undo()
   }

@@ -62,6 +62,10 @@ test "after H, moving the mouse to another marked stone previews that move" {
   tab.click("Rosa")
   point_at_stone(tab, "c2")
   press_h(tab)
+
+  // A hand that rests on the mouse isn't perfectly still.
+  point_at_stone(tab, "c2", right: 2.0)
+  expect has_ghost_on_c3(tab)
   point_at_stone(tab, "d1")
   expect status(tab).contains("Otto to d1") and not has_ghost_on_c3(tab)
   point_at_stone(tab, "c2")

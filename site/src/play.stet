@@ -25,6 +25,9 @@ pub var tried: Move? = none
 // A hint or a tapped move, which stays in the preview when nothing else is being tried.
 pub var held: Move? = none
 
+// Where in the window the pointer was as it entered a move's button, if it hasn't moved since.
+var entered_at: (F64, F64)? = none
+
 pub live outing = @saved.value
 pub live game = @outing.game()
 pub live is_eating_gelato = not @game.is_over() and @outing.has_gelato()
@@ -57,6 +60,19 @@ pub fn pick(role: Role) {
 }
 
 pub fn try_out(move: Move) { @tried = move }
+
+// The browser also says that the pointer has entered a button that appears or scrolls under it,
+// and that mustn't take the preview from a hint or from the focus.
+pub fn enter(move: Move, event: PointerEvent) {
+  @entered_at = (event.client_x, event.client_y)
+  if @tried is none { try_out(move) }
+}
+
+// If it was the pointer that came to the button, a move to the same point follows at once.
+pub fn move_over(move: Move, event: PointerEvent) {
+  if @entered_at == (event.client_x, event.client_y) { try_out(move) }
+  @entered_at = none
+}
 
 pub fn stop_trying(move: Move) {
   if @tried == move { @tried = @held }

@@ -111,7 +111,8 @@ view Member(role: Role) {
         class.face-on-right={face_offset is some(offset) and offset >= 0.0}
         aria-label={words.name_move(person.side, idea.move)}
         aria-description={if idea.move is :photobomb(_) { "photobomb" } else { none }}
-        on.pointerenter={play.try_out(idea.move)}
+        on.pointerenter={play.enter(idea.move, event)}
+        on.pointermove={play.move_over(idea.move, event)}
         on.pointerleave={play.stop_trying(idea.move)}
         on.focus={play.try_out(idea.move)}
         on.blur={play.stop_trying(idea.move)}

@@ -52,9 +52,11 @@ pub view Guide() {
 
 view Find(idea: Idea) {
   <button
+    id={if idea.move == :wait { "wait" } else { none }}
     class="plain find"
     class.tried={play.tried == idea.move}
-    on.pointerenter={play.try_out(idea.move)}
+    on.pointerenter={play.enter(idea.move, event)}
+    on.pointermove={play.move_over(idea.move, event)}
     on.pointerleave={play.stop_trying(idea.move)}
     on.focus={play.try_out(idea.move)}
     on.blur={play.stop_trying(idea.move)}
