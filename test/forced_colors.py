@@ -1,5 +1,5 @@
 #!/usr/bin/env python3
-"""New game shows what's chosen under forced colors, which a page test can't turn on."""
+"""New game shows what's chosen by more than color. A page test can't turn forced colors on."""
 import functools, http.server, json, os, shutil, subprocess, tempfile, threading, time
 
 
@@ -78,14 +78,26 @@ class Tab:
         raise AssertionError(f"{name} never stops changing")
 
 
-CHOICES = ["Noon on the Campo", "Golden Hour", "Lantern Night",
-           "Dawdling", "Keen", "Ruthless", "A friend"]
+PLAZAS = ["Noon on the Campo", "Golden Hour", "Lantern Night"]
+RIVALS = ["Dawdling", "Keen", "Ruthless", "A friend"]
+
+# With this, two things that differ only in color look the same.
+ONE_INK = """*, ::before, ::after {
+    color: black !important; background: white !important; border-color: black !important;
+    outline-color: black !important; box-shadow: none !important }"""
 
 
-def pictures_with(tab, chosen):
-    for name in chosen:
-        tab.click(name)
-    return {name: tab.picture_of(name) for name in CHOICES}
+def check_choices(tab, choices, theme):
+    """Each choice has one look while it's the chosen one, and another whenever it isn't."""
+    pictures = {}
+    for chosen in choices:
+        tab.click(chosen)
+        for name in choices:
+            pictures[name, chosen] = tab.picture_of(name)
+    for name in choices:
+        unchosen = {pictures[name, other] for other in choices if other != name}
+        assert pictures[name, name] not in unchosen, f"{name} doesn't look chosen in {theme}"
+        assert len(unchosen) == 1, f"{name} changes when another is chosen in {theme}"
 
 
 def check_theme(tab, forced_colors, scheme):
@@ -94,10 +106,8 @@ def check_theme(tab, forced_colors, scheme):
         {"name": "prefers-color-scheme", "value": scheme},
         {"name": "prefers-reduced-motion", "value": "reduce"},
     ])
-    first = pictures_with(tab, ["Golden Hour", "Keen"])
-    second = pictures_with(tab, ["Lantern Night", "Ruthless"])
-    changed = [name for name in CHOICES if first[name] != second[name]]
-    assert changed == ["Golden Hour", "Lantern Night", "Keen", "Ruthless"], (scheme, changed)
+    for choices in [PLAZAS, RIVALS]:
+        check_choices(tab, choices, f"{scheme} mode, with forced colors {forced_colors}")
 
 
 if __name__ == "__main__":
@@ -105,3 +115,8 @@ if __name__ == "__main__":
         tab.click("New game")
         for scheme in ["light", "dark"]:
             check_theme(tab, "active", scheme)
+
+        tab.run(f"""document.adoptedStyleSheets = [new CSSStyleSheet()];
+            document.adoptedStyleSheets[0].replaceSync({json.dumps(ONE_INK)})""")
+        for scheme in ["light", "dark"]:
+            check_theme(tab, "none", scheme)
