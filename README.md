@@ -3,7 +3,7 @@
 Two tour groups compete for trick photographs on a paved plaza, and step into each other's shots. Play the computer at three skills, or a friend on the same screen, in three plazas. It's written in Stet, whose pages are experimental, and it has been tried only in Chromium.
 
     stet run --watch    # serves it on port 8080
-    stet test           # the page tests need Chromium
+    stet test --scripts # the tests need Chromium, and the script Python too
     stet prove
 
 Pick one of your group, and point at a stone to see that move through both cameras. Click to go there, or with a finger, tap it a second time. The poses and blocks that are one move away are listed under the board, led by any pose that doubles as a block. On a phone the list is swiped sideways, in three rows if it's long. **Rules** has pictures and the keys. A shortcut that's held down acts once. The winner's album can be saved as a postcard.
@@ -15,6 +15,8 @@ Every stone that the picked person can reach has a mark, which shows in front of
 A photobomb's mark is a square with a lightning bolt, and it's played as a walk is. Its preview draws a shortest route, and says "This uses up your photobomb." The dasher runs along that route, and the guide announces it, as in "Photobomb! Otto dashed to g2." Each side's panel says "Photobomb in hand" or "Photobomb used". After an Undo, and in a viewfinder, people go around things too, if they can in four steps.
 
 Whenever a viewfinder says that someone is in the way, they pop up at the front of its picture, wherever they stand, so that their face shows below the hand. Everyone else is drawn where they are.
+
+In New game, the chosen plaza and rival have a thick border and a tick, so they stand out in any theme, even with forced colors.
 
 The game is saved in the browser, and all tabs share it. If a tab hasn't yet heard that another has changed the game, it drops its own move or undo and catches up. The computer answers in the tab where the move was made, and in one that was looking on only if no answer has come two seconds later.
 
@@ -136,6 +138,7 @@ A save is replayed whenever it's read. If one of its moves isn't legal, it count
 - Keeping the save in the browser, saying so when it can't be read, and two tabs at once. Storage has no lock, so of two saves within a few milliseconds, one may still be lost.
 - That H shows the hint, and Enter then plays it and does nothing else. A test tries a walk, a photobomb and a wait, with the mouse on each of the mover's stones and the focus on one control after another.
 - That no key leaves the focus on one move and the preview on another, and that the list of poses stays put while a move is tried. The guide keeps room for its longest sentence in Chromium's default font, so a longer one needs more room in style.css.
+- That New game shows what's chosen by more than color. test/forced_colors.py compares pictures of each choice, light and dark, with and without forced colors.
 - That the postcard is the winner's, with their three photographs in order. Tests decode the saved file for a win by each side, and compare it with the album.
 - All that the page draws and says, including the list of poses and blocks. Tests read back its words and some pixels, and check that from every scoring spot the hand is projected onto the landmark's top, and that whoever is blamed has their face in view from every stone of its line.
 

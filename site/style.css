@@ -154,7 +154,13 @@ dialog.roomy { width: min(760px, 100vw - 24px); max-width: none; background: var
 .roomy .print figcaption { padding: 0.6em 0; font-size: clamp(0.75rem, 2.4vw, 1.05rem) }
 .choices { display: grid; grid-template-columns: repeat(auto-fit, minmax(130px, 1fr)); gap: 10px }
 .choices label { position: relative; display: flex; flex-direction: column; gap: 4px; align-items: stretch; width: auto; margin: 0; padding: 8px; border: 2px solid #dccbab; border-radius: 12px; background: var(--print); cursor: pointer }
-.choices label:has(:checked) { border-color: var(--primary); box-shadow: 0 0 0 2px var(--primary) }
+
+/* Forced colors drop shadows and make all borders alike, so what's chosen has a thick one and a tick. */
+.choices label:has(:checked) { padding: 6px; border: 4px solid var(--primary) }
+.choices .tick { position: absolute; top: 0; right: 0; display: none; padding: 3px 2px 4px 5px; border-radius: 0 8px; background: var(--primary); color: white; pointer-events: none }
+.choices :checked ~ .tick { display: grid }
+.choices .tick svg { stroke-width: 3.5 }
+
 .choices label:has(:focus-visible) { outline: 2px solid var(--ink); outline-offset: 3px }
 .choices input { position: absolute; inset: 0; width: 100%; height: 100%; margin: 0; opacity: 0; cursor: pointer }
 .choices canvas { border-radius: 6px }

@@ -136,6 +136,16 @@ test "a new game starts only when its form is sent" {
   expect tab.texts(css(".tour header small")) == ["you", "keen"]
 }
 
+test "the chosen plaza and rival have a tick, and no others do" {
+  tab = open_game("")
+  tab.click("New game")
+  for chosen in [["Golden Hour", "Keen"], ["Lantern Night", "Ruthless"]] {
+    for title in chosen { tab.click(title) }
+    expect tab.bounding_boxes(css(".tick svg")).size == 2
+    expect chosen.all(title => tab.is_visible(css(`label:has([aria-label="` + title + `"]) .tick`)))
+  }
+}
+
 test "each rival on the form starts a game against that rival" {
   tab = open_game("")
   for title in ["Dawdling", "Keen", "Ruthless", "A friend"] {

@@ -1,4 +1,5 @@
 // Choosing a plaza and a rival. The game in progress is kept until the form is sent.
+import icons { Icon }
 import widgets/dialog
 import ../art/board_picture { board_cast, draw_cast, draw_ground }
 import ../art/brush { Brush }
@@ -52,6 +53,7 @@ pub view NewGame(on.close) {
               on.paint={paint_plaza(value, option)}
             />
             <b>{option.title}</b>
+            <span class="tick"><Icon name={icons.check}/></span>
           </label>
         }
       </fieldset>
@@ -67,6 +69,7 @@ pub view NewGame(on.close) {
               on.change={@rival = option.rival}
             />
             <b>{option.title}</b>
+            <span class="tick"><Icon name={icons.check}/></span>
             <small>{option.blurb}</small>
           </label>
         }
