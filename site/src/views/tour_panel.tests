@@ -178,3 +178,17 @@ test "at every width the gelato fits its panel, and nothing shifts as it comes a
     expect not tab.overflows_horizontally(css("html"))
   }
 }
+
+fn are_level(tab: BrowserTab) -> Bool {
+  tab.bounding_box(css(".red .viewfinder")).y == tab.bounding_box(css(".blue .viewfinder")).y
+}
+
+test "on a small phone the panels are level, and Dawdling's words can be read in full" {
+  opening = "Rosa c2, Hugo g2, Pip c3, Mimi e2, Rosa a2, Hugo e4"
+  tab = open_game(opening, rival: dawdling, plaza: :night)
+  for width in [320, 360, 375, 390] {
+    tab.resize(width, 800)
+    expect are_level(tab) and tab.is_visible("dawdling") and is_eating(tab)
+    expect not tab.overflows_horizontally(css("html, .tour header small, .gelato"))
+  }
+}
