@@ -1,5 +1,6 @@
 import test_tabs { BoundingBox, BrowserTab, css, open_tab, wait }
 import ../driving { open_game, open_save, reserves, save_of, stands, status, walk }
+import ../opponent { Skill }
 import ../outing { Rival }
 
 with test_tabs
@@ -190,5 +191,22 @@ test "on a small phone the panels are level, and Dawdling's words can be read in
     tab.resize(width, 800)
     expect are_level(tab) and tab.is_visible("dawdling") and is_eating(tab)
     expect not tab.overflows_horizontally(css("html, .tour header small, .gelato"))
+  }
+}
+
+test "at any width and against any rival, the panels are level and their headers are whole" {
+  set_time_limit(120s)
+  tab = open_game("")
+
+  // Both layouts are tried closely at their narrowest. A scroll bar leaves 305 pixels of 320.
+  widths = List.filled_by(28, step => 305 + 5 * step) + [520, 800, 1039, 1040, 1200, 1280, 1920]
+  for rival in Skill.all.map(skill => Rival.computer(skill)) + [Rival.friend] {
+    tab.store(:local, "outing", save_of("Otto c3, Hugo h2", rival))
+    wait(200ms)
+    for width in widths {
+      tab.resize(width, 800)
+      expect are_level(tab)
+      expect not tab.overflows_horizontally(css("html, .tour > header, .tour > header > *"))
+    }
   }
 }
