@@ -16,6 +16,8 @@ A photobomb's mark is a square with a lightning bolt, and it's played as a walk 
 
 Whenever a viewfinder says that someone is in the way, they pop up at the front of its picture, wherever they stand, so that their face shows below the hand. Everyone else is drawn where they are.
 
+From 320 pixels up, against every rival, the two viewfinders are level, and no word in either header is cut short. On a small phone, "you" and the skill go under the groups' names.
+
 In New game, the chosen plaza and rival have a thick border and a tick, so they stand out in any theme, even with forced colors.
 
 The game is saved in the browser, and all tabs share it. If a tab hasn't yet heard that another has changed the game, it drops its own move or undo and catches up. The computer answers in the tab where the move was made, and in one that was looking on only if no answer has come two seconds later.
@@ -138,6 +140,7 @@ A save is replayed whenever it's read. If one of its moves isn't legal, it count
 - Keeping the save in the browser, saying so when it can't be read, and two tabs at once. Storage has no lock, so of two saves within a few milliseconds, one may still be lost.
 - That H shows the hint, and Enter then plays it and does nothing else. A test tries a walk, a photobomb and a wait, with the mouse on each of the mover's stones and the focus on one control after another.
 - That no key leaves the focus on one move and the preview on another, and that the list of poses stays put while a move is tried. The guide keeps room for its longest sentence in Chromium's default font, so a longer one needs more room in style.css.
+- That the viewfinders are level and the headers whole, against each rival, at 35 widths.
 - That New game shows what's chosen by more than color. test/forced_colors.py compares pictures of each choice, light and dark, with and without forced colors.
 - That the postcard is the winner's, with their three photographs in order. Tests decode the saved file for a win by each side, and compare it with the album.
 - All that the page draws and says, including the list of poses and blocks. Tests read back its words and some pixels, and check that from every scoring spot the hand is projected onto the landmark's top, and that whoever is blamed has their face in view from every stone of its line.

@@ -111,8 +111,8 @@ h1 span { display: inline-block; color: #b8501f; rotate: 5deg }
 .tour.blue { grid-area: blue }
 .tour > header { display: flex; gap: 8px; align-items: baseline; min-height: 0; padding: 5px 12px; border: 2px solid var(--side); border-radius: 12px; color: var(--side); white-space: nowrap; transition: background 0.3s }
 .tour.current > header { background: var(--side); color: white }
-.tour h2 { margin: 0; color: inherit; font: 700 1.2rem var(--font-heading) }
-.tour > header small { overflow: hidden; color: inherit; text-overflow: ellipsis }
+.tour h2 { margin: 0; color: inherit; font: 700 1.2rem var(--font-heading); white-space: nowrap }
+.tour > header small { color: inherit }
 .score { margin-inline-start: auto }
 .reserve { display: flex; gap: 6px; align-items: center; margin: -6px 0; padding-inline: 12px; color: var(--teal); font-size: 0.85rem; font-weight: 600 }
 .reserve.used { color: var(--faint-ink); font-weight: 400 }
@@ -195,6 +195,14 @@ dialog.roomy { width: min(760px, 100vw - 24px); max-width: none; background: var
   .viewfinder { padding: 5px }
   .viewfinder figcaption { font-size: 0.8rem }
   .tour .print figcaption { font-size: 0.7rem }
+}
+
+@media (width < 420px) {
+  main > header nav { gap: 0 }
+
+  /* There's no room for a skill beside a group's name, so both headers take a second line. */
+  .tour > header { flex-wrap: wrap; row-gap: 0 }
+  .tour > header small { order: 1; width: 100%; line-height: 1.2 }
 }
 
 @keyframes flash { from { opacity: 1 } }
