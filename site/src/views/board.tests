@@ -1,10 +1,10 @@
 import json
 import random
-import test_tabs { BrowserTab, becomes_true, css, wait }
+import test_tabs { BoundingBox, BrowserTab, becomes_true, css, wait }
 import ../art/people { face_of, face_radius }
 import ../driving { board_canvas, color_in, open_game, reserves, stands, status }
 import ../game { Game }
-import ../helpers { stone }
+import ../helpers { played, stone }
 import ../ideas { ideas_in }
 import ../outing { Outing }
 import ../plazas { Plaza }
@@ -231,5 +231,40 @@ test "the dasher runs along that route" {
   for name in ["e2", "f3"] {
     shirt = point_on(stone(name), 0.0, 3.0)
     expect becomes_true(1s, () => color_on_board(tab, shirt) == "#d9402e")
+  }
+}
+
+// How far a face is from the nearest point of a box, in the board's units.
+fn Face.gap_to_box(self, box: BoundingBox) -> F64 {
+  @gap_to((@x.clamp(box.x, box.x + box.width), @y.clamp(box.y, box.y + box.height)))
+}
+
+// The photographer's name tag, the child's and the adult's, in the board's units.
+fn tags_on(tab: BrowserTab) -> List<BoundingBox> {
+  board = tab.bounding_box(css(board_canvas))
+  scale = board_width / board.width
+  tab.bounding_boxes(css(".name-tag")).map(box => BoundingBox {
+    x: (box.x - board.x) * scale,
+    y: (box.y - board.y) * scale,
+    width: box.width * scale,
+    height: box.height * scale,
+  })
+}
+
+test "Otto's tag leaves Rosa's face in view, whoever is picked, and both names can be read" {
+  set_time_limit(120s)
+  opening = "Otto b2, Mimi h2, Pip e2, Vera g3"
+  rosa = faces_in(played(Game(:sunset), opening))[0]
+  tab = open_game(opening, plaza: :sunset)
+  for width in [360, 1280] {
+    tab.resize(width, 800)
+    for key in ["escape", "1", "3"] {
+      tab.press(key)
+      wait(300ms)
+      tags = tags_on(tab)
+      expect tags.all(tag => rosa.gap_to_box(tag) > 0.0) and not tags[0].overlaps(tags[2])
+      expect tab.texts(css(".name-tag")) == ["Rosa", "Pip", "Otto"]
+      expect not tab.overflows_horizontally(css(".name-tag"))
+    }
   }
 }
