@@ -2,6 +2,7 @@ import json
 import random
 import test_tabs { BoundingBox, BrowserTab, becomes_true, css, wait }
 import ../art/people { face_of, face_radius }
+import ../crowd { everyone }
 import ../driving { board_canvas, color_in, open_game, reserves, stands, status }
 import ../game { Game }
 import ../helpers { played, stone }
@@ -265,6 +266,65 @@ test "Otto's tag leaves Rosa's face in view, whoever is picked, and both names c
       expect tags.all(tag => rosa.gap_to_box(tag) > 0.0) and not tags[0].overlaps(tags[2])
       expect tab.texts(css(".name-tag")) == ["Rosa", "Pip", "Otto"]
       expect not tab.overflows_horizontally(css(".name-tag"))
+    }
+  }
+}
+
+// A drawn game, in which at least so many people stand next to someone who has a tag, and one of
+// them is just in front.
+fn huddled_outing(plaza: Plaza, seed: Int, neighbors: Int) -> Outing {
+  var dice = random.new(seed), outing = Outing(plaza, :friend), game = Game(plaza)
+  loop {
+    stones = everyone.map(person => game.scene.crowd.stone_of(person))
+    is_huddled = Role.all.any(role => {
+      own = game.scene.crowd.stone_of(Person(game.turn, role))
+      stones.any(it => it.x == own.x and it.y == own.y + 1)
+        and stones.count(it => max((it.x - own.x).abs(), (it.y - own.y).abs()) == 1) >= neighbors
+    })
+
+    if is_huddled and not game.is_over() { return outing }
+    if game.is_over() or outing.moves.size == 40 {
+      (outing, game) = (Outing(plaza, :friend), Game(plaza))
+    }
+
+    moves = game.moves()
+    outing = outing.with_move(moves[dice.below(moves.size)]) else panic("a move is legal")
+    game = outing.game()
+  }
+}
+
+// How far a point is from someone's body, which runs from their face down to their feet.
+fn gap_to_body(game: Game, index: Int, point: (F64, F64)) -> F64 {
+  face = faces_in(game)[index]
+  feet = point_on(game.scene.crowd.stone_of(everyone[index]), 0.0, 0.0).1
+  (point.0 - face.x).hypot(point.1 - point.1.clamp(face.y, feet))
+}
+
+test "no tag covers a face or another tag, and each is by its own person, on a laptop or a phone" {
+  set_time_limit(240s)
+  tab = open_game("")
+  tab.set_reduced_motion(true)
+  for seed in 0..18 {
+    outing = huddled_outing(Plaza.all[seed % 3], seed, 1 + seed / 6)
+    game = outing.game()
+    show(tab, outing)
+    for width in [320, 390, 1280] {
+      tab.resize(width, 800)
+      for key in ["1", "2", "3"] {
+        tab.press(key)
+        wait(200ms)
+        tags = tags_on(tab)
+        for at, tag in tags {
+          expect faces_in(game).all(face => face.gap_to_box(tag) > 0.0)
+          expect not tags[..at].any(other => other.overlaps(tag))
+
+          // Nobody is nearer to its middle than its own person is.
+          middle = (tag.x + tag.width / 2.0, tag.y + tag.height / 2.0)
+          gaps = List.filled_by(everyone.size, index => gap_to_body(game, index, middle))
+          own = gaps[3 * Int(game.turn) + at]
+          expect own < tag.width and gaps.all(gap => gap >= own)
+        }
+      }
     }
   }
 }
