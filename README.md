@@ -12,6 +12,8 @@ The hint is always the top skill's move. After H, the guide, the ghost and the v
 
 Every stone that the picked person can reach has a mark, which shows in front of whoever stands before it. A face shows through a plain spot, and a badge moves aside from it. A click on such a stone goes there, even on a friend's head, so pick that friend by their own stone.
 
+A name tag covers no face. It's at its person's feet if there's room, and otherwise on their chest, or beside or above them with a tail that points at them. It keeps off other people, other tags and the marks where it can. In a tight huddle on a phone it may be smaller, or lie over a spot, and a click on a marked stone goes there even under a tag.
+
 A photobomb's mark is a square with a lightning bolt, and it's played as a walk is. Its preview draws a shortest route, and says "This uses up your photobomb." The dasher runs along that route, and the guide announces it, as in "Photobomb! Otto dashed to g2." Each side's panel says "Photobomb in hand" or "Photobomb used". After an Undo, and in a viewfinder, people go around things too, if they can in four steps.
 
 Whenever a viewfinder says that someone is in the way, they pop up at the front of its picture, wherever they stand, so that their face shows below the hand. Everyone else is drawn where they are.
@@ -140,6 +142,7 @@ A save is replayed whenever it's read. If one of its moves isn't legal, it count
 - Keeping the save in the browser, saying so when it can't be read, and two tabs at once. Storage has no lock, so of two saves within a few milliseconds, one may still be lost.
 - That H shows the hint, and Enter then plays it and does nothing else. A test tries a walk, a photobomb and a wait, with the mouse on each of the mover's stones and the focus on one control after another.
 - That no key leaves the focus on one move and the preview on another, and that the list of poses stays put while a move is tried. The guide keeps room for its longest sentence in Chromium's default font, so a longer one needs more room in style.css.
+- That no name tag covers a face, and that each is by its own person. Tests draw thousands of huddles for the first, and measure the page's own tags in 18 for both.
 - That the viewfinders are level and the headers whole, against each rival, at 35 widths.
 - That New game shows what's chosen by more than color. test/forced_colors.py compares pictures of each choice, light and dark, with and without forced colors.
 - That the postcard is the winner's, with their three photographs in order. Tests decode the saved file for a win by each side, and compare it with the album.

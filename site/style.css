@@ -49,7 +49,7 @@ h1 span { display: inline-block; color: #b8501f; rotate: 5deg }
 .board .alert { position: absolute; top: 1.5cqw; left: 1.5cqw; max-width: max(45%, 220px); margin: 0; padding: 0.4em 0.8em; box-shadow: var(--lift); font-size: max(13px, 2.2cqw); line-height: 1.3 }
 
 .stone { position: absolute; display: grid; place-items: center; min-height: 0; padding: 0; background: none; opacity: 1; touch-action: manipulation }
-.destination { z-index: 1 }
+.destination { z-index: 2 }
 .destination.tried .mark { opacity: 0 }
 
 /* A person is taller than their stone, and can be picked by the head too. */
@@ -57,23 +57,32 @@ h1 span { display: inline-block; color: #b8501f; rotate: 5deg }
 #member-adult::before { top: -85% }
 .member:disabled { pointer-events: none }
 
+/* Its size and place come from art/tags.stet, which leaves room for it to grow. */
 .name-tag {
+  position: absolute;
   z-index: 1;
+  top: 100%;
+  left: 50%;
   display: flex;
-  gap: 2px;
+  gap: 0.15em;
   align-items: center;
-  align-self: end;
-  padding: 0 0.6em;
+  justify-content: center;
   border-radius: 1em;
   background: var(--side);
   color: white;
-  font-size: max(9px, 1.65cqw);
   font-weight: 600;
-  line-height: 1.5;
+  line-height: 1;
+  white-space: nowrap;
   transition: scale 0.15s;
 }
 
-.member:hover .name-tag, .member[aria-pressed="true"] .name-tag { scale: 1.15; box-shadow: 0 0 0 2px white }
+/* A tag that isn't on its person has a tail that points at them. */
+.name-tag:is(.left, .right, .overhead)::before { content: ""; position: absolute; z-index: -1; width: 0.8em; height: 0.8em; background: inherit }
+.name-tag.left::before { right: -0.4em; clip-path: polygon(0 0, 100% 50%, 0 100%) }
+.name-tag.right::before { left: -0.4em; clip-path: polygon(100% 0, 0 50%, 100% 100%) }
+.name-tag.overhead::before { bottom: -0.4em; clip-path: polygon(0 0, 100% 0, 50% 100%) }
+
+.member:hover .name-tag, .member[aria-pressed="true"] .name-tag { scale: 1.15; box-shadow: inset 0 0 0 0.14em white }
 .member:disabled .name-tag { background: var(--faint-ink) }
 
 .mark { display: inline-grid; flex: none; place-items: center; width: 1.7em; height: 1.7em; border-radius: 50%; transition: opacity 0.15s }

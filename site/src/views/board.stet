@@ -1,10 +1,12 @@
 // The plaza's canvas. Real buttons lie over its stones, so that it works by keyboard and by ear.
+import browser
 import icons { Icon }
 import ../art/board_picture { board_cast, draw_cast, draw_figure, draw_ground, draw_over_cast }
 import ../art/brush { Brush }
 import ../art/cast { Figure, cast_between }
 import ../art/grounds { draw_footing, draw_route, fill_stone }
 import ../art/overlook { Place, board_height, board_width, place_of }
+import ../art/tags { Tag, place_tags, tag_growth }
 import ../crowd { Person, Role }
 import ../play
 import ../routes { route_between }
@@ -25,7 +27,14 @@ pub view Board() {
     },
   )
 
-  <div class="board {play.game.turn.name}" tabindex="-1">
+  var pixels_across = board_width
+  live tags = place_tags(play.game, board_cast(play.game), @pixels_across)
+
+  fn watch(element: HTMLDivElement) {
+    ResizeObserver(_ => @pixels_across = F64(element.client_width)).observe(element)
+  }
+
+  <div class="board {play.game.turn.name}" tabindex="-1" on.mount={watch(element)}>
     <Easel
       subject={(@figures.shown, play.preview, play.picked)}
       width={board_width}
@@ -39,7 +48,7 @@ pub view Board() {
       </p>
     }
     if play.can_move {
-      for role in Role.all { <Member role={role}/> }
+      for role in Role.all { <Member role={role} tag={@tags[Int(role)]}/> }
     }
   </div>
 }
@@ -77,7 +86,7 @@ fn paint_reach(brush: Brush, role: Role) {
 }
 
 // One of the group that's to move, and once they're picked, the stones that they can go to.
-view Member(role: Role) {
+view Member(role: Role, tag: Tag) {
   person = Person(play.game.turn, role)
   is_resting = play.game.tour(person.side).resting == role
 
@@ -90,10 +99,10 @@ view Member(role: Role) {
     disabled={is_resting}
     on.click={play.pick(role)}
   >
-    <span class="name-tag">
+    <NameTag tag={tag} stone={play.game.scene.crowd.stone_of(person)}>
       if is_resting { <Icon name={icons.pause}/> }
       {person.name()}
-    </span>
+    </NameTag>
   </StoneButton>
   if play.picked != role { return }
 
@@ -122,6 +131,25 @@ view Member(role: Role) {
       </StoneButton>
     }
   }
+}
+
+// It's laid out from the middle of the front edge of its stone's button.
+view NameTag(tag: Tag, stone: Stone, children: view()) {
+  x = place_of(stone).on_board().0
+  y = (place_of(stone) + Place(0.0, 0.5)).on_board().1
+  (width, height) = (tag.room.width / tag_growth, tag.room.height / tag_growth)
+  percent = 100.0 / board_width
+
+  <span
+    class="name-tag {tag.perch.name}"
+    style.margin-left="{(tag.room.x - width / 2.0 - x) * percent}cqw"
+    style.margin-top="{(tag.room.y - height / 2.0 - y) * percent}cqw"
+    style.width="{width * percent}cqw"
+    style.height="{height * percent}cqw"
+    style.font-size="{tag.font_size * percent}cqw"
+  >
+    children()
+  </span>
 }
 
 // How far right of a stone's middle the face is, if someone stands just before that stone.

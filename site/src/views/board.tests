@@ -1,6 +1,7 @@
 import json
 import random
 import test_tabs { BoundingBox, BrowserTab, becomes_true, css, wait }
+import ../art/overlook { stone_size }
 import ../art/people { face_of, face_radius }
 import ../crowd { everyone }
 import ../driving { board_canvas, color_in, open_game, reserves, stands, status }
@@ -318,11 +319,12 @@ test "no tag covers a face or another tag, and each is by its own person, on a l
           expect faces_in(game).all(face => face.gap_to_box(tag) > 0.0)
           expect not tags[..at].any(other => other.overlaps(tag))
 
-          // Nobody is nearer to its middle than its own person is.
+          // Its edge is within half a stone of its own person, and nobody is nearer to its middle.
           middle = (tag.x + tag.width / 2.0, tag.y + tag.height / 2.0)
           gaps = List.filled_by(everyone.size, index => gap_to_body(game, index, middle))
-          own = gaps[3 * Int(game.turn) + at]
-          expect own < tag.width and gaps.all(gap => gap >= own)
+          owner = 3 * Int(game.turn) + at
+          expect gaps[owner] - tag.width / 2.0 < stone_size / 2.0 * faces_in(game)[owner].unit
+          expect gaps.all(gap => gap >= gaps[owner])
         }
       }
     }
