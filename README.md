@@ -26,6 +26,12 @@ The game is saved in the browser, and all tabs share it. If a tab hasn't yet hea
 
 If the save can't be read, the page shows the start of Noon against Dawdling, and an alert over the board says "Your saved game couldn't be read, so this is a new one." That stays until a move is made or a new game is started, and the old text is then kept in the browser as "outing.unread". A first visit says nothing. A tab that finds such a save only as it's about to replace it drops its move or its new game, and says so first. But a tab whose own saves are failing keeps the game that it has.
 
+## Limits
+
+- When two tabs race, the move that's dropped isn't announced.
+- There's no button to bring back a save that couldn't be read.
+- The layout is promised only in the browser's default font size.
+
 ## The rules
 
 - A hand at height *h* meets a landmark of height *H* when the poser stands on the line from the camera, exactly *h*/*H* of the way along it. Heights are measured from the lens.
