@@ -111,7 +111,7 @@ Most claims judge the code by rulebook.stet, which states the rules again with i
 
 - It moves only the Blue Caps, at the skill that's saved with the game, and with a gelato just when it has one (`Outing.computers_move`).
 - At every skill its move is legal, and is never a photobomb that the list under the board leaves out. If any legal move stops the player from winning on the spot, it chooses one that does, gelato or not (`choose_move`).
-- Whenever there's a sure win, Keen and Ruthless choose one, and then every reply loses the game (`choose_move`). The hint is Ruthless's choice.
+- Whenever there's a sure win, Keen and Ruthless choose one, and then every reply loses the game (`choose_move`). That the page shows such a choice as the hint is only tested.
 - Only Dawdling ever has a gelato. It has one exactly when the player has no photograph yet, or it has blocked since their latest (`Outing.has_gelato`).
 - With a gelato, it lets a ready shot be taken and keeps its photobomb, if some move allows that without losing the game. In any other position a gelato makes no difference to Dawdling's choice (`choose_move`).
 - A hint is never worked out at any skill but the top one, or with a gelato, whoever the rival is (`show_hint`).
