@@ -1,5 +1,6 @@
 import test_tabs { BrowserTab, css, open_blank_tab, open_tab, wait }
-import ./driving { board_canvas, color_in, nearly_won, open_game, stands, status, walk }
+import ./driving { board_canvas, color_in, open_game, stands, status, walk }
+import ./openings { nearly_won }
 
 with test_tabs
 

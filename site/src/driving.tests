@@ -1,16 +1,15 @@
 // Steps that the page tests share.
 import json
 import test_tabs { BrowserTab, TestColor, css, open_blank_tab, wait }
-import ./helpers { move_of }
-import ./outing { Outing, Rival }
+import ./helpers { outing_of }
+import ./outing { Rival }
 import ./plazas { Plaza }
 
 pub const board_canvas = ".board canvas"
 
 // What the browser keeps for a game, with moves such as "Otto c3, Vera g3".
 pub fn save_of(played: Str, rival: Rival, plaza: Plaza = :noon) -> Text {
-  moves = played.split(',').list().filter(text => not text.is_blank()).map(text => move_of(text))
-  json.encode(Outing { plaza, rival, moves })
+  json.encode(outing_of(played, rival, plaza: plaza))
 }
 
 // Opens the page on such a game.
@@ -46,10 +45,6 @@ pub fn color_in(tab: BrowserTab, selector: Str, width: F64, x: F64, y: F64) -> T
   TestColor { r, g, b, .. } = tab.color_at(css(selector), x * scale, y * scale)
   "#{r.hex(2)}{g.hex(2)}{b.hex(2)}"
 }
-
-// After these moves, the Red Hats have the Tower and the Dome, and the Statue lined up.
-pub const nearly_won =
-  "Pip e3, Vera g3, Otto c3, Hugo i2, Rosa c2, Mimi h2, Pip d3, Vera f3, Otto b3"
 
 // What the Red Hats' panel and then the Blue Caps' say of their photobombs.
 pub fn reserves(tab: BrowserTab) -> List<Text> { tab.texts(css(".tour .reserve")) }

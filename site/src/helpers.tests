@@ -1,6 +1,7 @@
 // Short ways for tests to write stones, scenes and games.
 import ./crowd { Crowd, Group, everyone }
 import ./game { Game, Move, Walk }
+import ./outing { Outing, Rival }
 import ./plazas { Plaza }
 import ./shots { Scene }
 import ./stones { Stone }
@@ -25,20 +26,20 @@ pub fn move_of(text: Str) -> Move {
   if to.ends_with("!") { :photobomb(walk) } else { :walk(walk) }
 }
 
-// Plays moves such as "Otto d3, Vera f2".
-pub fn played(start: Game, moves: Str) -> Game {
-  var current = start
-  for text in moves.split(',') {
-    current = current.try_move(move_of(text)) else panic("{text} isn't legal")
-  }
-
-  current
+// Reads moves such as "Otto d3, Vera f2", of which there may be none.
+pub fn moves_of(text: Str) -> List<Move> {
+  if text.is_empty() { [] } else { text.split(',').list().map(move => move_of(move)) }
 }
 
-// In Lantern Night, the Red Hats then have the Obelisk lined up for the win, and only
-// a photobomb stops them.
-pub const last_chance = "Rosa c2, Hugo g2, Pip c3, Mimi e3, Rosa a2, Hugo g3, Pip a3"
+pub fn played(start: Game, moves: Str) -> Game {
+  var game = start
+  for index, move in moves_of(moves) {
+    game = game.try_move(move) else panic("move {index + 1} of {moves} isn't legal")
+  }
 
-// In Lantern Night, only Vera to h5 is then a sure win, and it lets the Red Hats take the Dome.
-pub const costly_win = "Pip c3, Mimi g3, Rosa a2, Vera f4!, Pip a3, Hugo f3, Otto e1, Vera g5, "
-  + "Rosa c2, Hugo g4, Pip c3"
+  game
+}
+
+pub fn outing_of(moves: Str, rival: Rival, plaza: Plaza = :noon) -> Outing {
+  Outing { plaza, rival, moves: moves_of(moves) }
+}

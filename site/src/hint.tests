@@ -2,21 +2,14 @@
 import json
 import test_tabs { BrowserTab, css, wait }
 import ./art/overlook { board_width, place_of }
-import ./driving { board_canvas, color_in, open_game, save_of, stands, status }
-import ./helpers { last_chance, stone }
+import ./driving { board_canvas, color_in, open_game, stands, status }
+import ./helpers { outing_of, stone }
+import ./openings { hemmed_in, last_chance, one_way_out }
 import ./opponent { choose_move }
-import ./outing { Outing }
 import ./plazas { Plaza }
 import ./words { name_move }
 
 with test_tabs
-
-// The Blue Caps lose unless Hugo goes to e4.
-const one_way_out = "Pip c3, Mimi e1, Rosa a2, Vera g3, Pip d3, Hugo g2, Otto a3, Vera f4, Rosa c2"
-
-// The Red Hats have to wait.
-const hemmed_in = "Pip c2, Vera e1, Rosa a1, Mimi d2, Pip b2, Hugo f1, Otto b1, Vera c1, Pip a2, "
-  + "Mimi b2, Otto c2, Hugo d1, Pip b1, Mimi a2, Otto b2, Hugo c2"
 
 // Moves the mouse to so many pixels right of a stone's middle, whatever is there.
 fn point_at_stone(tab: BrowserTab, name: Str, right: F64 = 0.0) {
@@ -97,8 +90,7 @@ test "wherever the mouse and the focus are, H shows the hint, and Enter plays it
   // The hints are a walk, a photobomb and a wait.
   (plaza, opening) =
     each((Plaza.noon, one_way_out), (Plaza.night, last_chance), (Plaza.noon, hemmed_in))
-  save = save_of(opening, :friend, plaza: plaza)
-  outing = json.decode<Outing>(save)
+  outing = outing_of(opening, :friend, plaza: plaza)
   game = outing.game()
   hint = choose_move(game, :ruthless, 0) else panic("the game isn't over")
   after_hint = json.encode(outing.with_move(hint) else panic("a hint is legal"))

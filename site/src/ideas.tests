@@ -1,4 +1,4 @@
-import ./helpers { move_of, played, scene_of }
+import ./helpers { move_of, moves_of, played, scene_of }
 import ./plazas { Landmark, Plaza }
 
 fn moves_with(merit: Merit, game: Game) -> List<Move> {
@@ -89,8 +89,6 @@ test "a pose doesn't block a walk that lines up two shots, by stepping into one"
 fn finds_after(plaza: Plaza, opening: Str) -> List<Move> {
   finds_among(ideas_in(played(Game(plaza), opening))).map(idea => idea.move)
 }
-
-fn moves_of(names: Str) -> List<Move> { names.split(',').list().map(name => move_of(name)) }
 
 test "a photobomb is listed if no walk is a block, or if it's a double" {
   expect finds_after(:noon, "Pip d3, Vera g3")[..5]

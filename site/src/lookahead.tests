@@ -1,4 +1,5 @@
-import ./helpers { last_chance, played }
+import ./helpers { played }
+import ./openings { last_chance, without_last_move }
 
 test "every landmark in every plaza can be photographed from several spots" {
   expect spots_for(each(Plaza.all), each(Landmark.all)).size >= 4
@@ -10,6 +11,6 @@ test "the search sees a photobomb, its own or the rival's, on the last move that
   // With only walks, the Blue Caps would be lost here, and the Red Hats would see a win coming.
   threatened = played(Game(:night), last_chance)
   expect book.value(threatened, 1, -beyond_any_value, beyond_any_value) > -win_value
-  earlier = played(Game(:night), last_chance.cut_last(',').0)
+  earlier = played(Game(:night), without_last_move(last_chance))
   expect book.value(earlier, 2, -beyond_any_value, beyond_any_value) < win_value
 }

@@ -1,7 +1,8 @@
 import random
 import ./crowd { Side }
-import ./helpers { costly_win, last_chance, move_of, played, scene_of }
+import ./helpers { move_of, played, scene_of }
 import ./ideas { ideas_in }
+import ./openings { costly_win, last_chance }
 import ./plazas { Plaza }
 
 fn winner_of(plaza: Plaza, red: Skill, blue: Skill, seed: Int) -> Side? {

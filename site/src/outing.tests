@@ -1,21 +1,22 @@
 import random
 import ./crowd { Side }
-import ./helpers { last_chance, move_of, played }
+import ./helpers { move_of, outing_of, played }
+import ./openings { last_chance }
 import ./plazas { Landmark }
 
-fn outing_of(rival: Rival, count: Int) -> Outing {
-  moves = ["Otto c3", "Vera g3", "Pip d3", "Mimi f3"].map(text => move_of(text))
-  Outing { plaza: :noon, rival, moves: moves[..count] }
-}
+const dawdling = Rival.computer(:dawdling)
 
 test "undo goes back to a person's turn" {
-  expect outing_of(:friend, 4).undone() == outing_of(:friend, 3)
-  expect outing_of(:computer(:keen), each(3, 4)).undone() == outing_of(:computer(:keen), 2)
-  expect outing_of(:computer(:keen), 0).undone().moves.is_empty()
+  (two, three) = ("Otto c3, Vera g3", "Otto c3, Vera g3, Pip d3")
+  four = "{three}, Mimi f3"
+  keen = Rival.computer(:keen)
+  expect outing_of(four, :friend).undone() == outing_of(three, :friend)
+  expect outing_of(each(three, four), keen).undone() == outing_of(two, keen)
+  expect outing_of("", keen).undone().moves.is_empty()
 }
 
 test "an illegal move is refused, whether it's played or read from a save" {
-  outing = outing_of(:friend, 2)
+  outing = outing_of("Otto c3, Vera g3", :friend)
   expect outing.with_move(move_of("Otto c4")) is none
   expect json.try_decode<Outing>(json.encode(outing)) == outing
   expect json.try_decode<Outing>(json.encode(outing).replace("adult", "photographer")) is none
@@ -24,8 +25,7 @@ test "an illegal move is refused, whether it's played or read from a save" {
 fn outing_from(text: Str) -> Outing { json.try_decode<Outing>(text) else panic("it can't be read") }
 
 test "a save keeps its photobomb, and only undo gives it back" {
-  moves = ["Pip d3", "Vera g3", "Otto g2!"].map(text => move_of(text))
-  outing = outing_from(json.encode(Outing { plaza: :noon, rival: :friend, moves }))
+  outing = outing_from(json.encode(outing_of("Pip d3, Vera g3, Otto g2!", :friend)))
   expect not outing.game().tour(:red).has_photobomb and outing.game().tour(:blue).has_photobomb
   expect outing.undone().game().tour(:red).has_photobomb
 }
@@ -49,15 +49,11 @@ test "a save from before there were photobombs opens as it was, with both in han
   expect game.ready_shot(:red)?.landmark == :obelisk
 }
 
-fn outing_after(opening: Str, plaza: Plaza, rival: Rival = :computer(:dawdling)) -> Outing {
-  Outing { plaza, rival, moves: opening.split(',').list().map(text => move_of(text)) }
-}
-
 test "only Dawdling ever has a gelato" {
-  expect Outing(each(Plaza.all), :computer(:dawdling)).has_gelato()
+  expect Outing(each(Plaza.all), dawdling).has_gelato()
   rival = each(Rival.friend, :computer(:keen), :computer(:ruthless))
   expect not Outing(:noon, rival).has_gelato()
-  expect not outing_after("Otto c3, Mimi d4", :noon, rival: rival).has_gelato()
+  expect not outing_of("Otto c3, Mimi d4", rival).has_gelato()
 }
 
 test "a photograph finishes the gelato, and a block brings another" {
@@ -80,7 +76,7 @@ test "a photograph finishes the gelato, and a block brings another" {
     (Plaza.noon, "Pip d3, Vera g3, Otto c2", true),
     (Plaza.noon, "Otto c3, Vera g3, Pip f4", false),
   ] {
-    expect outing_after(opening, plaza).has_gelato() == has_gelato
+    expect outing_of(opening, dawdling, plaza: plaza).has_gelato() == has_gelato
   }
 }
 
@@ -100,7 +96,7 @@ test "with a gelato, Dawdling lets a shot be taken that a walk or its photobomb 
     ),
   ] {
     for seed in 0..20 {
-      next = answered(outing_after(opening, plaza), seed)
+      next = answered(outing_of(opening, dawdling, plaza: plaza), seed)
       expect landmarks_of(next.game(), :red).map(landmark => landmark.title).join(", ") == album
       expect next.moves.last() is some(:walk(_)) and not next.has_gelato()
     }
@@ -108,7 +104,7 @@ test "with a gelato, Dawdling lets a shot be taken that a walk or its photobomb 
 }
 
 test "while it lets a shot be taken, Dawdling may line up its own" {
-  next = answered(outing_after("Otto c3", :noon), 0)
+  next = answered(outing_of("Otto c3", dawdling), 0)
   expect next.moves.last() == move_of("Vera g3") and next.game().ready_shot(:blue) is not none
 }
 
@@ -125,7 +121,7 @@ test "a gelato doesn't keep Dawdling from spoiling a winning photograph" {
         + "Rosa c3, Vera h3, Pip d4",
     ),
   ] {
-    outing = outing_after(opening, plaza)
+    outing = outing_of(opening, dawdling, plaza: plaza)
     expect outing.has_gelato() and landmarks_of(outing.game(), :red).size == 2
     expect outing.game().ready_shot(:red) is not none
     for seed in 0..20 {
@@ -138,18 +134,18 @@ test "a gelato doesn't keep Dawdling from spoiling a winning photograph" {
 test "with no shot ready, Dawdling answers as it did before there was gelato" {
   answers = ["Vera g3", "Mimi g3", "Mimi g2", "Vera g3", "Vera g3"]
   for seed, answer in answers {
-    expect outing_after("Pip d3", :noon).computers_move(seed) == move_of(answer)
+    expect outing_of("Pip d3", dawdling).computers_move(seed) == move_of(answer)
   }
 
   // It doesn't go out of its way to uncover a shot, as Mimi to b6 would.
-  covered = outing_after("Pip d3, Mimi d4, Otto c3, Vera g3, Pip f5", :noon)
+  covered = outing_of("Pip d3, Mimi d4, Otto c3, Vera g3, Pip f5", dawdling)
   for seed in 0..20 {
     expect covered.computers_move(seed) == choose_move(covered.game(), :dawdling, seed)
   }
 }
 
 test "in drawn games, Dawdling looks away just when it has a gelato" (plaza: Plaza, seed: u16) {
-  var outing = Outing(plaza, :computer(:dawdling)), dice = random.new(seed), has_gelato = true
+  var outing = Outing(plaza, dawdling), dice = random.new(seed), has_gelato = true
   for _ in 0..8 {
     // The player is as keen on shots as Dawdling is without a gelato.
     move = choose_move(outing.game(), :dawdling, dice.below(1000)) else break

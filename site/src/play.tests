@@ -1,28 +1,23 @@
 import json
 import test_tabs { BrowserTab, css, open_tab, role, wait }
-import ./driving { nearly_won, open_game, open_save, reserves, save_of, stands, status, walk }
-import ./helpers { costly_win, last_chance, move_of, played }
+import ./driving { open_game, open_save, reserves, save_of, stands, status, walk }
+import ./helpers { move_of, played }
+import ./openings {
+  costly_win, last_chance, nearly_won, one_way_out, skills_differ, without_last_move,
+}
 import ./opponent { Skill }
 import ./outing { Rival }
 import ./plazas { Plaza }
 
 with test_tabs
 
-// The Red Hats have two photographs. Rosa to c2 would line up the Dome, and only one of the Blue
-// Caps' 22 replies spoils that.
-const before_the_threat = "Pip c3, Mimi e1, Rosa a2, Vera g3, Pip d3, Hugo g2, Otto a3, Vera f4"
-
-// After these and Pip to c3 in Golden Hour, no two skills chose the same reply in 200 seeds, if
-// none had a gelato.
-const before_skills_differ = "Pip b2, Mimi f4, Otto d2, Vera i3"
-
 test "the computer plays at the skill that was chosen" {
   set_time_limit(120s)
   (skill, opening, stone, reply) = each(
     // Dawdling has finished its gelato here, and the other two would play Mimi to h2.
     (Skill.dawdling, "Otto b2, Mimi g2, Rosa c2, Vera f1", "d3", "Mimi e4"),
-    (Skill.keen, before_skills_differ, "c3", "Mimi h2"),
-    (Skill.ruthless, before_skills_differ, "c3", "Mimi g3"),
+    (Skill.keen, without_last_move(skills_differ), "c3", "Mimi h2"),
+    (Skill.ruthless, without_last_move(skills_differ), "c3", "Mimi g3"),
   )
 
   tab = open_game(opening, rival: :computer(skill), plaza: :sunset)
@@ -32,7 +27,7 @@ test "the computer plays at the skill that was chosen" {
 }
 
 test "a hint is the top skill's move" {
-  tab = open_game("{before_skills_differ}, Pip c3", plaza: :sunset)
+  tab = open_game(skills_differ, plaza: :sunset)
   tab.click("Hint")
   expect tab.name_of(css(".destination.tried")) == "Mimi to g3"
 }
@@ -89,7 +84,7 @@ test "Keen and Ruthless answer with a sure win, and then get the album" {
 
 test "at every skill, the computer makes the one move that spoils a winning photograph" {
   set_time_limit(120s)
-  tab = open_game(before_the_threat, rival: :computer(each(Skill.all)))
+  tab = open_game(without_last_move(one_way_out), rival: :computer(each(Skill.all)))
   walk(tab, "Rosa", "c2")
   expect tab.is_visible("Pip is lined up with the Dome. Hold it!")
   wait(3s)
@@ -98,7 +93,7 @@ test "at every skill, the computer makes the one move that spoils a winning phot
 }
 
 test "that photograph wins if it's left alone, and the hint is to spoil it" {
-  tab = open_game("{before_the_threat}, Rosa c2")
+  tab = open_game(one_way_out)
   tab.click("Hint")
   expect tab.name_of(css(".destination.tried")) == "Hugo to e4"
   walk(tab, "Mimi", "f1")
@@ -106,7 +101,7 @@ test "that photograph wins if it's left alone, and the hint is to spoil it" {
 }
 
 test "Enter after a hint goes to the hint's stone, and not to the one that was tried before" {
-  tab = open_game("{before_the_threat}, Rosa c2")
+  tab = open_game(one_way_out)
   tab.press("1")
   tab.focus("Hugo to g4")
   tab.press("h")

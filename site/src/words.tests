@@ -1,6 +1,7 @@
 import random
 import ./helpers { move_of, played, scene_of }
 import ./ideas { ideas_in }
+import ./openings { one_way_out }
 import ./plazas { Plaza }
 import ./shots { Shot }
 
@@ -30,10 +31,7 @@ test "a forecast tells the mover's landmark from the rival's" {
 }
 
 test "a forecast warns of a move that loses the game" {
-  game = played(
-    Game(:noon),
-    "Pip c3, Mimi e1, Rosa a2, Vera g3, Pip d3, Hugo g2, Otto a3, Vera f4, Rosa c2",
-  )
+  game = played(Game(:noon), one_way_out)
   expect forecast_of(game, "Mimi f1") == "Mimi to f1 lets them win with the Dome."
 }
 

@@ -1,5 +1,6 @@
 import ../game { Game }
-import ../helpers { last_chance, move_of, played }
+import ../helpers { move_of, played }
+import ../openings { last_chance }
 import ../plazas { Plaza }
 
 fn standing_in(scene: Scene) -> List<Figure> { cast_of(scene, _ => :standing) }

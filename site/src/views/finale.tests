@@ -1,5 +1,6 @@
 import test_tabs { BrowserTab, css, wait }
-import ../driving { color_in, nearly_won, open_game, status, walk }
+import ../driving { color_in, open_game, status, walk }
+import ../openings { nearly_won }
 import ../plazas { Plaza }
 import ../png { Picture, read_png }
 

@@ -1,5 +1,6 @@
 import test_tabs { BrowserTab, css, wait }
-import ../driving { nearly_won, open_game, stands, status, walk }
+import ../driving { open_game, stands, status, walk }
+import ../openings { nearly_won, one_way_out }
 import ../plazas { Plaza }
 
 with test_tabs
@@ -61,7 +62,7 @@ test "a pose is listed as a block too only if it leaves the rival no shot to lin
 }
 
 test "on a small laptop, the one block that saves the game stays under the pointer" {
-  tab = open_game("Pip c3, Mimi e1, Rosa a2, Vera g3, Pip d3, Hugo g2, Otto a3, Vera f4, Rosa c2")
+  tab = open_game(one_way_out)
   tab.resize(1366, 625)
   tab.point_at(css(".find"), 40.0, 28.0)
   tab.pointer_down()

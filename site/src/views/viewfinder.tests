@@ -3,6 +3,7 @@ import ../art/lens { face_in }
 import ../driving { color_in, open_game, save_of }
 import ../game { Game }
 import ../helpers { played }
+import ../openings { one_way_out }
 import ../plazas { Plaza }
 
 with test_tabs
@@ -83,12 +84,10 @@ test "a child, an adult or a photographer who's blamed shows their face, from ne
   set_time_limit(120s)
   tab = open_game("")
   tab.resize(390, 800)
-  hugo_steps_in =
-    "Pip c3, Mimi e1, Rosa a2, Vera g3, Pip d3, Hugo g2, Otto a3, Vera f4, Rosa c2, Hugo e4"
   for (plaza, opening, side, name, skin) in [
     (Plaza.noon, "Otto c3, Mimi d4, Pip c2", Side.red, "Pip", "#e9b083"),
     (:noon, "Otto c3, Mimi f4, Rosa b3, Vera g3", :blue, "Mimi", "#a8704a"),
-    (Plaza.noon, hugo_steps_in, Side.red, "Hugo", "#e6ac88"),
+    (Plaza.noon, "{one_way_out}, Hugo e4", Side.red, "Hugo", "#e6ac88"),
     (Plaza.sunset, "Pip e2", Side.red, "Otto", ottos_skin),
     (Plaza.sunset, "Pip e2, Mimi e3, Otto c3, Hugo f3", Side.blue, "Otto", ottos_skin),
     (:sunset, "Pip e2, Mimi e1, Otto c3, Vera g3", :red, "Vera", "#96603f"),

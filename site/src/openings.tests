@@ -1,0 +1,27 @@
+// The openings that several tests play. Each is in Noon, unless it says otherwise.
+
+pub fn without_last_move(opening: Str) -> Str { opening.cut_last(',').0 }
+
+// The Red Hats have the Tower and the Dome, and the Statue lined up.
+pub const nearly_won =
+  "Pip e3, Vera g3, Otto c3, Hugo i2, Rosa c2, Mimi h2, Pip d3, Vera f3, Otto b3"
+
+// The Red Hats have the Dome lined up for the win. Of the Blue Caps' 22 replies, only Hugo to e4
+// spoils it.
+pub const one_way_out =
+  "Pip c3, Mimi e1, Rosa a2, Vera g3, Pip d3, Hugo g2, Otto a3, Vera f4, Rosa c2"
+
+// The Red Hats have to wait.
+pub const hemmed_in = "Pip c2, Vera e1, Rosa a1, Mimi d2, Pip b2, Hugo f1, Otto b1, Vera c1, "
+  + "Pip a2, Mimi b2, Otto c2, Hugo d1, Pip b1, Mimi a2, Otto b2, Hugo c2"
+
+// In Golden Hour, no two skills chose the same reply to this in 200 seeds, if none had a gelato.
+pub const skills_differ = "Pip b2, Mimi f4, Otto d2, Vera i3, Pip c3"
+
+// In Lantern Night, the Red Hats then have the Obelisk lined up for the win, and only
+// a photobomb stops them.
+pub const last_chance = "Rosa c2, Hugo g2, Pip c3, Mimi e3, Rosa a2, Hugo g3, Pip a3"
+
+// In Lantern Night, only Vera to h5 is then a sure win, and it lets the Red Hats take the Dome.
+pub const costly_win = "Pip c3, Mimi g3, Rosa a2, Vera f4!, Pip a3, Hugo f3, Otto e1, Vera g5, "
+  + "Rosa c2, Hugo g4, Pip c3"
