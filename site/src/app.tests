@@ -1,34 +1,32 @@
-import test_tabs { BrowserTab, css, open_blank_tab, open_tab, wait }
-import ./driving { board_canvas, color_in, open_game, stands, status, walk }
+import test_tabs { css, open_blank_tab, open_tab, wait }
+import ./driving { board_canvas, board_color, open_game, put_save, save_in, stands, status, walk }
 import ./openings { nearly_won }
 
 with test_tabs
 
-fn board_color(tab: BrowserTab, x: F64, y: F64) -> Text { color_in(tab, board_canvas, 900.0, x, y) }
-
 test "the plaza is paved in two colors" {
   tab = open_game("")
-  expect board_color(tab, 450.0, 630.0) == "#f0e0bf"
-  expect board_color(tab, 450.0, 550.0) == "#e2cda4"
+  expect board_color(tab, (450.0, 630.0)) == "#f0e0bf"
+  expect board_color(tab, (450.0, 550.0)) == "#e2cda4"
 }
 
 test "Otto wears a red hat, and Vera a blue cap" {
   tab = open_game("")
-  expect board_color(tab, 267.0, 536.0) == "#d9402e"
-  expect board_color(tab, 632.0, 536.0) == "#2568c9"
+  expect board_color(tab, (267.0, 536.0)) == "#d9402e"
+  expect board_color(tab, (632.0, 536.0)) == "#2568c9"
 }
 
 test "a walker is drawn on the new stone, and the shot's stones are tinted" {
   tab = open_game("")
-  expect board_color(tab, 390.0, 375.0) == "#e2cda4"
+  expect board_color(tab, (390.0, 375.0)) == "#e2cda4"
   walk(tab, "Otto", "c3")
   wait(1s)
-  expect board_color(tab, 267.0, 536.0) != "#d9402e"
-  expect board_color(tab, 304.0, 394.0) == "#d9402e"
+  expect board_color(tab, (267.0, 536.0)) != "#d9402e"
+  expect board_color(tab, (304.0, 394.0)) == "#d9402e"
 
   // The line to the Tower passes over d5, and misses e5.
-  expect board_color(tab, 390.0, 375.0) != "#e2cda4"
-  expect board_color(tab, 460.0, 375.0) == "#f0e0bf"
+  expect board_color(tab, (390.0, 375.0)) != "#e2cda4"
+  expect board_color(tab, (460.0, 375.0)) == "#f0e0bf"
 }
 
 test "Keen steps into the first shot" {
@@ -67,8 +65,8 @@ test "a stone is gold if going there puts a shot one move away" {
   expect status(tab).ends_with("Pip to e2 puts the Tower one move away.")
 
   // On e1, Pip leaves Otto's shot from c3 clear. On d4, he'd be in it.
-  expect board_color(tab, 450.0, 628.0) == "#ffc93c"
-  expect board_color(tab, 367.0, 417.0) == "#ffffff"
+  expect board_color(tab, (450.0, 628.0)) == "#ffc93c"
+  expect board_color(tab, (367.0, 417.0)) == "#ffffff"
 }
 
 test "a finger previews with one tap, and moves with a second on the same stone" {
@@ -113,7 +111,7 @@ test "two tabs share a game, and the computer answers only once" {
 
 test "a damaged save gives a new game, and full storage doesn't stop play" {
   tab = open_blank_tab()
-  tab.store(:local, "outing", `{"plaza":"noon","rival":"friend","moves":["wait"]}`)
+  put_save(tab, `{"plaza":"noon","rival":"friend","moves":["wait"]}`)
   tab.visit("/")
   tab.set_storage_full(true)
   walk(tab, "Otto", "c3")
@@ -204,10 +202,10 @@ test "a key that's held down does no more than its first press did" {
   for (focused, key) in shortcut_presses + [("Undo", "enter"), ("New game", "enter")] {
     tab.focus(focused)
     tab.key_down(key)
-    after_one_press = (tab.stored(:local, "outing"), tab.screen())
+    after_one_press = (save_in(tab), tab.screen())
     for _ in 0..2 { tab.key_repeat(key) }
     tab.key_up(key)
-    expect (tab.stored(:local, "outing"), tab.screen()) == after_one_press
+    expect (save_in(tab), tab.screen()) == after_one_press
   }
 }
 

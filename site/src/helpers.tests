@@ -1,4 +1,5 @@
 // Short ways for tests to write stones, scenes and games.
+import random
 import ./crowd { Crowd, Group, everyone }
 import ./game { Game, Move, Walk }
 import ./outing { Outing, Rival }
@@ -42,4 +43,20 @@ pub fn played(start: Game, moves: Str) -> Game {
 
 pub fn outing_of(moves: Str, rival: Rival, plaza: Plaza = :noon) -> Outing {
   Outing { plaza, rival, moves: moves_of(moves) }
+}
+
+// Plays random moves between friends, until the game is one that's wanted. It starts over if the
+// game ends or drags on.
+pub fn drawn_outing(plaza: Plaza, seed: Int, is_wanted: fn(Outing) -> Bool) -> Outing {
+  most_moves = 40
+  var dice = random.new(seed), outing = Outing(plaza, :friend)
+  loop {
+    moves = outing.game().moves()
+    if not moves.is_empty() and is_wanted(outing) { return outing }
+    outing = if moves.is_empty() or outing.moves.size == most_moves {
+      Outing(plaza, :friend)
+    } else {
+      outing.with_move(moves[dice.below(moves.size)]) else panic("a move is legal")
+    }
+  }
 }

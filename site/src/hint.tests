@@ -1,22 +1,14 @@
 // The H key, and what Enter does after it.
 import json
 import test_tabs { BrowserTab, css, wait }
-import ./art/overlook { board_width, place_of }
-import ./driving { board_canvas, color_in, open_game, stands, status }
-import ./helpers { outing_of, stone }
+import ./driving { board_color, open_game, point_at_stone, save_in, stands, status }
+import ./helpers { outing_of }
 import ./openings { hemmed_in, last_chance, one_way_out }
 import ./opponent { choose_move }
 import ./plazas { Plaza }
 import ./words { name_move }
 
 with test_tabs
-
-// Moves the mouse to so many pixels right of a stone's middle, whatever is there.
-fn point_at_stone(tab: BrowserTab, name: Str, right: F64 = 0.0) {
-  scale = tab.bounding_box(css(".board")).width / board_width
-  (x, y) = place_of(stone(name)).on_board()
-  tab.point_at(css(".board"), x * scale + right, y * scale)
-}
 
 // The browser takes a moment to notice what has come under the mouse.
 fn press_h(tab: BrowserTab) {
@@ -25,9 +17,7 @@ fn press_h(tab: BrowserTab) {
 }
 
 // Whether there's red where Otto's shirt would be, if he were posing on c3.
-fn has_ghost_on_c3(tab: BrowserTab) -> Bool {
-  color_in(tab, board_canvas, board_width, 304.0, 394.0) == "#de6c58"
-}
+fn has_ghost_on_c3(tab: BrowserTab) -> Bool { board_color(tab, (304.0, 394.0)) == "#de6c58" }
 
 test "H shows the hint though the mouse rests on another of that person's stones" {
   (picked, resting_on) = each((some("Rosa"), "c2"), (none, "a3"))
@@ -112,7 +102,7 @@ test "wherever the mouse and the focus are, H shows the hint, and Enter plays it
     press_h(tab)
     expect preview_in(tab) == expected
     tab.press("enter")
-    expect tab.stored(:local, "outing") == after_hint
+    expect save_in(tab) == after_hint
     expect tab.count(css("dialog")) == 0 and tab.is_visible("Mute")
     tab.press("u")
   }

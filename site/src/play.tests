@@ -1,6 +1,8 @@
 import json
 import test_tabs { BrowserTab, css, open_tab, role, wait }
-import ./driving { open_game, open_save, reserves, save_of, stands, status, walk }
+import ./driving {
+  open_game, open_save, put_save, reserves, save_in, save_key, save_of, stands, status, walk,
+}
 import ./helpers { move_of, played }
 import ./openings {
   costly_win, last_chance, nearly_won, one_way_out, skills_differ, without_last_move,
@@ -39,7 +41,7 @@ test "a hint is the top skill's move, whoever the rival is" {
     // At the start, Dawdling would play Pip to c3. After the other opening, it would play Otto to
     // a3, and Keen would play Rosa to c2.
     for opening in ["", "Pip d3, Mimi f1"] {
-      tab.store(:local, "outing", save_of(opening, rival))
+      put_save(tab, save_of(opening, rival))
       wait(200ms)
       tab.click("Hint")
       expect tab.name_of(css(".destination.tried")) == "Otto to c3"
@@ -171,7 +173,7 @@ test "the computer never moves for a friend" {
 test "the computer doesn't answer again, if another window has just saved its answer" {
   tab = open_game("", rival: :computer(:dawdling))
   walk(tab, "Otto", "c3")
-  tab.store(:local, "outing", save_of("Otto c3, Hugo h2", :computer(:dawdling)), is_heard: false)
+  put_save(tab, save_of("Otto c3, Hugo h2", :computer(:dawdling)), is_heard: false)
   wait(3s)
   expect stands(tab, "Hugo h2, Mimi f2, Vera g1")
 }
@@ -188,11 +190,11 @@ test "no move or undo replaces a save that this tab hasn't heard of" {
     save_of("Otto c3", :friend, plaza: :night),
   ] {
     for control in ["Undo", css(".find:first-child")] {
-      tab.store(:local, "outing", save_of("Otto c3", :friend))
+      put_save(tab, save_of("Otto c3", :friend))
       wait(1s)
-      tab.store(:local, "outing", elsewhere, is_heard: false)
+      put_save(tab, elsewhere, is_heard: false)
       tab.click(control)
-      expect tab.stored(:local, "outing") == elsewhere
+      expect save_in(tab) == elsewhere
     }
   }
 }
@@ -204,7 +206,7 @@ test "a saved game goes on when storage fills up, and is saved when there's room
   walk(tab, "Rosa", "b3")
   tab.set_storage_full(false)
   walk(tab, "Hugo", "h2")
-  expect tab.stored(:local, "outing") == save_of("Otto c3, Mimi d4, Rosa b3, Hugo h2", :friend)
+  expect save_in(tab) == save_of("Otto c3, Mimi d4, Rosa b3, Hugo h2", :friend)
 }
 
 test "each kind of move has its own sound" {
@@ -223,7 +225,7 @@ test "each kind of move has its own sound" {
 test "a tab that only heard of a move gives the other time to answer, and then answers itself" {
   rival = Rival.computer(:keen)
   tab = open_game("", rival: rival)
-  tab.store(:local, "outing", save_of("Otto c3", rival))
+  put_save(tab, save_of("Otto c3", rival))
   wait(2s)
   expect stands(tab, "Otto c3") and stands(tab, "Mimi f2")
   wait(2s)
@@ -234,6 +236,9 @@ test "a tab that only heard of a move gives the other time to answer, and then a
   wait(2s)
   expect status(tab).starts_with("Red Hats to move.")
 }
+
+// Where the text of a save that couldn't be read is kept.
+const unread_key = "{save_key}.unread"
 
 // Whether the page says, to the eye and to a screen reader, that it couldn't read the save.
 fn owns_up(tab: BrowserTab) -> Bool {
@@ -252,7 +257,7 @@ test "a save that can't be read is owned up to until the first move, and its tex
   expect not owns_up(tab)
   tab.reload()
   expect not owns_up(tab) and stands(tab, "Otto c3")
-  expect tab.stored(:local, "outing.unread") == "not a game"
+  expect tab.stored(:local, unread_key) == "not a game"
 }
 
 test "a save with a move that isn't legal is owned up to, and a first visit says nothing" {
@@ -277,17 +282,17 @@ test "a save with an illegal dash is owned up to" {
     (:night, "Rosa c2, Hugo h2, Pip c3, Vera c4!, Rosa d2", "Mimi b4"),
     (:noon, "Rosa c2, Vera g3", "Pip f4"),
   ] {
-    tab.store(:local, "outing", save_ending_in(:noon, "Pip d3, Vera g3", "Rosa f4!"))
+    put_save(tab, save_ending_in(:noon, "Pip d3, Vera g3", "Rosa f4!"))
     tab.reload()
     expect not owns_up(tab) and stands(tab, "Rosa f4")
-    tab.store(:local, "outing", save_ending_in(plaza, opening, "{last}!"))
+    put_save(tab, save_ending_in(plaza, opening, "{last}!"))
     tab.reload()
     expect owns_up(tab)
   }
 }
 
 fn is_kept(tab: BrowserTab, text: Str) -> Bool {
-  ["outing", "outing.unread"].any(key => tab.stored(:local, key) == text)
+  [save_key, unread_key].any(key => tab.stored(:local, key) == text)
 }
 
 fn start_new_game(tab: BrowserTab, plaza: Str) {
@@ -323,10 +328,10 @@ test "whatever is wrong with a save, the page owns up to it, on opening or when 
     sound.replace(`"x":2`, `"x":9`),
   ] {
     for earlier in [none, some(sound)] {
-      tab.store(:local, "outing", earlier)
+      put_save(tab, earlier)
       wait(100ms)
       expect not owns_up(tab)
-      tab.store(:local, "outing", text)
+      put_save(tab, text)
       wait(100ms)
       expect owns_up(tab)
     }
@@ -341,10 +346,10 @@ test "nothing replaces an unreadable save that this tab hasn't heard of without 
   tab = open_save(none)
   for earlier in [none, some(save_of("Otto c3", :friend))] {
     for saving in Saving.all {
-      tab.store(:local, "outing.unread", none)
-      tab.store(:local, "outing", earlier)
+      tab.store(:local, unread_key, none)
+      put_save(tab, earlier)
       tab.reload()
-      tab.store(:local, "outing", "not a game", is_heard: false)
+      put_save(tab, "not a game", is_heard: false)
       save_by(tab, saving)
       expect owns_up(tab) and is_kept(tab, "not a game")
     }
@@ -356,8 +361,8 @@ test "the page owns up until a move or a new game and no longer, even if storage
   tab = open_save(none)
   for is_full in [false, true] {
     for saving in Saving.all {
-      tab.store(:local, "outing.unread", none)
-      tab.store(:local, "outing", "not a game")
+      tab.store(:local, unread_key, none)
+      put_save(tab, "not a game")
       tab.reload()
       tab.set_storage_full(is_full)
       save_by(tab, saving)

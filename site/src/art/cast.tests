@@ -1,5 +1,5 @@
 import ../game { Game }
-import ../helpers { move_of, played }
+import ../helpers { played }
 import ../openings { last_chance }
 import ../plazas { Plaza }
 

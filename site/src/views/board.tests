@@ -1,12 +1,13 @@
 import json
-import random
 import test_tabs { BoundingBox, BrowserTab, becomes_true, css, wait }
 import ../art/overlook { stone_size }
 import ../art/people { face_of, face_radius }
 import ../crowd { everyone }
-import ../driving { board_canvas, color_in, open_game, reserves, stands, status }
+import ../driving {
+  board_canvas, board_color, open_game, point_at_stone, put_save, reserves, stands, status,
+}
 import ../game { Game }
-import ../helpers { played, stone }
+import ../helpers { drawn_outing, played, stone }
 import ../ideas { ideas_in }
 import ../outing { Outing }
 import ../plazas { Plaza }
@@ -23,14 +24,8 @@ fn point_on(spot: Stone, right: F64, up: F64) -> (F64, F64) {
   (x + right * place_of(spot).unit(), y)
 }
 
-fn color_on_board(tab: BrowserTab, point: (F64, F64)) -> Text {
-  color_in(tab, board_canvas, board_width, point.0, point.1)
-}
-
 fn click_middle_of(tab: BrowserTab, name: Str) {
-  scale = tab.bounding_box(css(".board")).width / board_width
-  (x, y) = point_on(stone(name), 0.0, 0.0)
-  tab.point_at(css(".board"), x * scale, y * scale)
+  point_at_stone(tab, name)
   tab.pointer_down()
   tab.pointer_up()
 }
@@ -43,9 +38,9 @@ test "Rosa's marks show in front of Otto's shirt, her own hat and Pip's" {
     point_on(stone("d3"), -0.1, -0.65),
   ]
 
-  expect clothes.map(point => color_on_board(tab, point)) == ["#d9402e", "#d9402e", "#d9402e"]
+  expect clothes.map(point => board_color(tab, point)) == ["#d9402e", "#d9402e", "#d9402e"]
   tab.click("Rosa")
-  expect clothes.map(point => color_on_board(tab, point)) == [yellow, white, white]
+  expect clothes.map(point => board_color(tab, point)) == [yellow, white, white]
 }
 
 test "a click on a mark walks there, and one on the stone before it picks whoever is there" {
@@ -76,7 +71,7 @@ fn Face.gap_to(self, point: (F64, F64)) -> F64 {
 }
 
 fn brightness_at(tab: BrowserTab, x: F64, y: F64) -> Int {
-  color = color_on_board(tab, (x, y))
+  color = board_color(tab, (x, y))
   [1, 3, 5].sum(at => color[at..at + 2].parse_digits(16) else panic("a color is in hex"))
 }
 
@@ -87,29 +82,29 @@ fn Face.contrasts(self, tab: BrowserTab) -> List<Int> {
   [-0.23, 0.23].map(right => skin - brightness_at(tab, @x + right * @unit, y))
 }
 
-// A drawn game, in which someone can go to a stone that's just behind a face.
-fn crowded_outing(plaza: Plaza, seed: Int, needs_badge: Bool) -> (Outing, Role) {
-  var dice = random.new(seed), outing = Outing(plaza, :friend)
-  loop {
-    game = outing.game()
-    ideas = ideas_in(game)
-    for idea in ideas {
-      trip = idea.move.trip() else continue
-      is_behind = faces_in(game).any(face => face.gap_to(point_on(trip.to, 0.0, 0.0)) < 15.0)
-      is_wanted = is_behind and (idea.merit() != :stroll) == needs_badge
-      if is_wanted and outing.moves.size >= 4 * seed { return (outing, trip.role) }
-    }
-
-    outing = if ideas.is_empty() {
-      Outing(plaza, :friend)
-    } else {
-      outing.with_move(ideas[dice.below(ideas.size)].move) else panic("an idea is legal")
-    }
+// Someone who can go to a stone that's just behind a face.
+fn role_behind_a_face(game: Game, needs_badge: Bool) -> Role? {
+  faces = faces_in(game)
+  for idea in ideas_in(game) {
+    trip = idea.move.trip() else continue
+    is_behind = faces.any(face => face.gap_to(point_on(trip.to, 0.0, 0.0)) < 15.0)
+    if is_behind and (idea.merit() != :stroll) == needs_badge { return trip.role }
   }
+
+  none
+}
+
+// A drawn game that has such a person. The higher the seed, the longer it has gone on.
+fn crowded_outing(plaza: Plaza, seed: Int, needs_badge: Bool) -> (Outing, Role) {
+  outing = drawn_outing(plaza, seed, it => {
+    it.moves.size >= 4 * seed and role_behind_a_face(it.game(), needs_badge) is not none
+  })
+
+  (outing, role_behind_a_face(outing.game(), needs_badge) else panic("the game was drawn for one"))
 }
 
 fn show(tab: BrowserTab, outing: Outing) {
-  tab.store(:local, "outing", json.encode(outing))
+  put_save(tab, json.encode(outing))
   wait(1s)
 }
 
@@ -134,7 +129,7 @@ test "every mark is whole, whatever stands before it, and every face shows throu
       for (right, up) in [(0.0, 0.0), (-1.0, 0.0), (1.0, 0.0), (0.0, -0.65), (0.0, 0.65)] {
         point = point_on(walk.to, right, up)
         if faces.any(face => face.gap_to(point) < 2.0) { continue }
-        expect color_on_board(tab, point) == if idea.prepares is none { white } else { yellow }
+        expect board_color(tab, point) == if idea.prepares is none { white } else { yellow }
       }
     }
   }
@@ -206,7 +201,7 @@ test "a photobomb is previewed and played by a finger or by the keys, as a walk 
 // The stones whose middles have the route's color.
 fn stones_on_route(tab: BrowserTab) -> Text {
   wait(200ms)
-  dotted = paving.filter(it => color_on_board(tab, point_on(it, 0.0, 0.0)) == "#0a7a6e")
+  dotted = paving.filter(it => board_color(tab, point_on(it, 0.0, 0.0)) == "#0a7a6e")
   dotted.map(it => it.name()).sorted().join(" ")
 }
 
@@ -232,7 +227,7 @@ test "the dasher runs along that route" {
   // Otto's shirt passes over e2 and then f3, where a straight line wouldn't take him.
   for name in ["e2", "f3"] {
     shirt = point_on(stone(name), 0.0, 3.0)
-    expect becomes_true(1s, () => color_on_board(tab, shirt) == "#d9402e")
+    expect becomes_true(1s, () => board_color(tab, shirt) == "#d9402e")
   }
 }
 
@@ -271,27 +266,15 @@ test "Otto's tag leaves Rosa's face in view, whoever is picked, and both names c
   }
 }
 
-// A drawn game, in which at least so many people stand next to someone who has a tag, and one of
-// them is just in front.
-fn huddled_outing(plaza: Plaza, seed: Int, neighbors: Int) -> Outing {
-  var dice = random.new(seed), outing = Outing(plaza, :friend), game = Game(plaza)
-  loop {
-    stones = everyone.map(person => game.scene.crowd.stone_of(person))
-    is_huddled = Role.all.any(role => {
-      own = game.scene.crowd.stone_of(Person(game.turn, role))
-      stones.any(it => it.x == own.x and it.y == own.y + 1)
-        and stones.count(it => max((it.x - own.x).abs(), (it.y - own.y).abs()) == 1) >= neighbors
-    })
-
-    if is_huddled and not game.is_over() { return outing }
-    if game.is_over() or outing.moves.size == 40 {
-      (outing, game) = (Outing(plaza, :friend), Game(plaza))
-    }
-
-    moves = game.moves()
-    outing = outing.with_move(moves[dice.below(moves.size)]) else panic("a move is legal")
-    game = outing.game()
-  }
+// Whether at least so many people stand next to someone who has a tag, and one of them is just in
+// front.
+fn is_huddled(game: Game, neighbors: Int) -> Bool {
+  stones = everyone.map(person => game.scene.crowd.stone_of(person))
+  Role.all.any(role => {
+    own = game.scene.crowd.stone_of(Person(game.turn, role))
+    stones.any(it => it.x == own.x and it.y == own.y + 1)
+      and stones.count(it => max((it.x - own.x).abs(), (it.y - own.y).abs()) == 1) >= neighbors
+  })
 }
 
 // How far a point is from someone's body, which runs from their face down to their feet.
@@ -306,7 +289,7 @@ test "no tag covers a face or another tag, and each is by its own person, on a l
   tab = open_game("")
   tab.set_reduced_motion(true)
   for seed in 0..18 {
-    outing = huddled_outing(Plaza.all[seed % 3], seed, 1 + seed / 6)
+    outing = drawn_outing(Plaza.all[seed % 3], seed, it => is_huddled(it.game(), 1 + seed / 6))
     game = outing.game()
     show(tab, outing)
     for width in [320, 390, 1280] {

@@ -1,5 +1,7 @@
 import test_tabs { BoundingBox, BrowserTab, css, open_tab, wait }
-import ../driving { open_game, open_save, reserves, save_of, stands, status, walk }
+import ../driving {
+  open_game, open_save, put_save, reserves, save_in, save_of, stands, status, walk,
+}
 import ../opponent { Skill }
 import ../outing { Rival }
 
@@ -51,7 +53,7 @@ test "a block brings another gelato, after a reload and in another tab too, unti
   expect stands(tab, "Hugo e4") and is_eating(tab) and is_eating(other)
   tab.reload()
   expect is_eating(tab)
-  expect tab.stored(:local, "outing")
+  expect save_in(tab)
     == save_of("Rosa c2, Hugo g2, Pip c3, Mimi e2, Rosa a2, Hugo e4", dawdling, plaza: :night)
   tab.click("Undo")
   wait(200ms)
@@ -164,12 +166,12 @@ test "at every width the gelato fits its panel, and nothing shifts as it comes a
   tab = open_save(none)
   for width in [320, 390, 800, 1040, 1366] {
     tab.resize(width, 800)
-    tab.store(:local, "outing", save_by_way_of("Otto d1, Hugo e4, Rosa a2"))
+    put_save(tab, save_by_way_of("Otto d1, Hugo e4, Rosa a2"))
     wait(200ms)
     expect not is_eating(tab)
     without = layout_of(tab)
 
-    tab.store(:local, "outing", save_by_way_of("Rosa a2, Hugo e4, Otto d1"))
+    put_save(tab, save_by_way_of("Rosa a2, Hugo e4, Otto d1"))
     wait(200ms)
     expect is_eating(tab) and layout_of(tab) == without
 
@@ -201,7 +203,7 @@ test "at any width and against any rival, the panels are level and their headers
   // Both layouts are tried closely at their narrowest. A scroll bar leaves 305 pixels of 320.
   widths = List.filled_by(28, step => 305 + 5 * step) + [520, 800, 1039, 1040, 1200, 1280, 1920]
   for rival in Skill.all.map(skill => Rival.computer(skill)) + [Rival.friend] {
-    tab.store(:local, "outing", save_of("Otto c3, Hugo h2", rival))
+    put_save(tab, save_of("Otto c3, Hugo h2", rival))
     wait(200ms)
     for width in widths {
       tab.resize(width, 800)

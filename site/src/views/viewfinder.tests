@@ -1,6 +1,6 @@
 import test_tabs { BrowserTab, css, wait }
 import ../art/lens { face_in }
-import ../driving { color_in, open_game, save_of }
+import ../driving { color_in, open_game, put_save, save_of }
 import ../game { Game }
 import ../helpers { played }
 import ../openings { one_way_out }
@@ -92,7 +92,7 @@ test "a child, an adult or a photographer who's blamed shows their face, from ne
     (Plaza.sunset, "Pip e2, Mimi e3, Otto c3, Hugo f3", Side.blue, "Otto", ottos_skin),
     (:sunset, "Pip e2, Mimi e1, Otto c3, Vera g3", :red, "Vera", "#96603f"),
   ] {
-    tab.store(:local, "outing", save_of(opening, :friend, plaza: plaza))
+    put_save(tab, save_of(opening, :friend, plaza: plaza))
     wait(1s)
     expect caption(tab, side).starts_with("{name} is in the way")
     expect culprits_face(tab, played(Game(plaza), opening), side) == laughing_face(skin)
