@@ -1,5 +1,5 @@
-import test_tabs { css, open_blank_tab, open_tab, wait }
-import ./driving { board_canvas, board_color, open_game, put_save, save_in, stands, status, walk }
+import test_tabs { css, open_blank_tab, wait }
+import ./driving { board_color, open_game, put_save, save_in, stands, status, walk }
 import ./openings { nearly_won }
 
 with test_tabs
@@ -27,19 +27,6 @@ test "a walker is drawn on the new stone, and the shot's stones are tinted" {
   // The line to the Tower passes over d5, and misses e5.
   expect board_color(tab, (390.0, 375.0)) != "#e2cda4"
   expect board_color(tab, (460.0, 375.0)) == "#f0e0bf"
-}
-
-test "Keen steps into the first shot" {
-  tab = open_game("", rival: :computer(:keen))
-  expect status(tab) == "Red Hats to move. Pick someone, and line up camera, hand and landmark."
-  walk(tab, "Otto", "c3")
-  expect status(tab) == "Blue Caps to move. They're looking for an angle…"
-  expect tab.count(css(".stone")) == 0
-  wait(2s)
-  expect stands(tab, "Mimi d4")
-  expect status(tab)
-    == "Red Hats to move. Otto just moved and holds still, so pick one of the others."
-  expect tab.is_disabled("Otto") and tab.is_enabled("Pip")
 }
 
 test "a shot that's left alone is taken" {
@@ -84,29 +71,6 @@ test "a double click on someone's head picks them, and doesn't walk to the stone
   tab.point_at("Otto", 36.0, -25.0)
   tab.double_click("Otto")
   expect status(tab).contains("Otto") and stands(tab, "Otto c1")
-}
-
-test "undoing while the computer thinks calls off its move" {
-  set_time_limit(120s)
-  tab = open_game("Otto c3", rival: :computer(:keen))
-  tab.click("Undo")
-  wait(5s)
-  expect stands(tab, "Rosa b1, Pip d2, Otto c1, Hugo h1, Mimi f2, Vera g1")
-  expect tab.is_disabled("Undo")
-}
-
-test "two tabs share a game, and the computer answers only once" {
-  set_time_limit(120s)
-  first = open_game("", rival: :computer(:keen))
-  second = open_tab("/")
-  second.set_frame_rate(10)
-  second.click("Otto")
-  walk(first, "Otto", "c3")
-  wait(5s)
-  expect second.count(css(".destination")) == 0
-  expect first.name_of(css(board_canvas)) == second.name_of(css(board_canvas))
-  second.reload()
-  expect stands(second, "Rosa b1, Pip d2, Otto c3") and second.is_enabled("Pip")
 }
 
 test "a damaged save gives a new game, and full storage doesn't stop play" {

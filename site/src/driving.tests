@@ -71,3 +71,13 @@ pub fn point_at_stone(tab: BrowserTab, name: Str, right: F64 = 0.0) {
 
 // What the Red Hats' panel and then the Blue Caps' say of their photobombs.
 pub fn reserves(tab: BrowserTab) -> List<Text> { tab.texts(css(".tour .reserve")) }
+
+// Whether the Blue Caps' panel says "Eating gelato". Nothing else on the page may.
+pub fn is_eating(tab: BrowserTab) -> Bool {
+  is_shown = tab.is_visible("Eating gelato")
+  expect tab.count(css(".gelato")) == if is_shown { 1 } else { 0 }
+  expect tab.has_text(css(".tour.blue"), "Eating gelato") == is_shown
+  is_shown
+}
+
+pub fn red_album(tab: BrowserTab) -> List<Text> { tab.texts(css(".tour.red .print figcaption")) }

@@ -41,6 +41,8 @@ pub fn played(start: Game, moves: Str) -> Game {
   game
 }
 
+pub const dawdling = Rival.computer(:dawdling)
+
 pub fn outing_of(moves: Str, rival: Rival, plaza: Plaza = :noon) -> Outing {
   Outing { plaza, rival, moves: moves_of(moves) }
 }

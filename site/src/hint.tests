@@ -1,14 +1,90 @@
-// The H key, and what Enter does after it.
+// The hint: which move it is, how Hint and H show it, and what Enter does after it.
 import json
 import test_tabs { BrowserTab, css, wait }
-import ./driving { board_color, open_game, point_at_stone, save_in, stands, status }
+import ./driving {
+  board_color, is_eating, open_game, point_at_stone, put_save, save_in, save_of, stands, status,
+  walk,
+}
 import ./helpers { outing_of }
-import ./openings { hemmed_in, last_chance, one_way_out }
-import ./opponent { choose_move }
+import ./openings { hemmed_in, last_chance, one_way_out, skills_differ }
+import ./opponent { Skill, choose_move }
+import ./outing { Rival }
 import ./plazas { Plaza }
 import ./words { name_move }
 
 with test_tabs
+
+test "a hint shows a move without making it, and goes when someone else is picked" {
+  tab = open_game("")
+  tab.click("Hint")
+  expect tab.count(css(".destination.tried")) == 1 and tab.is_disabled("Undo")
+  expect status(tab).ends_with("Press that stone to go.")
+  tab.click("Rosa")
+  expect status(tab) == "Red Hats to move. Choose a stone for Rosa."
+}
+
+test "a hint is the top skill's move" {
+  tab = open_game(skills_differ, plaza: :sunset)
+  tab.click("Hint")
+  expect tab.name_of(css(".destination.tried")) == "Mimi to g3"
+}
+
+test "a hint is the top skill's move, whoever the rival is" {
+  set_time_limit(120s)
+  tab = open_game("")
+  for rival in Skill.all.map(skill => Rival.computer(skill)) + [Rival.friend] {
+    // At the start, Dawdling would play Pip to c3. After the other opening, it would play Otto to
+    // a3, and Keen would play Rosa to c2.
+    for opening in ["", "Pip d3, Mimi f1"] {
+      put_save(tab, save_of(opening, rival))
+      wait(200ms)
+      tab.click("Hint")
+      expect tab.name_of(css(".destination.tried")) == "Otto to c3"
+    }
+  }
+}
+
+const golden_chase = "Otto b2, Mimi g3, Pip f4, Vera h2, Rosa d3, Mimi g2, Pip f3, Vera e3!, "
+  + "Rosa c2, Hugo f1, Otto a1, Vera g5, Pip d3, Mimi e4, Rosa b1, Hugo f3, Pip e2"
+
+test "the hint is a sure win, when there is one" {
+  set_time_limit(120s)
+  (plaza, opening, hint) = each(
+    (Plaza.noon, "Otto c3, Mimi h2, Pip d3, Hugo i2, Rosa c2, Mimi i1", "Otto to b3"),
+    (
+      Plaza.noon,
+      "Otto c3, Mimi b2!, Rosa c2, Vera e3, Pip d3, Mimi a3, Otto b3, Vera g1",
+      "Pip to f3 lines up the Fountain.",
+    ),
+    (Plaza.sunset, golden_chase, "Mimi to e3 lines up the Dome and lets them take the Fountain."),
+    (
+      Plaza.sunset,
+      golden_chase + ", Mimi e5, Rosa f4!, Hugo h5, Pip e3, Mimi c5, Rosa g4, Hugo f7, Pip d3",
+      "Vera to g7",
+    ),
+  )
+
+  tab = open_game(opening, plaza: plaza)
+  tab.click("Hint")
+  expect tab.texts(css(".guide [role=status] span"))[0].starts_with(hint)
+  expect status(tab).ends_with(". No move stops you. Press that stone to go.")
+}
+
+test "the hint is to spoil a photograph that wins if it's left alone" {
+  tab = open_game(one_way_out)
+  tab.click("Hint")
+  expect tab.name_of(css(".destination.tried")) == "Hugo to e4"
+  walk(tab, "Mimi", "f1")
+  expect status(tab).starts_with("The Red Hats get the album!")
+}
+
+test "a friend has no gelato, and the hint is to step into the first shot" {
+  tab = open_game("")
+  expect not is_eating(tab)
+  walk(tab, "Otto", "c3")
+  tab.click("Hint")
+  expect tab.name_of(css(".destination.tried")) == "Mimi to d4"
+}
 
 // The browser takes a moment to notice what has come under the mouse.
 fn press_h(tab: BrowserTab) {
@@ -55,6 +131,24 @@ test "after H, moving the mouse to another marked stone previews that move" {
   expect status(tab).ends_with("Otto to c2 lines nothing up yet.")
   tab.hover("Rules")
   expect status(tab).ends_with("Otto to c3 lines up the Tower. Press that stone to go.")
+}
+
+test "Enter after a hint goes to the hint's stone, and not to the one that was tried before" {
+  tab = open_game(one_way_out)
+  tab.press("1")
+  tab.focus("Hugo to g4")
+  tab.press("h")
+  expect status(tab).ends_with("Hugo to e4 spoils their Dome. Press that stone to go.")
+  tab.press("enter")
+  expect stands(tab, "Hugo e4")
+}
+
+test "when only a photobomb saves the game, that's the hint, and Enter plays it" {
+  tab = open_game(last_chance, plaza: :night)
+  tab.press("h")
+  expect tab.name_of(css(".destination.tried")) == "Mimi to a4"
+  tab.press("enter")
+  expect stands(tab, "Mimi a4")
 }
 
 test "when the hint is to wait, Enter after H waits, even if Undo was the last thing clicked" {

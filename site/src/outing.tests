@@ -1,10 +1,8 @@
 import random
 import ./crowd { Side }
-import ./helpers { move_of, outing_of, played }
+import ./helpers { dawdling, move_of, outing_of, played }
 import ./openings { last_chance }
 import ./plazas { Landmark }
-
-const dawdling = Rival.computer(:dawdling)
 
 test "undo goes back to a person's turn" {
   (two, three) = ("Otto c3, Vera g3", "Otto c3, Vera g3, Pip d3")

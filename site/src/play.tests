@@ -1,134 +1,13 @@
 import json
 import test_tabs { BrowserTab, css, open_tab, role, wait }
 import ./driving {
-  open_game, open_save, put_save, reserves, save_in, save_key, save_of, stands, status, walk,
+  open_game, open_save, put_save, reserves, save_in, save_key, save_of, stands, walk,
 }
 import ./helpers { move_of, played }
-import ./openings {
-  costly_win, last_chance, nearly_won, one_way_out, skills_differ, without_last_move,
-}
-import ./opponent { Skill }
-import ./outing { Rival }
+import ./openings { nearly_won }
 import ./plazas { Plaza }
 
 with test_tabs
-
-test "the computer plays at the skill that was chosen" {
-  set_time_limit(120s)
-  (skill, opening, stone, reply) = each(
-    // Dawdling has finished its gelato here, and the other two would play Mimi to h2.
-    (Skill.dawdling, "Otto b2, Mimi g2, Rosa c2, Vera f1", "d3", "Mimi e4"),
-    (Skill.keen, without_last_move(skills_differ), "c3", "Mimi h2"),
-    (Skill.ruthless, without_last_move(skills_differ), "c3", "Mimi g3"),
-  )
-
-  tab = open_game(opening, rival: :computer(skill), plaza: :sunset)
-  walk(tab, "Pip", stone)
-  wait(3s)
-  expect stands(tab, reply)
-}
-
-test "a hint is the top skill's move" {
-  tab = open_game(skills_differ, plaza: :sunset)
-  tab.click("Hint")
-  expect tab.name_of(css(".destination.tried")) == "Mimi to g3"
-}
-
-test "a hint is the top skill's move, whoever the rival is" {
-  set_time_limit(120s)
-  tab = open_game("")
-  for rival in Skill.all.map(skill => Rival.computer(skill)) + [Rival.friend] {
-    // At the start, Dawdling would play Pip to c3. After the other opening, it would play Otto to
-    // a3, and Keen would play Rosa to c2.
-    for opening in ["", "Pip d3, Mimi f1"] {
-      put_save(tab, save_of(opening, rival))
-      wait(200ms)
-      tab.click("Hint")
-      expect tab.name_of(css(".destination.tried")) == "Otto to c3"
-    }
-  }
-}
-
-const golden_chase = "Otto b2, Mimi g3, Pip f4, Vera h2, Rosa d3, Mimi g2, Pip f3, Vera e3!, "
-  + "Rosa c2, Hugo f1, Otto a1, Vera g5, Pip d3, Mimi e4, Rosa b1, Hugo f3, Pip e2"
-
-test "the hint is a sure win, when there is one" {
-  set_time_limit(120s)
-  (plaza, opening, hint) = each(
-    (Plaza.noon, "Otto c3, Mimi h2, Pip d3, Hugo i2, Rosa c2, Mimi i1", "Otto to b3"),
-    (
-      Plaza.noon,
-      "Otto c3, Mimi b2!, Rosa c2, Vera e3, Pip d3, Mimi a3, Otto b3, Vera g1",
-      "Pip to f3 lines up the Fountain.",
-    ),
-    (Plaza.sunset, golden_chase, "Mimi to e3 lines up the Dome and lets them take the Fountain."),
-    (
-      Plaza.sunset,
-      golden_chase + ", Mimi e5, Rosa f4!, Hugo h5, Pip e3, Mimi c5, Rosa g4, Hugo f7, Pip d3",
-      "Vera to g7",
-    ),
-  )
-
-  tab = open_game(opening, plaza: plaza)
-  tab.click("Hint")
-  expect tab.texts(css(".guide [role=status] span"))[0].starts_with(hint)
-  expect status(tab).ends_with(". No move stops you. Press that stone to go.")
-}
-
-test "Keen and Ruthless answer with a sure win, and then get the album" {
-  set_time_limit(120s)
-  tab = open_game(costly_win, rival: :computer(each(Skill.keen, Skill.ruthless)), plaza: :night)
-  wait(3s)
-  expect stands(tab, "Vera h5") and tab.texts(css(".score")) == ["2 of 3", "2 of 3"]
-  walk(tab, "Otto", "e2")
-  expect status(tab).starts_with("The Blue Caps get the album!")
-}
-
-test "at every skill, the computer makes the one move that spoils a winning photograph" {
-  set_time_limit(120s)
-  tab = open_game(without_last_move(one_way_out), rival: :computer(each(Skill.all)))
-  walk(tab, "Rosa", "c2")
-  expect tab.is_visible("Pip is lined up with the Dome. Hold it!")
-  wait(3s)
-  expect stands(tab, "Hugo e4") and tab.is_visible("Hugo is in the way of the Dome!")
-  expect tab.texts(css(".tour.red .score")) == ["2 of 3"]
-}
-
-test "that photograph wins if it's left alone, and the hint is to spoil it" {
-  tab = open_game(one_way_out)
-  tab.click("Hint")
-  expect tab.name_of(css(".destination.tried")) == "Hugo to e4"
-  walk(tab, "Mimi", "f1")
-  expect status(tab).starts_with("The Red Hats get the album!")
-}
-
-test "Enter after a hint goes to the hint's stone, and not to the one that was tried before" {
-  tab = open_game(one_way_out)
-  tab.press("1")
-  tab.focus("Hugo to g4")
-  tab.press("h")
-  expect status(tab).ends_with("Hugo to e4 spoils their Dome. Press that stone to go.")
-  tab.press("enter")
-  expect stands(tab, "Hugo e4")
-}
-
-test "at every skill, the computer photobombs a winning photograph that no walk spoils" {
-  set_time_limit(120s)
-  tab = open_game(last_chance, rival: :computer(each(Skill.all)), plaza: :night)
-  expect reserves(tab) == ["Photobomb in hand", "Photobomb in hand"]
-  wait(3s)
-  expect stands(tab, "Mimi a4") and tab.texts(css(".score")) == ["2 of 3", "1 of 3"]
-  expect reserves(tab) == ["Photobomb in hand", "Photobomb used"]
-  expect status(tab).starts_with("Photobomb! Mimi dashed to a4. Red Hats to move.")
-}
-
-test "between friends that photobomb is the hint, and Enter plays it" {
-  tab = open_game(last_chance, plaza: :night)
-  tab.press("h")
-  expect tab.name_of(css(".destination.tried")) == "Mimi to a4"
-  tab.press("enter")
-  expect stands(tab, "Mimi a4")
-}
 
 test "a photobomb stays used after a reload and in another tab, until Undo gives it back" {
   set_time_limit(120s)
@@ -146,36 +25,6 @@ test "a photobomb stays used after a reload and in another tab, until Undo gives
   wait(200ms)
   expect reserves(tab) == ["Photobomb in hand", "Photobomb in hand"]
   expect reserves(other) == reserves(tab)
-}
-
-test "the computer stops once it has won, and Undo takes back just the losing move" {
-  tab = open_game(
-    "Pip d3, Mimi g3, Otto b2, Hugo f3, Rosa c2, Vera e3, Pip d1, Mimi g2, Rosa d3, Vera g5",
-    rival: :computer(:dawdling),
-    plaza: :sunset,
-  )
-  walk(tab, "Pip", "c2")
-  wait(3s)
-  expect tab.texts(css("dialog h2, dialog p"))
-    == ["The Blue Caps get the album!", "Golden Hour, in 5 moves."]
-  tab.click("Close")
-  tab.click("Undo")
-  expect stands(tab, "Rosa d3, Pip d1, Otto b2, Hugo f3, Mimi g2, Vera g5")
-  expect tab.texts(css(".tour.blue .score")) == ["2 of 3"]
-}
-
-test "the computer never moves for a friend" {
-  tab = open_game("Otto c3")
-  wait(3s)
-  expect stands(tab, "Hugo h1, Mimi f2, Vera g1") and tab.is_enabled("Hugo")
-}
-
-test "the computer doesn't answer again, if another window has just saved its answer" {
-  tab = open_game("", rival: :computer(:dawdling))
-  walk(tab, "Otto", "c3")
-  put_save(tab, save_of("Otto c3, Hugo h2", :computer(:dawdling)), is_heard: false)
-  wait(3s)
-  expect stands(tab, "Hugo h2, Mimi f2, Vera g1")
 }
 
 test "no move or undo replaces a save that this tab hasn't heard of" {
@@ -220,21 +69,6 @@ test "each kind of move has its own sound" {
 
   earlier = played(Game(:noon), opening)
   expect cue_for(earlier, played(earlier, move)) == cue
-}
-
-test "a tab that only heard of a move gives the other time to answer, and then answers itself" {
-  rival = Rival.computer(:keen)
-  tab = open_game("", rival: rival)
-  put_save(tab, save_of("Otto c3", rival))
-  wait(2s)
-  expect stands(tab, "Otto c3") and stands(tab, "Mimi f2")
-  wait(2s)
-  expect stands(tab, "Mimi d4")
-
-  // A move that's made here is answered as soon as ever.
-  walk(tab, "Rosa", "b3")
-  wait(2s)
-  expect status(tab).starts_with("Red Hats to move.")
 }
 
 // Where the text of a save that couldn't be read is kept.

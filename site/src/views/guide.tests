@@ -112,15 +112,6 @@ test "at every width, the finds stay put while the wordiest photobomb is tried" 
   expect drops_to_finds(tab) == at_rest
 }
 
-test "a hint shows a move without making it, and goes when someone else is picked" {
-  tab = open_game("")
-  tab.click("Hint")
-  expect tab.count(css(".destination.tried")) == 1 and tab.is_disabled("Undo")
-  expect status(tab).ends_with("Press that stone to go.")
-  tab.click("Rosa")
-  expect status(tab) == "Red Hats to move. Choose a stone for Rosa."
-}
-
 test "the guide warns of a winning shot" {
   expect status(open_game(nearly_won))
     .contains("The Red Hats have the Statue lined up for the win.")

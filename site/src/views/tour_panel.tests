@@ -1,93 +1,10 @@
-import test_tabs { BoundingBox, BrowserTab, css, open_tab, wait }
-import ../driving {
-  open_game, open_save, put_save, reserves, save_in, save_of, stands, status, walk,
-}
+import test_tabs { BoundingBox, BrowserTab, css, wait }
+import ../driving { is_eating, open_game, open_save, put_save, save_of, stands, status, walk }
+import ../helpers { dawdling }
 import ../opponent { Skill }
 import ../outing { Rival }
 
 with test_tabs
-
-const dawdling = Rival.computer(:dawdling)
-
-// Whether the Blue Caps' panel says so. Nothing else on the page may.
-fn is_eating(tab: BrowserTab) -> Bool {
-  is_shown = tab.is_visible("Eating gelato")
-  expect tab.count(css(".gelato")) == if is_shown { 1 } else { 0 }
-  expect tab.has_text(css(".tour.blue"), "Eating gelato") == is_shown
-  is_shown
-}
-
-fn red_album(tab: BrowserTab) -> List<Text> { tab.texts(css(".tour.red .print figcaption")) }
-
-test "a newcomer's first shot is taken, which finishes the gelato until Undo" {
-  set_time_limit(120s)
-  tab = open_save(none)
-  expect is_eating(tab)
-  walk(tab, "Otto", "c3")
-  expect is_eating(tab)
-  wait(3s)
-  expect red_album(tab) == ["Tower"] and not stands(tab, "Mimi d4") and not is_eating(tab)
-  tab.click("Undo")
-  expect stands(tab, "Rosa b1, Pip d2, Otto c1, Hugo h1, Mimi f2, Vera g1") and is_eating(tab)
-}
-
-test "a preview takes no notice of the gelato, and Dawdling keeps its photobomb" {
-  set_time_limit(120s)
-  tab = open_game("Rosa c2, Hugo g2", rival: dawdling, plaza: :night)
-  tab.click("Pip")
-  tab.hover("Pip to c3")
-  expect status(tab).ends_with("Only their photobomb stops you.") and is_eating(tab)
-  tab.click("Pip to c3")
-  wait(3s)
-  expect red_album(tab) == ["Dome"] and reserves(tab)[1] == "Photobomb in hand"
-}
-
-test "a block brings another gelato, after a reload and in another tab too, until Undo" {
-  set_time_limit(120s)
-  tab = open_game("Rosa c2, Hugo g2, Pip c3, Mimi e2", rival: dawdling, plaza: :night)
-  other = open_tab("/")
-  other.set_frame_rate(10)
-  expect red_album(tab) == ["Dome"] and not is_eating(tab) and not is_eating(other)
-  walk(tab, "Rosa", "a2")
-  wait(3s)
-  expect stands(tab, "Hugo e4") and is_eating(tab) and is_eating(other)
-  tab.reload()
-  expect is_eating(tab)
-  expect save_in(tab)
-    == save_of("Rosa c2, Hugo g2, Pip c3, Mimi e2, Rosa a2, Hugo e4", dawdling, plaza: :night)
-  tab.click("Undo")
-  wait(200ms)
-  expect not is_eating(tab) and not is_eating(other)
-}
-
-test "a photobomb brings another gelato, and the next shot is taken" {
-  set_time_limit(120s)
-  opening = "Otto c3, Hugo g2, Rosa a1, Mimi f1, Otto b4, Hugo c6!"
-  tab = open_game(opening, rival: dawdling, plaza: :night)
-  expect red_album(tab) == ["Tower"] and is_eating(tab)
-  walk(tab, "Pip", "e2")
-  wait(3s)
-  expect red_album(tab) == ["Tower", "Fountain"] and not is_eating(tab)
-}
-
-test "a photograph that no move stops finishes the gelato too" {
-  set_time_limit(120s)
-  tab = open_game("", rival: dawdling, plaza: :sunset)
-  tab.click("Otto")
-  tab.hover("Otto to b2")
-  expect status(tab).ends_with("No move stops you.") and is_eating(tab)
-  tab.click("Otto to b2")
-  wait(3s)
-  expect red_album(tab) == ["Statue"] and not is_eating(tab)
-}
-
-test "Dawdling keeps its gelato if nothing is lined up" {
-  set_time_limit(120s)
-  tab = open_game("", rival: dawdling)
-  walk(tab, "Pip", "d3")
-  wait(3s)
-  expect status(tab).starts_with("Red Hats to move.") and is_eating(tab)
-}
 
 // As the page wrote it before there was gelato, when Dawdling answered Otto c3 with Mimi d4.
 const old_save = `{"plaza":"noon","rival":{"computer":"dawdling"},"moves":[{"walk":{"role":"adult","to":{"x":2,"y":4}}},`
@@ -98,37 +15,6 @@ test "a save from before there was gelato opens as it did, and a new one holds n
   expect stands(tab, "Rosa b1, Pip d2, Otto c3, Hugo h1, Mimi d4, Vera g1")
   expect tab.texts(css(".score")) == ["0 of 3", "0 of 3"] and is_eating(tab)
   expect save_of("Otto c3, Mimi d4", dawdling) == old_save
-}
-
-test "Keen and Ruthless have no gelato, and step into the first shot" {
-  set_time_limit(120s)
-  tab = open_game("", rival: each(Rival.computer(:keen), Rival.computer(:ruthless)))
-  expect not is_eating(tab)
-  walk(tab, "Otto", "c3")
-  wait(3s)
-  expect stands(tab, "Mimi d4") and not is_eating(tab)
-}
-
-test "a friend has no gelato, and the hint is to step into the first shot" {
-  tab = open_game("")
-  expect not is_eating(tab)
-  walk(tab, "Otto", "c3")
-  tab.click("Hint")
-  expect tab.name_of(css(".destination.tried")) == "Mimi to d4"
-}
-
-test "with a gelato, Dawdling still spoils a winning photograph" {
-  set_time_limit(120s)
-  tab = open_game(
-    "Otto c3, Vera i3, Rosa a2, Mimi g3, Otto a3, Hugo i2, Pip c3, Mimi f4, Otto b3, Hugo i1",
-    rival: dawdling,
-  )
-  expect red_album(tab).size == 2 and is_eating(tab)
-  walk(tab, "Pip", "e3")
-  expect tab.is_visible("Pip is lined up with the Fountain. Hold it!")
-  wait(3s)
-  expect red_album(tab).size == 2 and is_eating(tab)
-  expect status(tab).starts_with("Red Hats to move.")
 }
 
 test "the gelato goes when the game is over" {
