@@ -1,11 +1,11 @@
 // How the computer plays on the page, and when.
 import test_tabs { css, open_tab, wait }
 import ./driving {
-  board_canvas, save_in, put_save, save_of, open_game, open_save, walk, status, stands, reserves,
-  is_eating, red_album,
+  board_canvas, is_eating, open_game, open_save, put_save, red_album, reserves, save_in, save_of,
+  stands, status, walk,
 }
 import ./helpers { dawdling }
-import ./openings { without_last_move, one_way_out, skills_differ, last_chance, costly_win }
+import ./openings { costly_win, last_chance, one_way_out, skills_differ, without_last_move }
 import ./opponent { Skill }
 import ./outing { Rival }
 

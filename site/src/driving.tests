@@ -81,3 +81,9 @@ pub fn is_eating(tab: BrowserTab) -> Bool {
 }
 
 pub fn red_album(tab: BrowserTab) -> List<Text> { tab.texts(css(".tour.red .print figcaption")) }
+
+pub fn start_new_game(tab: BrowserTab, plaza: Str) {
+  tab.click("New game")
+  tab.click(plaza)
+  tab.click("Start")
+}

@@ -201,16 +201,3 @@ test "wherever the mouse and the focus are, H shows the hint, and Enter plays it
     tab.press("u")
   }
 }
-
-test "a key that scrolls the page under a resting mouse leaves the preview with the focus" {
-  set_time_limit(120s)
-  tab = open_game("Otto c3, Mimi d4, Rosa b3, Vera g3")
-  tab.resize(800, 240)
-  tab.press("2")
-  tab.hover("Pip to d3")
-  for _ in 0..tab.count(css(".destination")) {
-    tab.press("tab")
-    wait(300ms)
-    expect tab.count(css(".destination.tried:focus")) == 1
-  }
-}

@@ -1,11 +1,11 @@
 // The page's state: the game in progress, and the move that a player is thinking about.
 import storage
 import ./crowd { Role }
-import ./game { Game, Move }
+import ./game { Move }
 import ./ideas { Idea, ideas_in }
 import ./opponent { choose_move }
 import ./outing { Outing }
-import ./sounds { Cue }
+import ./sounds
 
 live saved =
   storage.slot("outing", Outing(:noon, :computer(:dawdling)), on.outside_change: look_on())
@@ -101,15 +101,8 @@ pub fn show_hint() {
 
 fn make(move: Move) {
   next = @outing.with_move(move) else return
-  cue = cue_for(@game, next.game())
+  cue = sounds.cue_for(@game, next.game())
   if go_on_to(next) { sounds.play(cue) }
-}
-
-fn cue_for(earlier: Game, later: Game) -> Cue {
-  if later.is_over() { return :fanfare }
-  if later.new_photo() is not none { return :shutter }
-  if earlier.ready_shot(later.turn) is not none { return :spoiled }
-  if later.ready_shot(earlier.turn) is not none { :lined_up } else { :footsteps }
 }
 
 pub fn undo() { _ = go_on_to(@outing.undone()) }

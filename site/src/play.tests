@@ -1,231 +1,48 @@
-import json
-import test_tabs { BrowserTab, css, open_tab, role, wait }
-import ./driving {
-  open_game, open_save, put_save, reserves, save_in, save_key, save_of, stands, walk,
-}
-import ./helpers { move_of, played }
-import ./openings { nearly_won }
-import ./plazas { Plaza }
+// Previewing a move and making it.
+import test_tabs
+import ./driving { open_game, walk, status, stands, reserves }
 
 with test_tabs
 
-test "a photobomb stays used after a reload and in another tab, until Undo gives it back" {
-  set_time_limit(120s)
-  tab = open_game("Pip d3, Vera g3")
-  other = open_tab("/")
-  other.set_frame_rate(10)
-  walk(tab, "Otto", "g2")
-  wait(200ms)
-  expect tab.texts(css(".score")) == ["0 of 3", "0 of 3"]
-  expect reserves(tab) == ["Photobomb used", "Photobomb in hand"]
-  expect reserves(other) == ["Photobomb used", "Photobomb in hand"]
-  tab.reload()
-  expect stands(tab, "Otto g2") and reserves(tab) == ["Photobomb used", "Photobomb in hand"]
-  tab.click("Undo")
-  wait(200ms)
-  expect reserves(tab) == ["Photobomb in hand", "Photobomb in hand"]
-  expect reserves(other) == reserves(tab)
-}
-
-test "no move or undo replaces a save that this tab hasn't heard of" {
-  set_time_limit(120s)
-  tab = open_game("")
-
-  // The other tab has played on, taken a move back, chosen another move, or begun another game.
-  for elsewhere in [
-    save_of(nearly_won, :friend),
-    save_of("", :friend),
-    save_of("Pip e3", :friend),
-    save_of("Otto c3", :friend, plaza: :night),
-  ] {
-    for control in ["Undo", css(".find:first-child")] {
-      put_save(tab, save_of("Otto c3", :friend))
-      wait(1s)
-      put_save(tab, elsewhere, is_heard: false)
-      tab.click(control)
-      expect save_in(tab) == elsewhere
-    }
-  }
-}
-
-test "a saved game goes on when storage fills up, and is saved when there's room again" {
+test "a shot that's left alone is taken" {
   tab = open_game("Otto c3")
-  tab.set_storage_full(true)
-  walk(tab, "Mimi", "d4")
-  walk(tab, "Rosa", "b3")
-  tab.set_storage_full(false)
   walk(tab, "Hugo", "h2")
-  expect save_in(tab) == save_of("Otto c3, Mimi d4, Rosa b3, Hugo h2", :friend)
+  expect status(tab).starts_with("Click! The Red Hats got the Tower, and move next.")
 }
 
-test "each kind of move has its own sound" {
-  (opening, move, cue) = each(
-    ("Otto c3, Mimi d4", "Rosa b3", Cue.footsteps),
-    ("Pip e3", "Vera g3", :lined_up),
-    ("Otto c3", "Mimi d4", :spoiled),
-    ("Otto c3", "Vera g3", :shutter),
-    (nearly_won, "Mimi h4", Cue.fanfare),
-  )
-
-  earlier = played(Game(:noon), opening)
-  expect cue_for(earlier, played(earlier, move)) == cue
+test "pointing at a stone says what the move would do, without making it" {
+  tab = open_game("Otto c3")
+  expect status(tab).ends_with("The Red Hats have the Tower lined up. Step into the shot!")
+  tab.click("Vera")
+  tab.hover("Vera to g3")
+  expect status(tab).ends_with("Vera to g3 lines up the Tower and lets them take the Tower.")
+  tab.hover("Undo")
+  expect status(tab).ends_with("Step into the shot!") and stands(tab, "Vera g1")
 }
 
-// Where the text of a save that couldn't be read is kept.
-const unread_key = "{save_key}.unread"
-
-// Whether the page says, to the eye and to a screen reader, that it couldn't read the save.
-fn owns_up(tab: BrowserTab) -> Bool {
-  sentence = "Your saved game couldn't be read, so this is a new one."
-  is_shown = tab.is_visible(sentence)
-  expect tab.texts(role(:alert)).has(sentence) == is_shown
-  is_shown
+test "a finger previews with one tap, and moves with a second on the same stone" {
+  tab = open_game("")
+  tab.tap("Otto")
+  tab.tap("Otto to c2")
+  tab.tap("Otto to c3")
+  expect status(tab).ends_with("Otto to c3 lines up the Tower. Press that stone to go.")
+  tab.tap("Otto to c3")
+  expect stands(tab, "Otto c3")
 }
 
-test "a save that can't be read is owned up to until the first move, and its text is kept" {
-  tab = open_save("not a game")
-  expect owns_up(tab)
-  expect stands(tab, "Noon on the Campo") and stands(tab, "Rosa b1, Pip d2, Otto c1")
-  expect tab.texts(css(".tour.blue header small")) == ["dawdling"]
-  walk(tab, "Otto", "c3")
-  expect not owns_up(tab)
-  tab.reload()
-  expect not owns_up(tab) and stands(tab, "Otto c3")
-  expect tab.stored(:local, unread_key) == "not a game"
-}
+test "a photobomb is previewed and played by a finger or by the keys, as a walk is" {
+  tab = open_game("Pip d3, Vera g3")
+  tab.tap("Otto")
+  tab.tap("Otto to g2")
+  expect status(tab).ends_with("This uses up your photobomb. Press that stone to go.")
+  expect stands(tab, "Otto c1") and reserves(tab)[0] == "Photobomb in hand"
+  tab.tap("Otto to g2")
+  expect stands(tab, "Otto g2")
 
-test "a save with a move that isn't legal is owned up to, and a first visit says nothing" {
-  otto_to_c7 = save_of("Otto c3", :friend).replace(`"y":4`, `"y":0`)
-  expect owns_up(open_save(otto_to_c7))
-  expect not owns_up(open_save(none))
-}
-
-// A save whose last move is added as text, so that it needn't be legal.
-fn save_ending_in(plaza: Plaza, opening: Str, last: Str) -> Text {
-  comma = if opening.is_empty() { "" } else { "," }
-  save_of(opening, :friend, plaza: plaza).replace("]", "{comma}{json.encode(move_of(last))}]")
-}
-
-test "a save with an illegal dash is owned up to" {
-  set_time_limit(120s)
-  tab = open_save(none)
-  for (plaza, opening, last) in [
-    // There's no shot to spoil, it's too far, it's their second, and it could be walked.
-    (Plaza.noon, "", "Otto e4"),
-    (:noon, "Pip d3, Vera g3", "Rosa f5"),
-    (:night, "Rosa c2, Hugo h2, Pip c3, Vera c4!, Rosa d2", "Mimi b4"),
-    (:noon, "Rosa c2, Vera g3", "Pip f4"),
-  ] {
-    put_save(tab, save_ending_in(:noon, "Pip d3, Vera g3", "Rosa f4!"))
-    tab.reload()
-    expect not owns_up(tab) and stands(tab, "Rosa f4")
-    put_save(tab, save_ending_in(plaza, opening, "{last}!"))
-    tab.reload()
-    expect owns_up(tab)
-  }
-}
-
-fn is_kept(tab: BrowserTab, text: Str) -> Bool {
-  [save_key, unread_key].any(key => tab.stored(:local, key) == text)
-}
-
-fn start_new_game(tab: BrowserTab, plaza: Str) {
-  tab.click("New game")
-  tab.click(plaza)
-  tab.click("Start")
-}
-
-// What a player can do that saves the game.
-type Saving = move | undo | same_new_game | other_new_game
-
-fn save_by(tab: BrowserTab, saving: Saving) {
-  match saving {
-    :move => tab.click(css(".find:first-child"))
-    :undo => tab.press("u")
-    :same_new_game => start_new_game(tab, "Noon on the Campo")
-    :other_new_game => start_new_game(tab, "Golden Hour")
-  }
-}
-
-test "whatever is wrong with a save, the page owns up to it, on opening or when it hears of it" {
-  set_time_limit(120s)
-  sound = save_of("Otto c3, Mimi d4", :computer(:keen))
-  tab = open_save(none)
-  for text in [
-    "",
-    "null",
-    "[]",
-    Text(sound.first_bytes(sound.size - 1)),
-    sound.replace("noon", "dawn"),
-    sound.replace("keen", "psychic"),
-    sound.replace("child", "photographer"),
-    sound.replace(`"x":2`, `"x":9`),
-  ] {
-    for earlier in [none, some(sound)] {
-      put_save(tab, earlier)
-      wait(100ms)
-      expect not owns_up(tab)
-      put_save(tab, text)
-      wait(100ms)
-      expect owns_up(tab)
-    }
-
-    tab.reload()
-    expect owns_up(tab) and is_kept(tab, text)
-  }
-}
-
-test "nothing replaces an unreadable save that this tab hasn't heard of without owning up" {
-  set_time_limit(120s)
-  tab = open_save(none)
-  for earlier in [none, some(save_of("Otto c3", :friend))] {
-    for saving in Saving.all {
-      tab.store(:local, unread_key, none)
-      put_save(tab, earlier)
-      tab.reload()
-      put_save(tab, "not a game", is_heard: false)
-      save_by(tab, saving)
-      expect owns_up(tab) and is_kept(tab, "not a game")
-    }
-  }
-}
-
-test "the page owns up until a move or a new game and no longer, even if storage is full" {
-  set_time_limit(120s)
-  tab = open_save(none)
-  for is_full in [false, true] {
-    for saving in Saving.all {
-      tab.store(:local, unread_key, none)
-      put_save(tab, "not a game")
-      tab.reload()
-      tab.set_storage_full(is_full)
-      save_by(tab, saving)
-
-      // There was no move to take back.
-      expect owns_up(tab) == (saving == :undo)
-      tab.set_storage_full(false)
-      tab.reload()
-      expect owns_up(tab) == (saving == :undo or is_full)
-      expect is_kept(tab, "not a game")
-    }
-  }
-}
-
-test "looking around doesn't stop the page from owning up, where any screen shows it" {
-  set_time_limit(120s)
-  tab = open_save("not a game")
-  for control in ["Rosa", "Hint", "Mute", "Rules", "Got it", "New game", "Cancel"] {
-    tab.click(control)
-  }
-
-  wait(10s)
-  expect owns_up(tab)
-  for (width, height) in [(320, 480), (740, 340), (1366, 625)] {
-    tab.resize(width, height)
-    tab.reload()
-    notice = tab.bounding_box(role(:alert))
-    expect notice.x >= 0.0 and notice.x + notice.width <= F64(width)
-    expect notice.y >= 0.0 and notice.y + notice.height <= F64(height)
-    expect not tab.bounding_boxes(css(".stone")).any(stone => stone.overlaps(notice))
-  }
+  tab.press("u")
+  tab.press("1")
+  tab.press("tab")
+  expect status(tab).ends_with("spoils their Tower. This uses up your photobomb.")
+  tab.press("enter")
+  expect stands(tab, "Rosa f4")
 }

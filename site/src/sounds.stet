@@ -1,8 +1,17 @@
 // Footsteps, the shutter and a few notes.
 import browser
 import storage
+import ./game { Game }
 
 pub type Cue = footsteps | lined_up | spoiled | shutter | fanfare
+
+// The sound of the move that leads from one game to the other.
+pub fn cue_for(earlier: Game, later: Game) -> Cue {
+  if later.is_over() { return :fanfare }
+  if later.new_photo() is not none { return :shutter }
+  if earlier.ready_shot(later.turn) is not none { return :spoiled }
+  if later.ready_shot(earlier.turn) is not none { :lined_up } else { :footsteps }
+}
 
 // Each note is a pitch in hertz, a start and a length in seconds.
 table notes_of(cue: Cue) -> List<(F64, F64, F64)> {

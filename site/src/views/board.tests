@@ -4,7 +4,7 @@ import ../art/overlook { stone_size }
 import ../art/people { face_of, face_radius }
 import ../crowd { everyone }
 import ../driving {
-  board_canvas, board_color, open_game, point_at_stone, put_save, reserves, stands, status,
+  board_canvas, board_color, open_game, point_at_stone, put_save, reserves, stands, status, walk,
 }
 import ../game { Game }
 import ../helpers { drawn_outing, played, stone }
@@ -30,6 +30,42 @@ fn click_middle_of(tab: BrowserTab, name: Str) {
   tab.pointer_up()
 }
 
+test "the plaza is paved in two colors" {
+  tab = open_game("")
+  expect board_color(tab, (450.0, 630.0)) == "#f0e0bf"
+  expect board_color(tab, (450.0, 550.0)) == "#e2cda4"
+}
+
+test "Otto wears a red hat, and Vera a blue cap" {
+  tab = open_game("")
+  expect board_color(tab, (267.0, 536.0)) == "#d9402e"
+  expect board_color(tab, (632.0, 536.0)) == "#2568c9"
+}
+
+test "a walker is drawn on the new stone, and the shot's stones are tinted" {
+  tab = open_game("")
+  expect board_color(tab, (390.0, 375.0)) == "#e2cda4"
+  walk(tab, "Otto", "c3")
+  wait(1s)
+  expect board_color(tab, (267.0, 536.0)) != "#d9402e"
+  expect board_color(tab, (304.0, 394.0)) == "#d9402e"
+
+  // The line to the Tower passes over d5, and misses e5.
+  expect board_color(tab, (390.0, 375.0)) != "#e2cda4"
+  expect board_color(tab, (460.0, 375.0)) == "#f0e0bf"
+}
+
+test "a stone is gold if going there puts a shot one move away" {
+  tab = open_game("")
+  tab.click("Pip")
+  tab.hover("Pip to e2")
+  expect status(tab).ends_with("Pip to e2 puts the Tower one move away.")
+
+  // On e1, Pip leaves Otto's shot from c3 clear. On d4, he'd be in it.
+  expect board_color(tab, (450.0, 628.0)) == "#ffc93c"
+  expect board_color(tab, (367.0, 417.0)) == "#ffffff"
+}
+
 test "Rosa's marks show in front of Otto's shirt, her own hat and Pip's" {
   tab = open_game("")
   clothes = [
@@ -51,6 +87,13 @@ test "a click on a mark walks there, and one on the stone before it picks whoeve
   tab.click("Rosa")
   click_middle_of(tab, "c2")
   expect stands(tab, "Rosa c2, Pip d2, Otto c1")
+}
+
+test "a double click on someone's head picks them, and doesn't walk to the stone behind" {
+  tab = open_game("")
+  tab.point_at("Otto", 36.0, -25.0)
+  tab.double_click("Otto")
+  expect status(tab).contains("Otto") and stands(tab, "Otto c1")
 }
 
 // Where a face is on the board, and how large one unit is there.
@@ -179,23 +222,6 @@ test "the picked person's photobombs have their own mark, even those that the li
   tab.click("Otto")
   tab.click("Otto to f4")
   expect stands(tab, "Otto f4") and reserves(tab)[0] == "Photobomb used"
-}
-
-test "a photobomb is previewed and played by a finger or by the keys, as a walk is" {
-  tab = open_game("Pip d3, Vera g3")
-  tab.tap("Otto")
-  tab.tap("Otto to g2")
-  expect status(tab).ends_with("This uses up your photobomb. Press that stone to go.")
-  expect stands(tab, "Otto c1") and reserves(tab)[0] == "Photobomb in hand"
-  tab.tap("Otto to g2")
-  expect stands(tab, "Otto g2")
-
-  tab.press("u")
-  tab.press("1")
-  tab.press("tab")
-  expect status(tab).ends_with("spoils their Tower. This uses up your photobomb.")
-  tab.press("enter")
-  expect stands(tab, "Rosa f4")
 }
 
 // The stones whose middles have the route's color.

@@ -20,3 +20,10 @@ test "each badge has an icon of its own, and the legend says what it means" {
   expect tab.texts(css(".reference li:has(.double.photobomb)"))
     == ["A photobomb that lines up a shot too."]
 }
+
+test "the heights are listed beside the board" {
+  tab = open_game("")
+  expect tab.texts(css(".heights li"))
+    == ["Tower 12", "Dome 10", "Obelisk 9", "Statue 8", "Fountain 6"]
+  expect tab.is_visible("A child's hand is at 2 or 3, and an adult's at 4 or 5.")
+}

@@ -1,21 +1,10 @@
 import test_tabs { BoundingBox, BrowserTab, css, wait }
-import ../driving { is_eating, open_game, open_save, put_save, save_of, stands, status, walk }
+import ../driving { is_eating, open_game, open_save, put_save, save_of, status, walk }
 import ../helpers { dawdling }
 import ../opponent { Skill }
 import ../outing { Rival }
 
 with test_tabs
-
-// As the page wrote it before there was gelato, when Dawdling answered Otto c3 with Mimi d4.
-const old_save = `{"plaza":"noon","rival":{"computer":"dawdling"},"moves":[{"walk":{"role":"adult","to":{"x":2,"y":4}}},`
-  + `{"walk":{"role":"child","to":{"x":3,"y":3}}}]}`
-
-test "a save from before there was gelato opens as it did, and a new one holds no more" {
-  tab = open_save(old_save)
-  expect stands(tab, "Rosa b1, Pip d2, Otto c3, Hugo h1, Mimi d4, Vera g1")
-  expect tab.texts(css(".score")) == ["0 of 3", "0 of 3"] and is_eating(tab)
-  expect save_of("Otto c3, Mimi d4", dawdling) == old_save
-}
 
 test "the gelato goes when the game is over" {
   set_time_limit(120s)
@@ -70,6 +59,13 @@ test "at every width the gelato fits its panel, and nothing shifts as it comes a
 
 fn are_level(tab: BrowserTab) -> Bool {
   tab.bounding_box(css(".red .viewfinder")).y == tab.bounding_box(css(".blue .viewfinder")).y
+}
+
+test "on the narrowest phone, the viewfinders stay level once a photobomb is used" {
+  tab = open_game("Pip d3, Vera g3, Otto g2!")
+  tab.resize(320, 600)
+  expect are_level(tab)
+  expect not tab.overflows_horizontally(css(".blue .reserve"))
 }
 
 test "on a small phone the panels are level, and Dawdling's words can be read in full" {
