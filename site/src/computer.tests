@@ -2,10 +2,13 @@
 import test_tabs { css, open_tab, wait }
 import ./driving {
   board_canvas, is_eating, open_game, open_save, put_save, red_album, reserves, save_in, save_of,
-  stands, status, walk,
+  stands, start_new_game, status, walk,
 }
-import ./helpers { dawdling }
-import ./openings { costly_win, last_chance, one_way_out, skills_differ, without_last_move }
+import ./game { Game }
+import ./helpers { dawdling, played }
+import ./openings {
+  blue_hemmed_in, costly_win, last_chance, one_way_out, skills_differ, without_last_move,
+}
 import ./opponent { Skill }
 import ./outing { Rival }
 
@@ -46,6 +49,19 @@ test "Keen and Ruthless answer with a sure win, and then get the album" {
   expect stands(tab, "Vera h5") and tab.texts(css(".score")) == ["2 of 3", "2 of 3"]
   walk(tab, "Otto", "e2")
   expect status(tab).starts_with("The Blue Caps get the album!")
+}
+
+test "Keen and Ruthless photobomb for a sure win, though a walk would block" {
+  set_time_limit(120s)
+  opening = "Pip c2, Mimi g2, Otto a3, Vera f2, Pip d3, Hugo f1, Rosa c2, Mimi i2, Pip c3, "
+    + "Hugo d1, Rosa b1"
+  expect played(Game(:sunset), "{opening}, Vera d4").new_photo() is none
+
+  tab = open_game(opening, rival: :computer(each(Skill.keen, Skill.ruthless)), plaza: :sunset)
+  wait(3s)
+  expect status(tab)
+    == "Photobomb! Vera dashed to c2. Red Hats to move. "
+      + "The Blue Caps have the Statue lined up for the win. No move stops them."
 }
 
 test "at every skill, the computer makes the one move that spoils a winning photograph" {
@@ -90,6 +106,19 @@ test "the computer never moves for a friend" {
   expect stands(tab, "Hugo h1, Mimi f2, Vera g1") and tab.is_enabled("Hugo")
 }
 
+test "a computer that's hemmed in waits, and Undo takes back the move before that too" {
+  set_time_limit(120s)
+  tab = open_game(without_last_move(blue_hemmed_in), rival: :computer(:keen))
+  walk(tab, "Rosa", "h2")
+  wait(3s)
+  after_waiting = "Red Hats to move. Rosa just moved and holds still, so pick one of the others."
+  expect stands(tab, "Hugo i2, Mimi i1, Vera h1") and status(tab) == after_waiting
+  tab.reload()
+  expect stands(tab, "Hugo i2, Mimi i1, Vera h1") and status(tab) == after_waiting
+  tab.click("Undo")
+  expect stands(tab, "Rosa g3") and status(tab).starts_with("Red Hats to move.")
+}
+
 test "undoing while the computer thinks calls off its move" {
   set_time_limit(120s)
   tab = open_game("Otto c3", rival: :computer(:keen))
@@ -97,6 +126,18 @@ test "undoing while the computer thinks calls off its move" {
   wait(5s)
   expect stands(tab, "Rosa b1, Pip d2, Otto c1, Hugo h1, Mimi f2, Vera g1")
   expect tab.is_disabled("Undo")
+}
+
+test "a new game while the computer thinks calls off its move" {
+  set_time_limit(120s)
+  tab = open_game("", rival: :computer(:keen))
+  walk(tab, "Otto", "c3")
+  expect status(tab) == "Blue Caps to move. They're looking for an angle…"
+  start_new_game(tab, "Golden Hour")
+  wait(5s)
+  expect stands(tab, "Golden Hour")
+  expect stands(tab, "Rosa b1, Pip d2, Otto c1, Hugo h1, Mimi f2, Vera g1")
+  expect status(tab).starts_with("Red Hats to move.") and tab.is_disabled("Undo")
 }
 
 test "the computer doesn't answer again, if another window has just saved its answer" {

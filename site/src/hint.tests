@@ -6,7 +6,7 @@ import ./driving {
   walk,
 }
 import ./helpers { outing_of }
-import ./openings { hemmed_in, last_chance, one_way_out, skills_differ }
+import ./openings { last_chance, one_way_out, red_hemmed_in, skills_differ }
 import ./opponent { Skill, choose_move }
 import ./outing { Rival }
 import ./plazas { Plaza }
@@ -21,6 +21,26 @@ test "a hint shows a move without making it, and goes when someone else is picke
   expect status(tab).ends_with("Press that stone to go.")
   tab.click("Rosa")
   expect status(tab) == "Red Hats to move. Choose a stone for Rosa."
+}
+
+test "both viewfinders preview a hint, until Escape puts it away" {
+  tab = open_game("")
+  tab.click("Hint")
+  expect tab.texts(css(".mode")) == ["Preview", "Preview"]
+  tab.press("escape")
+  expect tab.texts(css(".mode")) == ["Live", "Live"] and tab.count(css(".destination")) == 0
+  expect status(tab) == "Red Hats to move. Pick someone, and line up camera, hand and landmark."
+}
+
+test "the other two plazas have first hints of their own" {
+  (plaza, hint) = each(
+    (Plaza.sunset, "Pip to c3 lines up the Obelisk."),
+    (Plaza.night, "Pip to c3 puts the Statue one move away."),
+  )
+
+  tab = open_game("", plaza: plaza)
+  tab.click("Hint")
+  expect status(tab) == "Red Hats to move. {hint} Press that stone to go."
 }
 
 test "a hint is the top skill's move" {
@@ -68,6 +88,20 @@ test "the hint is a sure win, when there is one" {
   tab.click("Hint")
   expect tab.texts(css(".guide [role=status] span"))[0].starts_with(hint)
   expect status(tab).ends_with(". No move stops you. Press that stone to go.")
+}
+
+test "the hint is a photobomb though two walks block, if that's the only sure win" {
+  tab = open_game(
+    "Otto b2, Mimi h2, Pip d3, Vera g2, Rosa c2, Mimi e4!, Pip e2, Vera f1, Rosa b1, Mimi g2",
+    plaza: :sunset,
+  )
+  expect tab.texts(css(".find"))
+    == ["Otto to e4 Dome, and a photobomb", "Pip to e4 block", "Pip to f3 block"]
+  tab.click("Hint")
+  expect status(tab).ends_with(
+    "Otto to e4 lines up the Dome and spoils their Tower. This uses up your photobomb. "
+      + "No move stops you. Press that stone to go."
+  )
 }
 
 test "the hint is to spoil a photograph that wins if it's left alone" {
@@ -152,7 +186,7 @@ test "when only a photobomb saves the game, that's the hint, and Enter plays it"
 }
 
 test "when the hint is to wait, Enter after H waits, even if Undo was the last thing clicked" {
-  tab = open_game(hemmed_in)
+  tab = open_game(red_hemmed_in)
   press_h(tab)
   tab.press("enter")
   expect status(tab).starts_with("Blue Caps to move.")
@@ -173,7 +207,7 @@ test "wherever the mouse and the focus are, H shows the hint, and Enter plays it
 
   // The hints are a walk, a photobomb and a wait.
   (plaza, opening) =
-    each((Plaza.noon, one_way_out), (Plaza.night, last_chance), (Plaza.noon, hemmed_in))
+    each((Plaza.noon, one_way_out), (Plaza.night, last_chance), (Plaza.noon, red_hemmed_in))
   outing = outing_of(opening, :friend, plaza: plaza)
   game = outing.game()
   hint = choose_move(game, :ruthless, 0) else panic("the game isn't over")

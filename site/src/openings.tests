@@ -12,8 +12,12 @@ pub const one_way_out =
   "Pip c3, Mimi e1, Rosa a2, Vera g3, Pip d3, Hugo g2, Otto a3, Vera f4, Rosa c2"
 
 // The Red Hats have to wait.
-pub const hemmed_in = "Pip c2, Vera e1, Rosa a1, Mimi d2, Pip b2, Hugo f1, Otto b1, Vera c1, "
+pub const red_hemmed_in = "Pip c2, Vera e1, Rosa a1, Mimi d2, Pip b2, Hugo f1, Otto b1, Vera c1, "
   + "Pip a2, Mimi b2, Otto c2, Hugo d1, Pip b1, Mimi a2, Otto b2, Hugo c2"
+
+// The Blue Caps have to wait.
+pub const blue_hemmed_in = "Otto e1, Mimi h2, Rosa d1, Hugo g2, Pip f2, Mimi h1, Rosa f3, Hugo h2, "
+  + "Pip g2, Mimi i1, Rosa g3, Vera h1, Otto g1, Hugo i2, Rosa h2"
 
 // In Golden Hour, no two skills chose the same reply to this in 200 seeds, if none had a gelato.
 pub const skills_differ = "Pip b2, Mimi f4, Otto d2, Vera i3, Pip c3"

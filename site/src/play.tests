@@ -1,6 +1,7 @@
 // Previewing a move and making it.
 import test_tabs
-import ./driving { open_game, walk, status, stands, reserves }
+import ./driving { open_game, reserves, stands, status, walk }
+import ./openings { blue_hemmed_in }
 
 with test_tabs
 
@@ -28,6 +29,13 @@ test "a finger previews with one tap, and moves with a second on the same stone"
   expect status(tab).ends_with("Otto to c3 lines up the Tower. Press that stone to go.")
   tab.tap("Otto to c3")
   expect stands(tab, "Otto c3")
+}
+
+test "a finger waits with one tap, since there's nothing to preview" {
+  tab = open_game(blue_hemmed_in)
+  expect status(tab).starts_with("Blue Caps to move.")
+  tab.tap("Wait a turn")
+  expect status(tab).starts_with("Red Hats to move.")
 }
 
 test "a photobomb is previewed and played by a finger or by the keys, as a walk is" {

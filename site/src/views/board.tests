@@ -292,6 +292,21 @@ test "Otto's tag leaves Rosa's face in view, whoever is picked, and both names c
   }
 }
 
+test "with Otto just in front, Pip's tag is beside him, and the others' are at their feet" {
+  opening = "Pip c2, Hugo g2"
+  pip = faces_in(played(Game(:noon), opening))[1]
+  tab = open_game(opening)
+  for (width, height, side) in [(1280, 800, "left"), (360, 700, "right")] {
+    tab.resize(width, height)
+    wait(300ms)
+    expect tab.texts(css(".name-tag.{side}")) == ["Pip"]
+    expect tab.texts(css(".name-tag.feet")) == ["Rosa", "Otto"]
+
+    tag = tags_on(tab)[1]
+    expect if side == "left" { tag.x + tag.width < pip.x } else { pip.x < tag.x }
+  }
+}
+
 // Whether at least so many people stand next to someone who has a tag, and one of them is just in
 // front.
 fn is_huddled(game: Game, neighbors: Int) -> Bool {

@@ -117,6 +117,21 @@ test "the guide warns of a winning shot" {
     .contains("The Red Hats have the Statue lined up for the win.")
 }
 
+test "of two ready shots, the guide names the taller, and then the one that's left" {
+  tab = open_game(
+    "Rosa b3, Mimi e3, Pip d4, Vera g3, Rosa c3, Hugo g1, Pip g5!, Vera h4, Rosa e1, Hugo g2",
+    plaza: :night,
+  )
+  expect status(tab)
+    == "Red Hats to move. The Blue Caps have the Obelisk lined up. No move stops them."
+  walk(tab, "Otto", "b1")
+  expect tab.texts(css(".tour.blue .print")) == ["Obelisk"]
+  expect tab.texts(css(".score")) == ["1 of 3", "1 of 3"]
+  walk(tab, "Mimi", "e2")
+  expect status(tab)
+    == "Red Hats to move. The Blue Caps have the Statue lined up. Step into the shot!"
+}
+
 test "a group that's hemmed in is offered a wait" {
   tab = open_game(
     "Rosa a2, Hugo f3, Pip d1, Mimi d2, Rosa a1, Hugo d3, Otto b1, Vera e3, Pip e1, Hugo b3, "

@@ -43,6 +43,13 @@ test "each viewfinder shows its own group's shot" {
   expect tab.texts(css(".score")) == ["0 of 3", "0 of 3"]
 }
 
+test "a viewfinder gives unequal ratios for a miss, and no distance for a poser out of line" {
+  expect caption(open_game("Otto b2, Mimi h2, Pip e2, Vera g3", plaza: :sunset), :blue)
+    == "Mimi is too near, and reaches over the Dome. Height 2/10 ≠ Distance 1/6"
+  expect caption(open_game(""), :red)
+    == "Pip isn't in line with the Fountain. Height 2/6 ≠ Distance –"
+}
+
 test "a print keeps its picture after the poser has walked away" {
   tab = open_game("Otto c3, Hugo h2, Pip e2, Mimi f1, Otto a3")
   expect tab.texts(css(".score")) == ["1 of 3", "0 of 3"]
