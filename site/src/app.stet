@@ -49,7 +49,7 @@ fn run(chosen: Action) {
       play.show_hint()
       hint = play.held else return
       match hint {
-        :walk(walk) | :photobomb(walk) => Window.focus("destination-{walk.to.name()}")
+        :walk(trip) | :photobomb(trip) => Window.focus("destination-{trip.to.name()}")
         :wait => Window.focus("wait")
       }
     }

@@ -9,17 +9,17 @@ import ./rulebook
 import ./shots { Photo, Scene, Shot }
 import ./stones { Stone, columns, rows }
 
-// Who goes where, at a walk or at a dash.
-pub data Walk { role: Role, to: Stone }
-pub Walk is Json
+// Who goes where. A move makes the trip either as a walk, or as a photobomb's dash.
+pub data Trip { role: Role, to: Stone }
+pub Trip is Json
 
 // A group may wait only if it's so hemmed in that nobody can walk.
-pub type Move = walk(Walk) | photobomb(Walk) | wait
+pub type Move = walk(Trip) | photobomb(Trip) | wait
 pub Move is Json
 
-pub fn Move.trip(self) -> Walk? {
+pub fn Move.trip(self) -> Trip? {
   match self {
-    :walk(walk) | :photobomb(walk) => walk
+    :walk(trip) | :photobomb(trip) => trip
     :wait => none
   }
 }
@@ -105,7 +105,7 @@ pub fn can_reach(scene: Scene, walker: Person, to: Stone) -> Bool {
   is_open and scene.is_free(to)
 }
 
-pub fn Game.can_walk(self, walk: Walk) -> Bool {
+pub fn Game.can_walk(self, walk: Trip) -> Bool {
   claim result
     == (@tour(@turn).resting != walk.role
       and rulebook.can_reach(@scene, Person { side: @turn, role: walk.role }, walk.to))
@@ -116,7 +116,7 @@ pub fn Game.can_walk(self, walk: Walk) -> Bool {
 fn Game.walks_of(self, role: Role) -> List<Move> {
   claim every move in result { move is :walk(walk) and @can_walk(walk) }
   claim every to: Stone {
-    if @can_walk(Walk { role, to }) { result.has(:walk(Walk { role, to })) }
+    if @can_walk(Trip { role, to }) { result.has(:walk(Trip { role, to })) }
   }
 
   claim result.size <= columns * rows
@@ -124,12 +124,12 @@ fn Game.walks_of(self, role: Role) -> List<Move> {
   var found = List<Move>()
   for index in 0..columns * rows {
     invariant every to: Stone {
-      if to.y * columns + to.x < index and @can_walk(Walk { role, to }) {
-        found.has(:walk(Walk { role, to }))
+      if to.y * columns + to.x < index and @can_walk(Trip { role, to }) {
+        found.has(:walk(Trip { role, to }))
       }
     }
 
-    next = Walk { role, to: Stone(index % columns, index / columns) }
+    next = Trip { role, to: Stone(index % columns, index / columns) }
     if @can_walk(next) { found.push(:walk(next)) }
   }
 
@@ -137,7 +137,7 @@ fn Game.walks_of(self, role: Role) -> List<Move> {
 }
 
 // Whether a dash is a photobomb, given a shot that the rival has ready.
-fn Game.can_photobomb(self, dash: Walk, threat: Shot) -> Bool {
+fn Game.can_photobomb(self, dash: Trip, threat: Shot) -> Bool {
   spec rival = @turn.rival()
   proved require @tour(@turn).has_photobomb
   proved require rulebook.is_ready(@tour(rival).album, @scene, rival, threat)
@@ -161,17 +161,17 @@ fn Game.can_photobomb(self, dash: Walk, threat: Shot) -> Bool {
   @tour(@turn.rival()).album.next_shot(later, @turn.rival()) is none
 }
 
-proof fn survives_a_move_off_its_line(scene: Scene, shot: Shot, side: Side, walk: Walk) {
+proof fn survives_a_move_off_its_line(scene: Scene, shot: Shot, side: Side, trip: Trip) {
   require side != shot.side and rulebook.is_perfect(scene, shot)
-  require not rulebook.sight(scene, shot).crosses(walk.to)
-  claim rulebook.is_perfect(rulebook.scene_after(scene, side, walk), shot)
+  require not rulebook.sight(scene, shot).crosses(trip.to)
+  claim rulebook.is_perfect(rulebook.scene_after(scene, side, trip), shot)
 
-  stones.crosses_just_the_stones_under_it(rulebook.sight(scene, shot), walk.to)
+  stones.crosses_just_the_stones_under_it(rulebook.sight(scene, shot), trip.to)
 }
 
-pub proof fn begins_with_a_walk(game: Game, dash: Walk) {
+pub proof fn begins_with_a_walk(game: Game, dash: Trip) {
   require rulebook.can_photobomb(game, dash)
-  claim any to: Stone { game.can_walk(Walk { role: dash.role, to }) }
+  claim any to: Stone { game.can_walk(Trip { role: dash.role, to }) }
 }
 
 fn Game.photobombs_of(self, role: Role, threat: Shot) -> List<Move> {
@@ -184,7 +184,7 @@ fn Game.photobombs_of(self, role: Role, threat: Shot) -> List<Move> {
   }
 
   claim every to: Stone {
-    if rulebook.can_photobomb(self, Walk { role, to }) { result.has(:photobomb(Walk { role, to })) }
+    if rulebook.can_photobomb(self, Trip { role, to }) { result.has(:photobomb(Trip { role, to })) }
   }
 
   claim result.size <= columns * rows
@@ -192,12 +192,12 @@ fn Game.photobombs_of(self, role: Role, threat: Shot) -> List<Move> {
   var found = List<Move>()
   for index in 0..columns * rows {
     invariant every to: Stone {
-      if to.y * columns + to.x < index and rulebook.can_photobomb(self, Walk { role, to }) {
-        found.has(:photobomb(Walk { role, to }))
+      if to.y * columns + to.x < index and rulebook.can_photobomb(self, Trip { role, to }) {
+        found.has(:photobomb(Trip { role, to }))
       }
     }
 
-    next = Walk { role, to: Stone(index % columns, index / columns) }
+    next = Trip { role, to: Stone(index % columns, index / columns) }
     if @can_photobomb(next, threat) { found.push(:photobomb(next)) }
   }
 
@@ -209,7 +209,7 @@ fn Game.photobombs(self) -> List<Move> {
     move is :photobomb(dash) and rulebook.can_photobomb(self, dash)
   }
 
-  claim every dash: Walk {
+  claim every dash: Trip {
     if rulebook.can_photobomb(self, dash) { result.has(:photobomb(dash)) }
   }
 
@@ -226,7 +226,7 @@ pub spec fn Game.is_legal(self, move: Move) -> Bool {
   not @is_over() and match move {
     :walk(walk) => @can_walk(walk)
     :photobomb(dash) => rulebook.can_photobomb(self, dash)
-    :wait => every walk: Walk { not @can_walk(walk) }
+    :wait => every walk: Trip { not @can_walk(walk) }
   }
 }
 
@@ -245,7 +245,7 @@ pub fn Game.moves(self) -> List<Move> {
   walks = @walks_of(:photographer) + @walks_of(:child) + @walks_of(:adult)
 
   // A dash begins with a step that could be walked, so a group that has to wait has none.
-  prove every dash: Walk {
+  prove every dash: Trip {
     if rulebook.can_photobomb(self, dash) { not walks.is_empty() }
   } by {
     begins_with_a_walk(self, dash)
@@ -254,9 +254,9 @@ pub fn Game.moves(self) -> List<Move> {
   if walks.is_empty() { [:wait] } else { walks + @photobombs() }
 }
 
-proof fn leaves_room(scene: Scene, side: Side, walk: Walk) {
-  require scene.has_room_for_everyone() and rulebook.is_free(scene, walk.to)
-  claim rulebook.scene_after(scene, side, walk).has_room_for_everyone()
+proof fn leaves_room(scene: Scene, side: Side, trip: Trip) {
+  require scene.has_room_for_everyone() and rulebook.is_free(scene, trip.to)
+  claim rulebook.scene_after(scene, side, trip).has_room_for_everyone()
 }
 
 // Makes a move, and then lets the rival's shutter click.
@@ -268,17 +268,17 @@ pub fn Game.after(self, move: Move) -> Game {
   // Only the walker or the dasher moves.
   claim every person: Person {
     rulebook.place(result.scene, person) == match move {
-      :walk(walk) | :photobomb(walk) if person.side == @turn and person.role == walk.role => walk.to
+      :walk(trip) | :photobomb(trip) if person.side == @turn and person.role == trip.role => trip.to
       else => rulebook.place(@scene, person)
     }
   }
 
-  claim if move.trip() is some(walk) { result.scene == rulebook.scene_after(@scene, @turn, walk) }
+  claim if move.trip() is some(trip) { result.scene == rulebook.scene_after(@scene, @turn, trip) }
 
   // They hold still for their group's next turn, and for no longer.
   claim result.tour(rival).resting == @tour(rival).resting
   claim match move {
-    :walk(walk) | :photobomb(walk) => result.tour(@turn).resting == walk.role
+    :walk(trip) | :photobomb(trip) => result.tour(@turn).resting == trip.role
     :wait => result.tour(@turn).resting is none
   }
 
@@ -305,11 +305,11 @@ pub fn Game.after(self, move: Move) -> Game {
   var scene = @scene, mover = copy @tour(@turn), other = copy @tour(@turn.rival())
   mover.resting = none
   if move is :photobomb(_) { mover.has_photobomb = false }
-  if move.trip() is some(walk) {
-    scene.crowd.place(Person(@turn, walk.role), walk.to)
-    prove scene == rulebook.scene_after(@scene, @turn, walk)
-    proof leaves_room(@scene, @turn, walk)
-    mover.resting = walk.role
+  if move.trip() is some(trip) {
+    scene.crowd.place(Person(@turn, trip.role), trip.to)
+    prove scene == rulebook.scene_after(@scene, @turn, trip)
+    proof leaves_room(@scene, @turn, trip)
+    mover.resting = trip.role
   }
 
   prove if move is :photobomb(_) { not rulebook.has_a_shot(other.album, scene, rival) }

@@ -1,7 +1,7 @@
 // Short ways for tests to write stones, scenes and games.
 import random
 import ./crowd { Crowd, Group, everyone }
-import ./game { Game, Move, Walk }
+import ./game { Game, Move, Trip }
 import ./outing { Outing, Rival }
 import ./plazas { Plaza }
 import ./shots { Scene }
@@ -23,8 +23,8 @@ pub fn scene_of(red: Str, blue: Str = "g1 h1 i1", plaza: Plaza = :noon) -> Scene
 pub fn move_of(text: Str) -> Move {
   [name, to] = text.words().list() else panic("a move is a name and a stone")
   person = everyone.first_where(someone => someone.name() == name) else panic("no such person")
-  walk = Walk { role: person.role, to: stone(to) }
-  if to.ends_with("!") { :photobomb(walk) } else { :walk(walk) }
+  trip = Trip { role: person.role, to: stone(to) }
+  if to.ends_with("!") { :photobomb(trip) } else { :walk(trip) }
 }
 
 // Reads moves such as "Otto d3, Vera f2", of which there may be none.

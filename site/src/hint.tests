@@ -220,12 +220,12 @@ test "wherever the mouse and the focus are, H shows the hint, and Enter plays it
   expect status(tab).contains(name_move(game.turn, hint))
 
   // Each turn has the mouse on another stone, and the focus on another control.
-  stones = game.moves().filter_map(move => move.trip()).filter(it => it.role == hint.trip()?.role)
+  trips = game.moves().filter_map(move => move.trip()).filter(it => it.role == hint.trip()?.role)
   controls = ["Undo", "Rules", "New game", "Mute", "Hint", css(".find:last-child"), css(".board")]
-  for turn in 0..max(stones.size, controls.size + 1) {
+  for turn in 0..max(trips.size, controls.size + 1) {
     tab.press("escape")
     tab.press("{1 + turn % 3}")
-    point_at_stone(tab, if stones.get(turn) is some(walk) { walk.to.name() } else { "e2" })
+    point_at_stone(tab, if trips.get(turn) is some(trip) { trip.to.name() } else { "e2" })
     if controls.get(turn) is some(control) { tab.focus(control) } else { tab.press("tab") }
     press_h(tab)
     expect preview_in(tab) == expected

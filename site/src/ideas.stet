@@ -1,6 +1,6 @@
 // The search for poses, blocks, and poses that double as blocks.
 import ./crowd { Person, Role, Side }
-import ./game { Game, Move, Walk, begins_with_a_walk, can_reach }
+import ./game { Game, Move, Trip, begins_with_a_walk, can_reach }
 import ./rulebook
 import ./shots { Shot }
 import ./stones { paving }
@@ -29,10 +29,10 @@ pub fn Idea.merit(self) -> Merit {
   }
 }
 
-proof fn is_searched(walk: Walk) { claim Role.all.has(walk.role) and paving.has(walk.to) }
+proof fn is_searched(trip: Trip) { claim Role.all.has(trip.role) and paving.has(trip.to) }
 
 // The shot that a side would have ready after a walk, if it's a walk that they could make.
-fn shot_after(game: Game, side: Side, walk: Walk) -> Shot? {
+fn shot_after(game: Game, side: Side, walk: Trip) -> Shot? {
   claim (result is not none) == rulebook.walk_works(game, side, walk)
   claim if result is some(shot) { rulebook.lines_up(game, side, walk, shot) }
 
@@ -52,28 +52,28 @@ fn shot_after(game: Game, side: Side, walk: Walk) -> Shot? {
 // A shot that a side could line up with one more walk, if its rivals stayed where they are.
 fn shot_in_reach(game: Game, side: Side) -> Shot? {
   claim match result {
-    some(shot) => any walk: Walk { rulebook.lines_up(game, side, walk, shot) }
-    none => every walk: Walk { not rulebook.walk_works(game, side, walk) }
+    some(shot) => any walk: Trip { rulebook.lines_up(game, side, walk, shot) }
+    none => every walk: Trip { not rulebook.walk_works(game, side, walk) }
   }
 
   for role in Role.all {
     for to in paving {
-      if shot_after(game, side, Walk { role, to }) is some(shot) { return shot }
+      if shot_after(game, side, Trip { role, to }) is some(shot) { return shot }
     }
   }
 
   // Every walk has been tried.
-  prove every walk: Walk { not rulebook.walk_works(game, side, walk) } by { is_searched(walk) }
+  prove every walk: Trip { not rulebook.walk_works(game, side, walk) } by { is_searched(walk) }
 
   none
 }
 
 // The rulebook judges a move without playing it, and comes to the same answer.
-proof fn plays_by_the_book(game: Game, move: Move, walk: Walk) {
-  require game.is_legal(move) and move.trip() == walk
+proof fn plays_by_the_book(game: Game, move: Move, trip: Trip) {
+  require game.is_legal(move) and move.trip() == trip
 
   spec (mover, rival) = (game.turn, game.turn.rival())
-  spec scene = rulebook.scene_after(game.scene, mover, walk)
+  spec scene = rulebook.scene_after(game.scene, mover, trip)
   claim (game.after(move).ready_shot(mover) is not none)
     == rulebook.has_a_shot(game.tour(mover).album, scene, mover)
   claim gives_a_photo(game, move) == rulebook.has_a_shot(game.tour(rival).album, scene, rival)
@@ -81,7 +81,7 @@ proof fn plays_by_the_book(game: Game, move: Move, walk: Walk) {
 
 proof fn photobombs_work_when_played(game: Game) {
   require not game.is_over()
-  claim every dash: Walk {
+  claim every dash: Trip {
     rulebook.photobomb_works(game, dash)
       == (game.is_legal(:photobomb(dash))
         and game.after(:photobomb(dash)).ready_shot(game.turn) is not none)
@@ -91,7 +91,7 @@ proof fn photobombs_work_when_played(game: Game) {
 // Whether the side that's to move has a photobomb that lines up a shot.
 fn can_dash_into_a_pose(game: Game) -> Bool {
   proved require not game.is_over()
-  claim result == any dash: Walk { rulebook.photobomb_works(game, dash) }
+  claim result == any dash: Trip { rulebook.photobomb_works(game, dash) }
 
   proof photobombs_work_when_played(game)
   game.moves()
@@ -149,7 +149,7 @@ pub fn is_wasteful(game: Game, move: Move) -> Bool {
 
   // Leaving such a move out never costs a photograph.
   claim if result {
-    any walk: Walk {
+    any walk: Trip {
       game.is_legal(:walk(walk)) and not gives_a_photo(game, :walk(walk))
     }
   }
@@ -157,7 +157,7 @@ pub fn is_wasteful(game: Game, move: Move) -> Bool {
   :photobomb(dash) = move else return false
   proof plays_by_the_book(game, move, dash)
   proof begins_with_a_walk(game, dash)
-  prove every walk: Walk {
+  prove every walk: Trip {
     if game.is_legal(:walk(walk)) {
       gives_a_photo(game, :walk(walk)) == rulebook.has_a_shot(
         game.tour(game.turn.rival()).album,
@@ -191,8 +191,8 @@ fn idea_of(game: Game, move: Move) -> Idea {
   claim if result.heads_off is some(shot) { rulebook.heads_off(game, later, shot) }
   claim match result.prepares {
     some(shot) => not later.is_over()
-      and any walk: Walk { rulebook.lines_up(later, game.turn, walk, shot) }
-    none => later.is_over() or every walk: Walk { not rulebook.walk_works(later, game.turn, walk) }
+      and any walk: Trip { rulebook.lines_up(later, game.turn, walk, shot) }
+    none => later.is_over() or every walk: Trip { not rulebook.walk_works(later, game.turn, walk) }
   }
 
   // A move that's offered as a block or a double never lets the rival score.
@@ -266,7 +266,7 @@ pub proof fn doubles_leave_no_chance(game: Game, idea: Idea) {
   // Every pose that takes away all of their chances is listed as a double.
   claim if next.ready_shot(game.turn) is not none
       and next.new_photo() is none
-      and (any walk: Walk { rulebook.walk_works(game, rival, walk) })
+      and (any walk: Trip { rulebook.walk_works(game, rival, walk) })
       and not has_a_chance(next) {
     idea.merit() == :double
   }
@@ -283,12 +283,12 @@ spec fn has_a_chance(game: Game) -> Bool {
 
 proof fn has_a_chance_if_a_move_works(game: Game) {
   require not game.is_over() and game.ready_shot(game.turn) is none
-  claim has_a_chance(game) == any walk: Walk {
-    rulebook.walk_works(game, game.turn, walk) or rulebook.photobomb_works(game, walk)
+  claim has_a_chance(game) == any trip: Trip {
+    rulebook.walk_works(game, game.turn, trip) or rulebook.photobomb_works(game, trip)
   }
 
   photobombs_work_when_played(game)
-  prove every walk: Walk {
+  prove every walk: Trip {
     rulebook.walk_works(game, game.turn, walk)
       == (game.is_legal(:walk(walk)) and game.after(:walk(walk)).ready_shot(game.turn) is not none)
   }

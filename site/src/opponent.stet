@@ -1,7 +1,7 @@
 // The computer's choice of move.
 import json { Json }
 import ./album { photos_to_win }
-import ./game { Game, Move, Walk }
+import ./game { Game, Move, Trip }
 import ./ideas { gives_a_photo, is_wasteful, remedy_in }
 import ./lookahead
 import ./rulebook
@@ -148,7 +148,7 @@ fn choices_in(game: Game) -> List<Move> {
     // No move is overlooked, unless a walk does as well.
     invariant every seen in legal[..tried] {
       if rulebook.is_wasteful(game, seen) {
-        any walk: Walk { game.is_legal(:walk(walk)) and is_safe(game, :walk(walk)) }
+        any walk: Trip { game.is_legal(:walk(walk)) and is_safe(game, :walk(walk)) }
       } else {
         moves.has(seen) and (safe_moves.has(seen) or not is_safe(game, seen))
       }
@@ -159,7 +159,7 @@ fn choices_in(game: Game) -> List<Move> {
     if game.after(move).winner() != game.turn.rival() { safe_moves.push(move) }
   }
 
-  prove every walk: Walk {
+  prove every walk: Trip {
     if game.is_legal(:walk(walk)) and is_safe(game, :walk(walk)) { safe_moves.has(:walk(walk)) }
   } by {
     prove legal.has(:walk(walk)) and not rulebook.is_wasteful(game, :walk(walk))

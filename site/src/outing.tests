@@ -1,6 +1,6 @@
 import random
 import ./crowd { Side }
-import ./helpers { dawdling, move_of, outing_of, played }
+import ./helpers { dawdling, move_of, moves_of, outing_of, played }
 import ./openings { last_chance }
 import ./plazas { Landmark }
 
@@ -26,6 +26,12 @@ test "a save keeps its photobomb, and only undo gives it back" {
   outing = outing_from(json.encode(outing_of("Pip d3, Vera g3, Otto g2!", :friend)))
   expect not outing.game().tour(:red).has_photobomb and outing.game().tour(:blue).has_photobomb
   expect outing.undone().game().tour(:red).has_photobomb
+}
+
+test "a save's text for each kind of move is as it always was" {
+  expect json.encode(moves_of("Otto c3, Pip g2!") + [Move.wait])
+    == `[{"walk":{"role":"adult","to":{"x":2,"y":4}}},`
+      + `{"photobomb":{"role":"child","to":{"x":6,"y":5}}},"wait"]`
 }
 
 // As the page wrote it before there were photobombs.

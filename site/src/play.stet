@@ -86,7 +86,7 @@ pub fn press(move: Move, is_touch: Bool) {
 }
 
 fn hold(move: Move) {
-  if move.trip() is some(walk) { @picked = walk.role }
+  if move.trip() is some(trip) { @picked = trip.role }
   @held = move
   @tried = move
 }

@@ -4,7 +4,7 @@
 // Game.tour, so that a slip there can't change a claim too. Don't merge the two.
 import ./album { Album }
 import ./crowd { Crowd, Group, Person, Pose, Side }
-import ./game { Game, Move, Walk }
+import ./game { Game, Move, Trip }
 import ./ideas { Merit }
 import ./plazas { Landmark, Plaza }
 import ./shots { Scene, Shot }
@@ -163,29 +163,29 @@ pub spec fn has_a_shot(album: Album, scene: Scene, side: Side) -> Bool {
   any shot: Shot { is_ready(album, scene, side, shot) }
 }
 
-spec fn group_after(group: Group, walk: Walk) -> Group {
-  match walk.role {
-    :photographer => Group { ..group, photographer: walk.to }
-    :child => Group { ..group, child: walk.to }
-    :adult => Group { ..group, adult: walk.to }
+spec fn group_after(group: Group, trip: Trip) -> Group {
+  match trip.role {
+    :photographer => Group { ..group, photographer: trip.to }
+    :child => Group { ..group, child: trip.to }
+    :adult => Group { ..group, adult: trip.to }
   }
 }
 
-pub spec fn scene_after(scene: Scene, side: Side, walk: Walk) -> Scene {
+pub spec fn scene_after(scene: Scene, side: Side, trip: Trip) -> Scene {
   match side {
     :red => Scene {
       ..scene,
-      crowd: Crowd { ..scene.crowd, red: group_after(scene.crowd.red, walk) },
+      crowd: Crowd { ..scene.crowd, red: group_after(scene.crowd.red, trip) },
     }
     :blue => Scene {
       ..scene,
-      crowd: Crowd { ..scene.crowd, blue: group_after(scene.crowd.blue, walk) },
+      crowd: Crowd { ..scene.crowd, blue: group_after(scene.crowd.blue, trip) },
     }
   }
 }
 
 // Whether the side that's to move may make this dash as their photobomb.
-pub spec fn can_photobomb(game: Game, dash: Walk) -> Bool {
+pub spec fn can_photobomb(game: Game, dash: Trip) -> Bool {
   opaque
 
   claim if result { is_free(game.scene, dash.to) }
@@ -201,7 +201,7 @@ pub spec fn can_photobomb(game: Game, dash: Walk) -> Bool {
 }
 
 // Whether a side could make a walk if it were their turn, and would then have this shot ready.
-pub spec fn lines_up(game: Game, side: Side, walk: Walk, shot: Shot) -> Bool {
+pub spec fn lines_up(game: Game, side: Side, walk: Trip, shot: Shot) -> Bool {
   opaque
 
   game.tour(side).resting != walk.role
@@ -209,14 +209,14 @@ pub spec fn lines_up(game: Game, side: Side, walk: Walk, shot: Shot) -> Bool {
     and is_ready(game.tour(side).album, scene_after(game.scene, side, walk), side, shot)
 }
 
-pub spec fn walk_works(game: Game, side: Side, walk: Walk) -> Bool {
+pub spec fn walk_works(game: Game, side: Side, walk: Trip) -> Bool {
   opaque
 
   any shot: Shot { lines_up(game, side, walk, shot) }
 }
 
 // Whether the side that's to move may make this photobomb, and would then have a shot ready.
-pub spec fn photobomb_works(game: Game, dash: Walk) -> Bool {
+pub spec fn photobomb_works(game: Game, dash: Trip) -> Bool {
   opaque
 
   can_photobomb(game, dash)
@@ -228,9 +228,9 @@ pub spec fn photobomb_works(game: Game, dash: Walk) -> Bool {
 pub spec fn heads_off(game: Game, next: Game, shot: Shot) -> Bool {
   opaque
 
-  (any walk: Walk { lines_up(game, next.turn, walk, shot) })
-    and (every walk: Walk { not walk_works(next, next.turn, walk) })
-    and (every dash: Walk { not photobomb_works(next, dash) })
+  (any walk: Trip { lines_up(game, next.turn, walk, shot) })
+    and (every walk: Trip { not walk_works(next, next.turn, walk) })
+    and (every dash: Trip { not photobomb_works(next, dash) })
 }
 
 // What the move from `game` to `next` is listed as.
@@ -259,7 +259,7 @@ pub spec fn is_wasteful(game: Game, move: Move) -> Bool {
   :photobomb(dash) = move else return false
   (mover, rival) = (game.turn, if game.turn == :red { Side.blue } else { Side.red })
   not has_a_shot(game.tour(mover).album, scene_after(game.scene, mover, dash), mover)
-    and any walk: Walk {
+    and any walk: Trip {
       game.tour(mover).resting != walk.role
         and can_reach(game.scene, Person { side: mover, role: walk.role }, walk.to)
         and not has_a_shot(game.tour(rival).album, scene_after(game.scene, mover, walk), rival)

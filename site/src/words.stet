@@ -15,7 +15,7 @@ pub fn describe_scene(scene: Scene) -> Text {
 
 pub fn name_move(side: Side, move: Move) -> Text {
   match move {
-    :walk(walk) | :photobomb(walk) => "{Person(side, walk.role).name()} to {walk.to.name()}"
+    :walk(trip) | :photobomb(trip) => "{Person(side, trip.role).name()} to {trip.to.name()}"
     :wait => "Wait a turn"
   }
 }

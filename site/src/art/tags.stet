@@ -105,7 +105,7 @@ fn mark_on(stone: Stone) -> Patch {
 pub fn place_tags(game: Game, cast: [Figure], pixels_across: F64) -> List<Tag> {
   font_size = max(9.0 / pixels_across, 0.0165) * board_width
   outlines = cast.filter_map(figure => outline_of(figure))
-  marks = game.moves().filter_map(move => move.trip()).map(walk => mark_on(walk.to))
+  marks = game.moves().filter_map(move => move.trip()).map(trip => mark_on(trip.to))
   var placed = List<Tag>()
   for index, person in everyone {
     if person.side != game.turn { continue }

@@ -71,9 +71,9 @@ fn paint(brush: Brush, figures: [Figure]) {
   }
 
   // A ghost stands where the move that's being tried would end.
-  walk = play.tried_idea?.move.trip() else return
+  trip = play.tried_idea?.move.trip() else return
   for ghost in board_cast(play.preview) {
-    if ghost.place == place_of(walk.to) { brush.faded(0.65, () => draw_figure(brush, ghost)) }
+    if ghost.place == place_of(trip.to) { brush.faded(0.65, () => draw_figure(brush, ghost)) }
   }
 }
 
@@ -109,11 +109,11 @@ view Member(role: Role, tag: Tag) {
   cast = board_cast(play.game)
 
   for idea in play.ideas key idea.move {
-    if idea.move.trip() is some(walk) and walk.role == role {
-      face_offset = offset_of_face_before(walk.to, cast)
+    if idea.move.trip() is some(trip) and trip.role == role {
+      face_offset = offset_of_face_before(trip.to, cast)
       <StoneButton
-        stone={walk.to}
-        id="destination-{walk.to.name()}"
+        stone={trip.to}
+        id="destination-{trip.to.name()}"
         class="destination"
         class.tried={play.tried == idea.move}
         class.face-on-left={face_offset is some(offset) and offset < 0.0}
