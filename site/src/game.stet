@@ -7,11 +7,29 @@ import ./plazas { Landmark, Plaza }
 import ./routes { route_between }
 import ./rulebook
 import ./shots { Photo, Scene, Shot }
-import ./stones { Stone, columns, rows }
+import ./stones { Stone, columns, paving }
 
 // Who goes where. A move makes the trip either as a walk, or as a photobomb's dash.
 pub data Trip { role: Role, to: Stone }
 pub Trip is Json
+
+// Each role's trip to each stone. The computer's move for a seed depends on this order.
+pub const all_trips = Role.all.flat_map(role => paving.map(to => Trip { role, to }))
+
+pub proof fn is_among_all_trips(trip: Trip) {
+  claim all_trips.has(trip)
+
+  prove all_trips[Int(trip.role) * paving.size + trip.to.y * columns + trip.to.x] == trip
+}
+
+// The scene once one of a side has made a trip, legal or not.
+pub fn scene_after(scene: Scene, side: Side, trip: Trip) -> Scene {
+  claim result == rulebook.scene_after(scene, side, trip)
+
+  var later = scene
+  later.crowd.place(Person(side, trip.role), trip.to)
+  later
+}
 
 // A group may wait only if it's so hemmed in that nobody can walk.
 pub type Move = walk(Trip) | photobomb(Trip) | wait
@@ -113,27 +131,17 @@ pub fn Game.can_walk(self, walk: Trip) -> Bool {
   @tour(@turn).resting != walk.role and can_reach(@scene, Person(@turn, walk.role), walk.to)
 }
 
-fn Game.walks_of(self, role: Role) -> List<Move> {
+fn Game.walks(self) -> List<Move> {
   claim every move in result { move is :walk(walk) and @can_walk(walk) }
-  claim every to: Stone {
-    if @can_walk(Trip { role, to }) { result.has(:walk(Trip { role, to })) }
+  claim every walk: Trip {
+    if @can_walk(walk) { result.has(:walk(walk)) }
+  } by {
+    is_among_all_trips(walk)
   }
 
-  claim result.size <= columns * rows
+  claim result.size <= all_trips.size
 
-  var found = List<Move>()
-  for index in 0..columns * rows {
-    invariant every to: Stone {
-      if to.y * columns + to.x < index and @can_walk(Trip { role, to }) {
-        found.has(:walk(Trip { role, to }))
-      }
-    }
-
-    next = Trip { role, to: Stone(index % columns, index / columns) }
-    if @can_walk(next) { found.push(:walk(next)) }
-  }
-
-  found
+  all_trips.filter(trip => @can_walk(trip)).map(walk => Move.walk(walk))
 }
 
 // Whether a dash is a photobomb, given a shot that the rival has ready.
@@ -155,9 +163,7 @@ fn Game.can_photobomb(self, dash: Trip, threat: Shot) -> Bool {
   if can_reach(@scene, dasher, dash.to) { return false }
   if route_between(@scene, @scene.crowd.stone_of(dasher), dash.to) is none { return false }
 
-  var later = copy @scene
-  later.crowd.place(dasher, dash.to)
-  prove later == rulebook.scene_after(@scene, @turn, dash)
+  later = scene_after(@scene, @turn, dash)
   @tour(@turn.rival()).album.next_shot(later, @turn.rival()) is none
 }
 
@@ -174,36 +180,6 @@ pub proof fn begins_with_a_walk(game: Game, dash: Trip) {
   claim any to: Stone { game.can_walk(Trip { role: dash.role, to }) }
 }
 
-fn Game.photobombs_of(self, role: Role, threat: Shot) -> List<Move> {
-  spec rival = @turn.rival()
-  proved require @tour(@turn).has_photobomb
-  proved require rulebook.is_ready(@tour(rival).album, @scene, rival, threat)
-
-  claim every move in result {
-    move is :photobomb(dash) and rulebook.can_photobomb(self, dash)
-  }
-
-  claim every to: Stone {
-    if rulebook.can_photobomb(self, Trip { role, to }) { result.has(:photobomb(Trip { role, to })) }
-  }
-
-  claim result.size <= columns * rows
-
-  var found = List<Move>()
-  for index in 0..columns * rows {
-    invariant every to: Stone {
-      if to.y * columns + to.x < index and rulebook.can_photobomb(self, Trip { role, to }) {
-        found.has(:photobomb(Trip { role, to }))
-      }
-    }
-
-    next = Trip { role, to: Stone(index % columns, index / columns) }
-    if @can_photobomb(next, threat) { found.push(:photobomb(next)) }
-  }
-
-  found
-}
-
 fn Game.photobombs(self) -> List<Move> {
   claim every move in result {
     move is :photobomb(dash) and rulebook.can_photobomb(self, dash)
@@ -211,15 +187,24 @@ fn Game.photobombs(self) -> List<Move> {
 
   claim every dash: Trip {
     if rulebook.can_photobomb(self, dash) { result.has(:photobomb(dash)) }
+  } by {
+    is_among_all_trips(dash)
   }
 
-  claim result.size <= 3 * columns * rows
+  claim result.size <= all_trips.size
 
   if not @tour(@turn).has_photobomb { return [] }
   threat = @ready_shot(@turn.rival()) else return []
-  @photobombs_of(:photographer, threat)
-    + @photobombs_of(:child, threat)
-    + @photobombs_of(:adult, threat)
+  var found = List<Move>()
+  for tried, trip in all_trips {
+    invariant every dash in all_trips[..tried] {
+      if rulebook.can_photobomb(self, dash) { found.has(:photobomb(dash)) }
+    }
+
+    if @can_photobomb(trip, threat) { found.push(:photobomb(trip)) }
+  }
+
+  found
 }
 
 pub spec fn Game.is_legal(self, move: Move) -> Bool {
@@ -242,7 +227,7 @@ pub fn Game.moves(self) -> List<Move> {
   claim result.is_empty() == @is_over()
 
   if @is_over() { return [] }
-  walks = @walks_of(:photographer) + @walks_of(:child) + @walks_of(:adult)
+  walks = @walks()
 
   // A dash begins with a step that could be walked, so a group that has to wait has none.
   prove every dash: Trip {
@@ -306,8 +291,7 @@ pub fn Game.after(self, move: Move) -> Game {
   mover.resting = none
   if move is :photobomb(_) { mover.has_photobomb = false }
   if move.trip() is some(trip) {
-    scene.crowd.place(Person(@turn, trip.role), trip.to)
-    prove scene == rulebook.scene_after(@scene, @turn, trip)
+    scene = scene_after(@scene, @turn, trip)
     proof leaves_room(@scene, @turn, trip)
     mover.resting = trip.role
   }

@@ -1,9 +1,10 @@
 // The search for poses, blocks, and poses that double as blocks.
-import ./crowd { Person, Role, Side }
-import ./game { Game, Move, Trip, begins_with_a_walk, can_reach }
+import ./crowd { Person, Side }
+import ./game {
+  Game, Move, Trip, all_trips, begins_with_a_walk, can_reach, is_among_all_trips, scene_after,
+}
 import ./rulebook
 import ./shots { Shot }
-import ./stones { paving }
 
 // A legal move, and the mover's shot that it leaves ready. It `spoils` a shot that the rival has
 // ready now. A pose `heads_off` one that they could have lined up next, if it leaves them no other.
@@ -29,8 +30,6 @@ pub fn Idea.merit(self) -> Merit {
   }
 }
 
-proof fn is_searched(trip: Trip) { claim Role.all.has(trip.role) and paving.has(trip.to) }
-
 // The shot that a side would have ready after a walk, if it's a walk that they could make.
 fn shot_after(game: Game, side: Side, walk: Trip) -> Shot? {
   claim (result is not none) == rulebook.walk_works(game, side, walk)
@@ -41,12 +40,7 @@ fn shot_after(game: Game, side: Side, walk: Trip) -> Shot? {
     return none
   }
 
-  var later = copy game.scene
-  later.crowd.place(walker, walk.to)
-
-  // The rulebook moves the walker in its own way.
-  prove later == rulebook.scene_after(game.scene, side, walk)
-  game.tour(side).album.next_shot(later, side)
+  game.tour(side).album.next_shot(scene_after(game.scene, side, walk), side)
 }
 
 // A shot that a side could line up with one more walk, if its rivals stayed where they are.
@@ -56,14 +50,14 @@ fn shot_in_reach(game: Game, side: Side) -> Shot? {
     none => every walk: Trip { not rulebook.walk_works(game, side, walk) }
   }
 
-  for role in Role.all {
-    for to in paving {
-      if shot_after(game, side, Trip { role, to }) is some(shot) { return shot }
-    }
+  for trip in all_trips {
+    if shot_after(game, side, trip) is some(shot) { return shot }
   }
 
   // Every walk has been tried.
-  prove every walk: Trip { not rulebook.walk_works(game, side, walk) } by { is_searched(walk) }
+  prove every walk: Trip { not rulebook.walk_works(game, side, walk) } by {
+    is_among_all_trips(walk)
+  }
 
   none
 }
