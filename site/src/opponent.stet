@@ -6,10 +6,11 @@ import ./ideas { gives_a_photo, is_wasteful, remedy_in }
 import ./lookahead
 import ./rulebook
 
-pub table Skill | replies: Int | whim: Int {
-  dawdling      | 0            | 45
-  keen          | 1            | 20
-  ruthless      | 3            | 4
+// `replies` and `whim` are for lookahead.best_of, and the rest say what a skill prefers.
+pub table Skill | replies: Int | whim: Int | eats_gelato: Bool | sees_sure_wins: Bool {
+  dawdling      | 0            | 45        | true              | false
+  keen          | 1            | 20        | false             | true
+  ruthless      | 3            | 4         | false             | true
 }
 
 pub Skill is Json
@@ -54,6 +55,8 @@ spec fn wins_next_turn(game: Game, move: Move) -> Bool {
 
 // Returns none if the game is over.
 pub fn choose_move(game: Game, skill: Skill, seed: Int, has_gelato: Bool = false) -> Move? {
+  proved require skill == :dawdling or not has_gelato
+
   // It always answers, given stack enough for a search that's `skill.replies` calls deep.
   claim terminates
   claim never panics except ["deep recursion"]
@@ -77,10 +80,10 @@ pub fn choose_move(game: Game, skill: Skill, seed: Int, has_gelato: Bool = false
     result is some(move) and gives_a_photo(game, move) and move is not :photobomb(_)
   }
 
-  // Keen and Ruthless, who never have a gelato, play a sure win whenever there is one. So they
-  // never put off a game that they've won.
+  // Keen and Ruthless play a sure win whenever there is one, so they never put off a game that
+  // they've won.
   spec must_win = skill != :dawdling and any win: Move { is_sure_win(game, win) }
-  claim if must_win and not looks_away {
+  claim if must_win {
     result is some(move) and is_sure_win(game, move) and wins_next_turn(game, move)
   }
 
@@ -89,16 +92,43 @@ pub fn choose_move(game: Game, skill: Skill, seed: Int, has_gelato: Bool = false
     result == lookahead.best_of(game, choices_in(game), skill.replies, skill.whim, seed)
   }
 
-  // A gelato only narrows the choices, so it never gives away the album.
+  // First, every skill keeps to the moves that don't lose the game or waste its photobomb.
   choices = choices_in(game)
-  is_distracted = has_gelato and game.ready_shot(game.turn.rival()) is not none
-  lapses = if is_distracted { lapses_among(game, choices) } else { [] }
-  allowed = if lapses.is_empty() { choices } else { lapses }
 
-  // The search's whim can outweigh how soon a win comes, so a sure win isn't left to it.
-  wins = if skill == :dawdling { [] } else { sure_wins_among(game, allowed) }
-  shortlist = if wins.is_empty() { allowed } else { wins }
+  // Of those, it prefers to look away if it has a gelato, or to win if it sees sure wins. A sure
+  // win isn't left to the lookahead, whose whim can outweigh how soon a win comes.
+  preferred = if has_gelato {
+    ways_to_look_away(game, choices)
+  } else if skill.sees_sure_wins {
+    sure_wins_among(game, choices)
+  } else {
+    []
+  }
+
+  // Last, it looks ahead to pick one.
+  shortlist = if preferred.is_empty() { choices } else { preferred }
   lookahead.best_of(game, shortlist, skill.replies, skill.whim, seed)
+}
+
+// If the other side has a shot ready, the choices that let them take a photograph.
+fn ways_to_look_away(game: Game, choices: [Move]) -> List<Move> {
+  proved require every move in choices { game.is_legal(move) }
+  spec rival = game.turn.rival()
+  spec is_threatened = rulebook.has_a_shot(game.tour(rival).album, game.scene, rival)
+  claim every move in result {
+    is_threatened and choices.has(move) and gives_a_photo(game, move)
+  }
+
+  claim if is_threatened {
+    every move in choices { result.has(move) or not gives_a_photo(game, move) }
+  }
+
+  claim if is_threatened and every move in choices { gives_a_photo(game, move) } {
+    result == choices
+  }
+
+  if game.ready_shot(game.turn.rival()) is none { return [] }
+  choices.filter(move => game.after(move).new_photo() is not none)
 }
 
 fn sure_wins_among(game: Game, choices: [Move]) -> List<Move> {
@@ -106,26 +136,16 @@ fn sure_wins_among(game: Game, choices: [Move]) -> List<Move> {
   claim every move in result { choices.has(move) and is_sure_win(game, move) }
   claim every move in choices { result.has(move) or not is_sure_win(game, move) }
 
-  choices.filter(move => clinches(game, move))
+  choices.filter(move => sees_sure_win(game, move))
 }
 
-fn clinches(game: Game, move: Move) -> Bool {
+fn sees_sure_win(game: Game, move: Move) -> Bool {
   proved require game.is_legal(move)
   claim result == is_sure_win(game, move)
 
   if game.tour(game.turn).album.photos.size != photos_to_win - 1 { return false }
   next = game.after(move)
   not next.is_over() and next.ready_shot(game.turn) is not none and remedy_in(next) == :nothing
-}
-
-// The moves after which the other side takes a photograph.
-fn lapses_among(game: Game, choices: [Move]) -> List<Move> {
-  proved require every move in choices { game.is_legal(move) }
-  claim every move in result { choices.has(move) and gives_a_photo(game, move) }
-  claim every move in choices { result.has(move) or not gives_a_photo(game, move) }
-  claim if every move in choices { gives_a_photo(game, move) } { result == choices }
-
-  choices.filter(move => game.after(move).new_photo() is not none)
 }
 
 // The moves that any skill may choose from.

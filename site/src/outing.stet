@@ -92,7 +92,7 @@ spec fn leaves_a_gelato(plaza: Plaza, moves: [Move]) -> Bool {
 pub fn Outing.has_gelato(self) -> Bool {
   claim result == (@rival == :computer(:dawdling) and leaves_a_gelato(@plaza, @moves))
 
-  if @rival != :computer(:dawdling) { return false }
+  if not (@rival is :computer(skill) and skill.eats_gelato) { return false }
 
   var game = Game(@plaza), has_one = true
   for done, move in @moves {
