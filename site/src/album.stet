@@ -26,18 +26,6 @@ pub fn Album.has(self, landmark: Landmark) -> Bool {
 
 // A perfect shot of a landmark that the album lacks. If there are several, it's of the tallest.
 pub fn Album.next_shot(self, scene: Scene, side: Side) -> Shot? {
-  claim if result is some(shot) {
-    shot.side == side and scene.is_perfect(shot) and not @has(shot.landmark)
-  }
-
-  claim if result is none {
-    every landmark in Landmark.all {
-      every pose in Pose.all {
-        @has(landmark) or not scene.is_perfect(Shot { side, landmark, pose })
-      }
-    }
-  }
-
   claim match result {
     some(shot) => rulebook.is_ready(self, scene, side, shot)
     none => every shot: Shot { not rulebook.is_ready(self, scene, side, shot) }
@@ -45,7 +33,7 @@ pub fn Album.next_shot(self, scene: Scene, side: Side) -> Shot? {
 
   // Of two perfect shots, the taller landmark's is taken.
   claim every other: Shot {
-    if other.side == side and scene.is_perfect(other) and not @has(other.landmark) {
+    if rulebook.is_ready(self, scene, side, other) {
       result is some(shot) and rulebook.height(shot.landmark) >= rulebook.height(other.landmark)
     }
   }

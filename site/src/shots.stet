@@ -56,10 +56,6 @@ pub fn Scene.is_hidden_by(self, shot: Shot, landmark: Landmark) -> Bool {
 
 pub fn Scene.is_perfect(self, shot: Shot) -> Bool {
   claim result == rulebook.is_perfect(self, shot)
-  claim result
-    == (@is_lined_up(shot)
-      and (every person: Person { not @is_spoiled_by(shot, person) })
-      and (every landmark: Landmark { not @is_hidden_by(shot, landmark) }))
 
   @is_lined_up(shot)
     and not everyone.any(person => @is_spoiled_by(shot, person))

@@ -105,6 +105,8 @@ pub proof fn crosses_just_the_stones_under_it(sight: Sight, stone: Stone) {
   }
 }
 
+// This lemma and the next are only the two halves of crosses_just_the_stones_under_it.
+//
 // The line cuts a diagonal of each stone that it crosses, at part / whole of its way.
 proof fn lands_on_every_stone_it_crosses(sight: Sight, stone: Stone) {
   spec (dx, dy) = (sight.target.x - sight.camera.x, sight.target.y - sight.camera.y)
@@ -120,9 +122,9 @@ proof fn lands_on_every_stone_it_crosses(sight: Sight, stone: Stone) {
   lies_ahead(dx - x, dy - y, dx, dy)
 }
 
-// No stone is missed: if the point that's part / whole of the way along the line lies inside any
-// stone but those at its ends, then the line crosses that stone.
-pub proof fn crosses_every_stone_under_it(sight: Sight, stone: Stone, part: Int, whole: Int) {
+// If the point that's part / whole of the way along the line lies inside any stone but those at its
+// ends, then the line crosses that stone.
+proof fn crosses_every_stone_under_it(sight: Sight, stone: Stone, part: Int, whole: Int) {
   spec (dx, dy) = (sight.target.x - sight.camera.x, sight.target.y - sight.camera.y)
   spec (x, y) = (stone.x - sight.camera.x, stone.y - sight.camera.y)
 
