@@ -4,11 +4,13 @@ import ./crowd { Role }
 import ./opponent
 import ./outing { Outing }
 import ./play
+import ./selection
 import ./sounds
-import ./views/board { Board }
+import ./views/board { Board, member_id_of }
 import ./views/finale { Finale }
 import ./views/guide { Guide }
 import ./views/help { Help }
+import ./views/move_button { button_id_of }
 import ./views/new_game { NewGame }
 import ./views/reference { Heights, Legend }
 import ./views/tour_panel { TourPanel }
@@ -42,16 +44,12 @@ fn run(chosen: Action) {
   match chosen {
     :pick(role) => {
       play.pick(role)
-      Window.focus("member-{role.name}")
+      Window.focus(member_id_of(role))
     }
-    :put_down => play.put_down()
+    :put_down => selection.put_down()
     :hint => {
       play.show_hint()
-      hint = play.held else return
-      match hint {
-        :walk(trip) | :photobomb(trip) => Window.focus("destination-{trip.to.name()}")
-        :wait => Window.focus("wait")
-      }
+      if selection.held is some(hint) { Window.focus(button_id_of(hint)) }
     }
     :undo => play.undo()
   }

@@ -5,6 +5,7 @@ import ./game { Move }
 import ./ideas { Idea, ideas_in }
 import ./opponent { choose_move }
 import ./outing { Outing }
+import ./selection
 import ./sounds
 
 live saved =
@@ -17,23 +18,12 @@ pub live has_lost_save = @saved.is_unreadable and not @saved.has_failed
 // Whether the game was last changed in another tab.
 var is_onlooker = false
 
-pub var picked: Role? = none
-
-// The move that's being previewed, because it's under the pointer or has the focus.
-pub var tried: Move? = none
-
-// A hint or a tapped move, which stays in the preview when nothing else is being tried.
-pub var held: Move? = none
-
-// Where in the window the pointer was as it entered a move's button, if it hasn't moved since.
-var entered_at: (F64, F64)? = none
-
 pub live outing = @saved.value
 pub live game = @outing.game()
 pub live is_eating_gelato = not @game.is_over() and @outing.has_gelato()
 pub live can_move = not @game.is_over() and not @outing.is_computers_turn()
 pub live ideas: List<Idea> = if @can_move { ideas_in(@game) } else { [] }
-pub live tried_idea = @ideas.first_where(idea => idea.move == @tried)
+pub live tried_idea = @ideas.first_where(idea => idea.move == selection.tried)
 
 // The game as it would be after the move that's being tried.
 pub live preview = if @tried_idea is some(idea) {
@@ -42,53 +32,24 @@ pub live preview = if @tried_idea is some(idea) {
   @game
 }
 
-pub fn put_down() {
-  @picked = none
-  @tried = none
-  @held = none
-}
-
 fn look_on() {
-  put_down()
+  selection.put_down()
   @is_onlooker = true
 }
 
 pub fn pick(role: Role) {
-  if not @can_move or @game.tour(@game.turn).resting == role { return }
-  put_down()
-  @picked = role
-}
-
-pub fn try_out(move: Move) { @tried = move }
-
-// The browser also says that the pointer has entered a button that appears or scrolls under it,
-// and that mustn't take the preview from a hint or from the focus.
-pub fn enter(move: Move, event: PointerEvent) {
-  @entered_at = (event.client_x, event.client_y)
-  if @tried is none { try_out(move) }
-}
-
-// If it was the pointer that came to the button, a move to the same point follows at once.
-pub fn move_over(move: Move, event: PointerEvent) {
-  if @entered_at == (event.client_x, event.client_y) { try_out(move) }
-  @entered_at = none
-}
-
-pub fn stop_trying(move: Move) {
-  if @tried == move { @tried = @held }
+  if @can_move and @game.tour(@game.turn).resting != role { selection.pick(role) }
 }
 
 // A finger can't hover, so its first tap previews a move, and its second makes it.
 pub fn press(move: Move, is_touch: Bool) {
   if not @can_move { return }
   sounds.wake()
-  if is_touch and @held != move and move != :wait { hold(move) } else { make(move) }
-}
-
-fn hold(move: Move) {
-  if move.trip() is some(trip) { @picked = trip.role }
-  @held = move
-  @tried = move
+  if is_touch and selection.held != move and move != :wait {
+    selection.hold(move)
+  } else {
+    make(move)
+  }
 }
 
 // The seed is fixed, so that asking twice gets the same answer.
@@ -96,7 +57,7 @@ pub fn show_hint() {
   // A hint is the top skill's move, whoever the rival is.
   claim before choose_move(_, skill, _, has_gelato) { skill == :ruthless and not has_gelato }
 
-  if @can_move { hold(choose_move(@game, :ruthless, 0) else return) }
+  if @can_move { selection.hold(choose_move(@game, :ruthless, 0) else return) }
 }
 
 fn make(move: Move) {
@@ -111,7 +72,7 @@ pub fn undo() { _ = go_on_to(@outing.undone()) }
 // is then kept, and shown.
 fn go_on_to(next: Outing) -> Bool {
   shown = copy @outing
-  put_down()
+  selection.put_down()
   @is_onlooker = false
   if discovers_lost_save() { return false }
   @saved.change(newest => {
@@ -122,7 +83,7 @@ fn go_on_to(next: Outing) -> Bool {
 }
 
 pub fn start(fresh: Outing) {
-  put_down()
+  selection.put_down()
   if discovers_lost_save() { return }
 
   // The slot doesn't save the game that it already shows, which would leave the unreadable text.

@@ -8,12 +8,15 @@ import ../art/grounds { draw_footing, draw_route, fill_stone }
 import ../art/overlook { Place, board_height, board_width, place_of }
 import ../art/tags { Tag, place_tags, tag_growth }
 import ../crowd { Person, Role }
+import ../ideas { Idea }
 import ../play
 import ../routes { route_between }
+import ../selection
 import ../stones { Stone }
 import ../words
 import ./easel { Easel, glide, glide_ms }
 import ./mark { Mark }
+import ./move_button { MoveButton, button_id_of }
 
 pub view Board() {
   live figures = glide(
@@ -36,7 +39,7 @@ pub view Board() {
 
   <div class="board {play.game.turn.name}" tabindex="-1" on.mount={watch(element)}>
     <Easel
-      subject={(@figures.shown, play.preview, play.picked)}
+      subject={(@figures.shown, play.preview, selection.picked)}
       width={board_width}
       height={board_height}
       label={words.describe_scene(play.game.scene)}
@@ -55,12 +58,12 @@ pub view Board() {
 
 fn paint(brush: Brush, figures: [Figure]) {
   draw_ground(brush, play.preview)
-  if play.picked is some(role) {
+  if selection.picked is some(role) {
     fill_stone(brush, "#fffaf0", play.game.scene.crowd.stone_of(Person(play.game.turn, role)))
   }
 
   draw_cast(brush, figures)
-  if play.picked is some(role) {
+  if selection.picked is some(role) {
     draw_over_cast(brush, figures, () => paint_reach(brush, role))
   }
 
@@ -85,52 +88,62 @@ fn paint_reach(brush: Brush, role: Role) {
   }
 }
 
+pub fn member_id_of(role: Role) -> HtmlName { "member-{role.name}" }
+
 // One of the group that's to move, and once they're picked, the stones that they can go to.
 view Member(role: Role, tag: Tag) {
   person = Person(play.game.turn, role)
+  stone = play.game.scene.crowd.stone_of(person)
   is_resting = play.game.tour(person.side).resting == role
+  box = box_of(stone)
 
-  <StoneButton
-    stone={play.game.scene.crowd.stone_of(person)}
-    id="member-{role.name}"
-    class="member"
+  <button
+    id={member_id_of(role)}
+    class="plain stone member"
+    style.left="{box.left}%"
+    style.top="{box.top}%"
+    style.width="{box.width}%"
+    style.height="{box.height}%"
     aria-label={person.name()}
-    aria-pressed={play.picked == role}
+    aria-pressed={selection.picked == role}
     disabled={is_resting}
     on.click={play.pick(role)}
   >
-    <NameTag tag={tag} stone={play.game.scene.crowd.stone_of(person)}>
+    <NameTag tag={tag} stone={stone}>
       if is_resting { <Icon name={icons.pause}/> }
       {person.name()}
     </NameTag>
-  </StoneButton>
-  if play.picked != role { return }
+  </button>
+  if selection.picked != role { return }
 
   cast = board_cast(play.game)
 
   for idea in play.ideas key idea.move {
     if idea.move.trip() is some(trip) and trip.role == role {
-      face_offset = offset_of_face_before(trip.to, cast)
-      <StoneButton
-        stone={trip.to}
-        id="destination-{trip.to.name()}"
-        class="destination"
-        class.tried={play.tried == idea.move}
-        class.face-on-left={face_offset is some(offset) and offset < 0.0}
-        class.face-on-right={face_offset is some(offset) and offset >= 0.0}
-        aria-label={words.name_move(person.side, idea.move)}
-        aria-description={if idea.move is :photobomb(_) { "photobomb" } else { none }}
-        on.pointerenter={play.enter(idea.move, event)}
-        on.pointermove={play.move_over(idea.move, event)}
-        on.pointerleave={play.stop_trying(idea.move)}
-        on.focus={play.try_out(idea.move)}
-        on.blur={play.stop_trying(idea.move)}
-        on.click={play.press(idea.move, event.touch)}
-      >
-        <Mark merit={idea.merit()} is_photobomb={idea.move is :photobomb(_)}/>
-      </StoneButton>
+      <Destination idea={idea} stone={trip.to} face_offset={offset_of_face_before(trip.to, cast)}/>
     }
   }
+}
+
+view Destination(idea: Idea, stone: Stone, face_offset: F64?) {
+  box = box_of(stone)
+  is_photobomb = idea.move is :photobomb(_)
+
+  <MoveButton
+    move={idea.move}
+    id={button_id_of(idea.move)}
+    class="plain stone destination"
+    class.face-on-left={face_offset is some(offset) and offset < 0.0}
+    class.face-on-right={face_offset is some(offset) and offset >= 0.0}
+    style.left="{box.left}%"
+    style.top="{box.top}%"
+    style.width="{box.width}%"
+    style.height="{box.height}%"
+    aria-label={words.name_move(play.game.turn, idea.move)}
+    aria-description={if is_photobomb { "photobomb" } else { none }}
+  >
+    <Mark merit={idea.merit()} is_photobomb={is_photobomb}/>
+  </MoveButton>
 }
 
 // It's laid out from the middle of the front edge of its stone's button.
@@ -158,20 +171,14 @@ fn offset_of_face_before(stone: Stone, cast: [Figure]) -> F64? {
   (try figure.face_on_board()).0 - place_of(stone).on_board().0
 }
 
-view StoneButton(stone: Stone, children: view(), ...button) {
+// Where a stone's button lies, in percent of the board's width and height.
+data StoneBox { left: F64, top: F64, width: F64, height: F64 }
+
+fn box_of(stone: Stone) -> StoneBox {
   middle = place_of(stone)
   left = (middle - Place(0.5, 0.0)).on_board().0 * 100.0 / board_width
   right = (middle + Place(0.5, 0.0)).on_board().0 * 100.0 / board_width
   top = (middle - Place(0.0, 0.5)).on_board().1 * 100.0 / board_height
   bottom = (middle + Place(0.0, 0.5)).on_board().1 * 100.0 / board_height
-  <button
-    class="plain stone"
-    style.left="{left}%"
-    style.top="{top}%"
-    style.width="{right - left}%"
-    style.height="{bottom - top}%"
-    ...
-  >
-    children()
-  </button>
+  StoneBox { left, top, width: right - left, height: bottom - top }
 }

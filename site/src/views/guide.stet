@@ -3,16 +3,18 @@ import icons { Icon }
 import ../crowd { Person }
 import ../ideas { Idea, finds_among }
 import ../play
+import ../selection
 import ../words
 import ./finale { open_album }
 import ./mark { Mark }
+import ./move_button { MoveButton, button_id_of }
 
 live finds = finds_among(play.ideas)
 
 live headline = words.headline(play.game, last_move: play.outing.moves.last())
 
 live detail = if play.tried_idea is some(idea) {
-  prompt = if play.held == idea.move and idea.move != :wait {
+  prompt = if selection.held == idea.move and idea.move != :wait {
     " Press that stone to go."
   } else {
     ""
@@ -20,7 +22,7 @@ live detail = if play.tried_idea is some(idea) {
 
   words.forecast(idea, play.preview) + prompt
 } else if play.can_move {
-  words.advice(play.game, play.ideas, play.picked.map(role => Person(play.game.turn, role)))
+  words.advice(play.game, play.ideas, selection.picked.map(role => Person(play.game.turn, role)))
 } else if play.game.is_over() {
   "Three landmarks, and nobody in the way."
 } else {
@@ -51,19 +53,13 @@ pub view Guide() {
 }
 
 view Find(idea: Idea) {
-  <button
-    id={if idea.move == :wait { "wait" } else { none }}
+  <MoveButton
+    move={idea.move}
+    id={if idea.move == :wait { button_id_of(:wait) } else { none }}
     class="plain find"
-    class.tried={play.tried == idea.move}
-    on.pointerenter={play.enter(idea.move, event)}
-    on.pointermove={play.move_over(idea.move, event)}
-    on.pointerleave={play.stop_trying(idea.move)}
-    on.focus={play.try_out(idea.move)}
-    on.blur={play.stop_trying(idea.move)}
-    on.click={play.press(idea.move, event.touch)}
   >
     <Mark merit={idea.merit()} is_photobomb={idea.move is :photobomb(_)}/>
     <b>{words.name_move(play.game.turn, idea.move)}</b>
     " {words.summarize(idea)}"
-  </button>
+  </MoveButton>
 }
