@@ -1,5 +1,6 @@
 import icons { Icon }
 import widgets/shortcuts { Command }
+import ./computer { Computer }
 import ./crowd { Role }
 import ./opponent
 import ./outing { Outing }
@@ -57,6 +58,7 @@ fn run(chosen: Action) {
 
 view Page() {
   <main class="light" on.keydown={hear_key(event)}>
+    <Computer/>
     <Masthead/>
     <Board key={play.outing.plaza}/>
     <Guide/>

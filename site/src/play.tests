@@ -1,4 +1,3 @@
-// Previewing a move and making it.
 import test_tabs
 import ./driving { open_game, reserves, stands, status, walk }
 import ./openings { blue_hemmed_in }

@@ -1,4 +1,3 @@
-// Keeping the game in the browser: other tabs, full storage, and text that can't be read.
 import json
 import test_tabs { BrowserTab, css, open_blank_tab, open_tab, role, wait }
 import ./driving {

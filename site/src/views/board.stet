@@ -11,6 +11,7 @@ import ../crowd { Person, Role }
 import ../ideas { Idea }
 import ../play
 import ../routes { route_between }
+import ../save
 import ../selection
 import ../stones { Stone }
 import ../words
@@ -45,7 +46,7 @@ pub view Board() {
       label={words.describe_scene(play.game.scene)}
       on.paint={paint(value, @figures.shown)}
     />
-    if play.has_lost_save {
+    if save.is_lost {
       <p class="alert warning" role="alert">
         "Your saved game couldn't be read, so this is a new one."
       </p>
