@@ -1,7 +1,7 @@
 // The plaza from above, with everyone in it.
 import browser
 import math { tau }
-import ../crowd { Person, Side }
+import ../crowd { Side }
 import ../framing { Framing, framing_for }
 import ../game { Game }
 import ../plazas { Landmark, site_of }
@@ -11,25 +11,13 @@ import ./cast { Figure, cast_of }
 import ./grounds { draw_grounds, fill_stone }
 import ./landmarks { lens_height }
 import ./overlook { board_height, board_width, place_of }
-import ./people { Stance, color_of, face_radius }
+import ./people { color_of, face_radius }
 import ./town { light_of }
 
-pub fn board_cast(game: Game) -> List<Figure> {
-  lined_up = lined_up_framings(game)
-  cast_of(game.scene, person => stance_in(lined_up, person))
-}
+pub fn board_cast(game: Game) -> List<Figure> { cast_of(game.scene, lined_up_framings(game)) }
 
 fn lined_up_framings(game: Game) -> List<Framing> {
   Side.all.map(side => framing_for(game, side)).filter(framing => framing.is_lined_up())
-}
-
-fn stance_in(lined_up: [Framing], person: Person) -> Stance {
-  if lined_up.first_where(framing => framing.shot.poser() == person) is some(own) {
-    return :posing(own.shot.pose)
-  }
-
-  is_spoiler = lined_up.any(framing => framing.scene.is_spoiled_by(framing.shot, person))
-  if is_spoiler { :waving } else { :standing }
 }
 
 // Draws the ground, with the lines of sight of the shots that are lined up in `game`.

@@ -1,6 +1,7 @@
 // Everyone and everything that stands in the plaza, as both the board and the cameras draw them.
 import math { pi }
 import ../crowd { Person, everyone }
+import ../framing { Framing }
 import ../plazas { Landmark, site_of }
 import ../routes { route_between }
 import ../shots { Scene }
@@ -14,9 +15,10 @@ pub type Subject = person(Person, Stance) | landmark(Landmark)
 // `hop` is how far a walker is off the ground.
 pub data Figure { subject: Subject, place: Place, hop: F64 = 0.0 }
 
-pub fn cast_of(scene: Scene, stance_of: fn(Person) -> Stance) -> List<Figure> {
+// Everyone in a scene, with those who have a part in these shots acting it out.
+pub fn cast_of(scene: Scene, framings: [Framing]) -> List<Figure> {
   tourists = everyone.map(person => Figure {
-    subject: :person(person, stance_of(person)),
+    subject: :person(person, stance_in(framings, person)),
     place: place_of(scene.crowd.stone_of(person)),
   })
 
@@ -26,6 +28,16 @@ pub fn cast_of(scene: Scene, stance_of: fn(Person) -> Stance) -> List<Figure> {
   })
 
   tourists + sights
+}
+
+// A shot's poser poses, and anyone else who's in the way of a shot waves.
+fn stance_in(framings: [Framing], person: Person) -> Stance {
+  if framings.first_where(framing => framing.shot.poser() == person) is some(own) {
+    return :posing(own.shot.pose)
+  }
+
+  is_spoiler = framings.any(framing => framing.scene.is_spoiled_by(framing.shot, person))
+  if is_spoiler { :waving } else { :standing }
 }
 
 // The cast on its way from one arrangement to another, as `progress` goes from 0 to 1. They go

@@ -3,7 +3,7 @@ import ../helpers { played }
 import ../openings { last_chance }
 import ../plazas { Plaza }
 
-fn standing_in(scene: Scene) -> List<Figure> { cast_of(scene, _ => :standing) }
+fn standing_in(scene: Scene) -> List<Figure> { cast_of(scene, []) }
 
 // How near any two figures come to each other on the way from one scene to another, in stones.
 fn closest_pass(from: Scene, to: Scene) -> F64 {

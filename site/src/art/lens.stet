@@ -11,7 +11,7 @@ import ./brush { Brush, Point }
 import ./cast { Figure, cast_between, cast_of }
 import ./landmarks { lens_height, touch_offset }
 import ./overlook { Place, place_of, stone_size }
-import ./people { Stance, face_of }
+import ./people { face_of }
 import ./town { Light, draw_town, light_of, town_width }
 
 pub const frame_size = 300.0
@@ -52,13 +52,8 @@ pub fn lens_for(framing: Framing) -> Lens {
     heading: toward.y.atan2(toward.x),
     zoom: (horizon - tip) * toward.x.hypot(toward.y) / F64(framing.shot.landmark.height),
     scene: framing.scene,
-    figures: cast_of(framing.scene, person => stance_in(framing, person)),
+    figures: cast_of(framing.scene, [framing]),
   }
-}
-
-fn stance_in(framing: Framing, person: Person) -> Stance {
-  if person == framing.shot.poser() { return :posing(framing.shot.pose) }
-  if framing.scene.is_spoiled_by(framing.shot, person) { :waving } else { :standing }
 }
 
 pub fn lens_between(from: Lens, to: Lens, progress: F64) -> Lens {
