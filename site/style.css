@@ -57,7 +57,7 @@ h1 span { display: inline-block; color: #b8501f; rotate: 5deg }
 #member-adult::before { top: -85% }
 .member:disabled { pointer-events: none }
 
-/* Its size and place come from art/tags.stet, which leaves room for it to grow. */
+/* Its size, place, --growth and --tail come from art/tags.stet, which leaves room for them. */
 .name-tag {
   position: absolute;
   z-index: 1;
@@ -77,12 +77,12 @@ h1 span { display: inline-block; color: #b8501f; rotate: 5deg }
 }
 
 /* A tag that isn't on its person has a tail that points at them. */
-.name-tag:is(.left, .right, .overhead)::before { content: ""; position: absolute; z-index: -1; width: 0.8em; height: 0.8em; background: inherit }
-.name-tag.left::before { right: -0.4em; clip-path: polygon(0 0, 100% 50%, 0 100%) }
-.name-tag.right::before { left: -0.4em; clip-path: polygon(100% 0, 0 50%, 100% 100%) }
-.name-tag.overhead::before { bottom: -0.4em; clip-path: polygon(0 0, 100% 0, 50% 100%) }
+.name-tag:is(.left, .right, .overhead)::before { content: ""; position: absolute; z-index: -1; width: calc(2 * var(--tail)); height: calc(2 * var(--tail)); background: inherit }
+.name-tag.left::before { right: calc(-1 * var(--tail)); clip-path: polygon(0 0, 100% 50%, 0 100%) }
+.name-tag.right::before { left: calc(-1 * var(--tail)); clip-path: polygon(100% 0, 0 50%, 100% 100%) }
+.name-tag.overhead::before { bottom: calc(-1 * var(--tail)); clip-path: polygon(0 0, 100% 0, 50% 100%) }
 
-.member:hover .name-tag, .member[aria-pressed="true"] .name-tag { scale: 1.15; box-shadow: inset 0 0 0 0.14em white }
+.member:hover .name-tag, .member[aria-pressed="true"] .name-tag { scale: var(--growth); box-shadow: inset 0 0 0 0.14em white }
 .member:disabled .name-tag { background: var(--faint-ink) }
 
 .mark { display: inline-grid; flex: none; place-items: center; width: 1.7em; height: 1.7em; border-radius: 50%; transition: opacity 0.15s }

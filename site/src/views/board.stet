@@ -6,7 +6,7 @@ import ../art/brush { Brush }
 import ../art/cast { Figure, cast_between }
 import ../art/grounds { draw_footing, draw_route, fill_stone }
 import ../art/overlook { Place, board_height, board_width, place_of }
-import ../art/tags { Tag, place_tags, tag_growth }
+import ../art/tags { Tag, place_tags, tag_growth, tail_ems }
 import ../crowd { Person, Role }
 import ../ideas { Idea }
 import ../play
@@ -151,16 +151,18 @@ view Destination(idea: Idea, stone: Stone, face_offset: F64?) {
 view NameTag(tag: Tag, stone: Stone, children: view()) {
   x = place_of(stone).on_board().0
   y = (place_of(stone) + Place(0.0, 0.5)).on_board().1
-  (width, height) = (tag.room.width / tag_growth, tag.room.height / tag_growth)
+  (width, height) = (tag.box.width, tag.box.height)
   percent = 100.0 / board_width
 
   <span
     class="name-tag {tag.perch.name}"
-    style.margin-left="{(tag.room.x - width / 2.0 - x) * percent}cqw"
-    style.margin-top="{(tag.room.y - height / 2.0 - y) * percent}cqw"
+    style.margin-left="{(tag.box.x - width / 2.0 - x) * percent}cqw"
+    style.margin-top="{(tag.box.y - height / 2.0 - y) * percent}cqw"
     style.width="{width * percent}cqw"
     style.height="{height * percent}cqw"
     style.font-size="{tag.font_size * percent}cqw"
+    style.--growth={tag_growth}
+    style.--tail="{tail_ems}em"
   >
     children()
   </span>

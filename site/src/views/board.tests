@@ -307,6 +307,14 @@ test "with Otto just in front, Pip's tag is beside him, and the others' are at t
   }
 }
 
+test "a tag grows when its person is picked" {
+  tab = open_game("")
+  at_rest = tags_on(tab)[0].width
+  tab.press("1")
+  wait(300ms)
+  expect (tags_on(tab)[0].width / at_rest - 1.15).abs() < 0.001
+}
+
 // Whether at least so many people stand next to someone who has a tag, and one of them is just in
 // front.
 fn is_huddled(game: Game, neighbors: Int) -> Bool {
