@@ -1,8 +1,19 @@
-import test_tabs
-import ./driving { open_game, reserves, stands, status, walk }
+import test_tabs { css, wait }
+import ./driving { open_game, open_save, reserves, stands, status, walk }
 import ./openings { blue_hemmed_in }
 
 with test_tabs
+
+test "the first photograph goes as README.md shows it" {
+  tab = open_save(none)
+  tab.click("Otto")
+  tab.hover("Otto to c3")
+  expect stands(tab, "Rosa b1") and stands(tab, "Tower e7")
+  expect tab.texts(css(".tour.red .ratios")) == ["Height 4/12 = Distance 2/6"]
+  tab.click("Otto to c3")
+  wait(3s)
+  expect status(tab).starts_with("Click! The Red Hats got the Tower, and move next.")
+}
 
 test "a shot that's left alone is taken" {
   tab = open_game("Otto c3")
