@@ -1,6 +1,6 @@
 // The keys, and the page as a whole.
 import test_tabs { css, wait }
-import ./driving { open_game, save_in, stands, status, walk }
+import ./driving { go, open_game, save_in, stands, status }
 import ./openings { nearly_won }
 
 with test_tabs
@@ -30,7 +30,7 @@ test "whichever key is pressed, Enter would make no move but the one in the prev
         is_previewing = tab.count(css(".tried")) > 0
         is_on_another_move = tab.count(css(":is(.destination, .find):focus:not(.tried)")) > 0
         expect not (is_previewing and is_on_another_move)
-        if tab.is_disabled("Undo") { walk(tab, "Otto", "c3") }
+        if tab.is_disabled("Undo") { go(tab, "Otto", "c3") }
       }
     }
   }

@@ -1,13 +1,13 @@
 // How the computer plays on the page, and when.
 import test_tabs { css, open_tab, wait }
 import ./driving {
-  board_canvas, is_eating, open_game, open_save, put_save, red_album, reserves, save_in, save_of,
-  stands, start_new_game, status, walk,
+  board_canvas, go, is_eating, open_game, open_save, put_save, red_album, reserves, save_in,
+  save_of, stands, start_new_game, status,
 }
 import ./game { Game }
 import ./helpers { dawdling, played }
 import ./openings {
-  blue_hemmed_in, costly_win, last_chance, one_way_out, skills_differ, without_last_move,
+  blue_hemmed_in, blue_win, costly_win, last_chance, one_way_out, skills_differ, without_last_move,
 }
 import ./opponent { Skill }
 import ./outing { Rival }
@@ -17,7 +17,7 @@ with test_tabs
 test "Keen steps into the first shot" {
   tab = open_game("", rival: :computer(:keen))
   expect status(tab) == "Red Hats to move. Pick someone, and line up camera, hand and landmark."
-  walk(tab, "Otto", "c3")
+  go(tab, "Otto", "c3")
   expect status(tab) == "Blue Caps to move. They're looking for an angle…"
   expect tab.count(css(".stone")) == 0
   wait(2s)
@@ -37,7 +37,7 @@ test "the computer plays at the skill that was chosen" {
   )
 
   tab = open_game(opening, rival: :computer(skill), plaza: :sunset)
-  walk(tab, "Pip", stone)
+  go(tab, "Pip", stone)
   wait(3s)
   expect stands(tab, reply)
 }
@@ -47,7 +47,7 @@ test "Keen and Ruthless answer with a sure win, and then get the album" {
   tab = open_game(costly_win, rival: :computer(each(Skill.keen, Skill.ruthless)), plaza: :night)
   wait(3s)
   expect stands(tab, "Vera h5") and tab.texts(css(".score")) == ["2 of 3", "2 of 3"]
-  walk(tab, "Otto", "e2")
+  go(tab, "Otto", "e2")
   expect status(tab).starts_with("The Blue Caps get the album!")
 }
 
@@ -67,7 +67,7 @@ test "Keen and Ruthless photobomb for a sure win, though a walk would block" {
 test "at every skill, the computer makes the one move that spoils a winning photograph" {
   set_time_limit(120s)
   tab = open_game(without_last_move(one_way_out), rival: :computer(each(Skill.all)))
-  walk(tab, "Rosa", "c2")
+  go(tab, "Rosa", "c2")
   expect tab.is_visible("Pip is lined up with the Dome. Hold it!")
   wait(3s)
   expect stands(tab, "Hugo e4") and tab.is_visible("Hugo is in the way of the Dome!")
@@ -85,12 +85,8 @@ test "at every skill, the computer photobombs a winning photograph that no walk 
 }
 
 test "the computer stops once it has won, and Undo takes back just the losing move" {
-  tab = open_game(
-    "Pip d3, Mimi g3, Otto b2, Hugo f3, Rosa c2, Vera e3, Pip d1, Mimi g2, Rosa d3, Vera g5",
-    rival: :computer(:dawdling),
-    plaza: :sunset,
-  )
-  walk(tab, "Pip", "c2")
+  tab = open_game(without_last_move(blue_win), rival: dawdling, plaza: :sunset)
+  go(tab, "Pip", "c2")
   wait(3s)
   expect tab.texts(css("dialog h2, dialog p"))
     == ["The Blue Caps get the album!", "Golden Hour, in 5 moves."]
@@ -109,7 +105,7 @@ test "the computer never moves for a friend" {
 test "a computer that's hemmed in waits, and Undo takes back the move before that too" {
   set_time_limit(120s)
   tab = open_game(without_last_move(blue_hemmed_in), rival: :computer(:keen))
-  walk(tab, "Rosa", "h2")
+  go(tab, "Rosa", "h2")
   wait(3s)
   after_waiting = "Red Hats to move. Rosa just moved and holds still, so pick one of the others."
   expect stands(tab, "Hugo i2, Mimi i1, Vera h1") and status(tab) == after_waiting
@@ -131,7 +127,7 @@ test "undoing while the computer thinks calls off its move" {
 test "a new game while the computer thinks calls off its move" {
   set_time_limit(120s)
   tab = open_game("", rival: :computer(:keen))
-  walk(tab, "Otto", "c3")
+  go(tab, "Otto", "c3")
   expect status(tab) == "Blue Caps to move. They're looking for an angle…"
   start_new_game(tab, "Golden Hour")
   wait(5s)
@@ -142,7 +138,7 @@ test "a new game while the computer thinks calls off its move" {
 
 test "the computer doesn't answer again, if another window has just saved its answer" {
   tab = open_game("", rival: :computer(:dawdling))
-  walk(tab, "Otto", "c3")
+  go(tab, "Otto", "c3")
   put_save(tab, save_of("Otto c3, Hugo h2", :computer(:dawdling)), is_heard: false)
   wait(3s)
   expect stands(tab, "Hugo h2, Mimi f2, Vera g1")
@@ -158,7 +154,7 @@ test "a tab that only heard of a move gives the other time to answer, and then a
   expect stands(tab, "Mimi d4")
 
   // A move that's made here is answered as soon as ever.
-  walk(tab, "Rosa", "b3")
+  go(tab, "Rosa", "b3")
   wait(2s)
   expect status(tab).starts_with("Red Hats to move.")
 }
@@ -169,7 +165,7 @@ test "two tabs share a game, and the computer answers only once" {
   second = open_tab("/")
   second.set_frame_rate(10)
   second.click("Otto")
-  walk(first, "Otto", "c3")
+  go(first, "Otto", "c3")
   wait(5s)
   expect second.count(css(".destination")) == 0
   expect first.name_of(css(board_canvas)) == second.name_of(css(board_canvas))
@@ -181,7 +177,7 @@ test "a newcomer's first shot is taken, which finishes the gelato until Undo" {
   set_time_limit(120s)
   tab = open_save(none)
   expect is_eating(tab)
-  walk(tab, "Otto", "c3")
+  go(tab, "Otto", "c3")
   expect is_eating(tab)
   wait(3s)
   expect red_album(tab) == ["Tower"] and not stands(tab, "Mimi d4") and not is_eating(tab)
@@ -206,7 +202,7 @@ test "a block brings another gelato, after a reload and in another tab too, unti
   other = open_tab("/")
   other.set_frame_rate(10)
   expect red_album(tab) == ["Dome"] and not is_eating(tab) and not is_eating(other)
-  walk(tab, "Rosa", "a2")
+  go(tab, "Rosa", "a2")
   wait(3s)
   expect stands(tab, "Hugo e4") and is_eating(tab) and is_eating(other)
   tab.reload()
@@ -223,7 +219,7 @@ test "a photobomb brings another gelato, and the next shot is taken" {
   opening = "Otto c3, Hugo g2, Rosa a1, Mimi f1, Otto b4, Hugo c6!"
   tab = open_game(opening, rival: dawdling, plaza: :night)
   expect red_album(tab) == ["Tower"] and is_eating(tab)
-  walk(tab, "Pip", "e2")
+  go(tab, "Pip", "e2")
   wait(3s)
   expect red_album(tab) == ["Tower", "Fountain"] and not is_eating(tab)
 }
@@ -242,7 +238,7 @@ test "a photograph that no move stops finishes the gelato too" {
 test "Dawdling keeps its gelato if nothing is lined up" {
   set_time_limit(120s)
   tab = open_game("", rival: dawdling)
-  walk(tab, "Pip", "d3")
+  go(tab, "Pip", "d3")
   wait(3s)
   expect status(tab).starts_with("Red Hats to move.") and is_eating(tab)
 }
@@ -251,7 +247,7 @@ test "Keen and Ruthless have no gelato, and step into the first shot" {
   set_time_limit(120s)
   tab = open_game("", rival: each(Rival.computer(:keen), Rival.computer(:ruthless)))
   expect not is_eating(tab)
-  walk(tab, "Otto", "c3")
+  go(tab, "Otto", "c3")
   wait(3s)
   expect stands(tab, "Mimi d4") and not is_eating(tab)
 }
@@ -263,7 +259,7 @@ test "with a gelato, Dawdling still spoils a winning photograph" {
     rival: dawdling,
   )
   expect red_album(tab).size == 2 and is_eating(tab)
-  walk(tab, "Pip", "e3")
+  go(tab, "Pip", "e3")
   expect tab.is_visible("Pip is lined up with the Fountain. Hold it!")
   wait(3s)
   expect red_album(tab).size == 2 and is_eating(tab)

@@ -39,7 +39,8 @@ pub fn open_save(text: Str?) -> BrowserTab {
   tab
 }
 
-pub fn walk(tab: BrowserTab, name: Str, to: Str) {
+// Picks someone and clicks a stone, which makes a walk or a photobomb.
+pub fn go(tab: BrowserTab, name: Str, to: Str) {
   tab.click(name)
   tab.click("{name} to {to}")
 }

@@ -2,8 +2,7 @@
 import json
 import test_tabs { BrowserTab, css, wait }
 import ./driving {
-  board_color, is_eating, open_game, point_at_stone, put_save, save_in, save_of, stands, status,
-  walk,
+  board_color, go, is_eating, open_game, point_at_stone, put_save, save_in, save_of, stands, status,
 }
 import ./helpers { outing_of }
 import ./openings { last_chance, one_way_out, red_hemmed_in, skills_differ }
@@ -108,14 +107,14 @@ test "the hint is to spoil a photograph that wins if it's left alone" {
   tab = open_game(one_way_out)
   tab.click("Hint")
   expect tab.name_of(css(".destination.tried")) == "Hugo to e4"
-  walk(tab, "Mimi", "f1")
+  go(tab, "Mimi", "f1")
   expect status(tab).starts_with("The Red Hats get the album!")
 }
 
 test "a friend has no gelato, and the hint is to step into the first shot" {
   tab = open_game("")
   expect not is_eating(tab)
-  walk(tab, "Otto", "c3")
+  go(tab, "Otto", "c3")
   tab.click("Hint")
   expect tab.name_of(css(".destination.tried")) == "Mimi to d4"
 }

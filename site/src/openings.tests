@@ -22,6 +22,10 @@ pub const blue_hemmed_in = "Otto e1, Mimi h2, Rosa d1, Hugo g2, Pip f2, Mimi h1,
 // In Golden Hour, no two skills chose the same reply to this in 200 seeds, if none had a gelato.
 pub const skills_differ = "Pip b2, Mimi f4, Otto d2, Vera i3, Pip c3"
 
+// In Golden Hour, the Blue Caps have won.
+pub const blue_win =
+  "Pip d3, Mimi g3, Otto b2, Hugo f3, Rosa c2, Vera e3, Pip d1, Mimi g2, Rosa d3, Vera g5, Pip c2"
+
 // In Lantern Night, the Red Hats then have the Obelisk lined up for the win, and only
 // a photobomb stops them.
 pub const last_chance = "Rosa c2, Hugo g2, Pip c3, Mimi e3, Rosa a2, Hugo g3, Pip a3"

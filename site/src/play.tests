@@ -1,5 +1,5 @@
 import test_tabs { css, wait }
-import ./driving { open_game, open_save, reserves, stands, status, walk }
+import ./driving { go, open_game, open_save, reserves, stands, status }
 import ./openings { blue_hemmed_in }
 
 with test_tabs
@@ -17,7 +17,7 @@ test "the first photograph goes as README.md shows it" {
 
 test "a shot that's left alone is taken" {
   tab = open_game("Otto c3")
-  walk(tab, "Hugo", "h2")
+  go(tab, "Hugo", "h2")
   expect status(tab).starts_with("Click! The Red Hats got the Tower, and move next.")
 }
 

@@ -1,8 +1,8 @@
 import json
 import test_tabs { BrowserTab, css, open_blank_tab, open_tab, role, wait }
 import ./driving {
-  is_eating, open_game, open_save, put_save, reserves, save_in, save_key, save_of, stands,
-  start_new_game, status, walk,
+  go, is_eating, open_game, open_save, put_save, reserves, save_in, save_key, save_of, stands,
+  start_new_game, status,
 }
 import ./helpers { dawdling, move_of }
 import ./openings { nearly_won }
@@ -15,7 +15,7 @@ test "a photobomb stays used after a reload and in another tab, until Undo gives
   tab = open_game("Pip d3, Vera g3")
   other = open_tab("/")
   other.set_frame_rate(10)
-  walk(tab, "Otto", "g2")
+  go(tab, "Otto", "g2")
   wait(200ms)
   expect tab.texts(css(".score")) == ["0 of 3", "0 of 3"]
   expect reserves(tab) == ["Photobomb used", "Photobomb in hand"]
@@ -63,10 +63,10 @@ test "no move or undo replaces a save that this tab hasn't heard of" {
 test "a saved game goes on when storage fills up, and is saved when there's room again" {
   tab = open_game("Otto c3")
   tab.set_storage_full(true)
-  walk(tab, "Mimi", "d4")
-  walk(tab, "Rosa", "b3")
+  go(tab, "Mimi", "d4")
+  go(tab, "Rosa", "b3")
   tab.set_storage_full(false)
-  walk(tab, "Hugo", "h2")
+  go(tab, "Hugo", "h2")
   expect save_in(tab) == save_of("Otto c3, Mimi d4, Rosa b3, Hugo h2", :friend)
 }
 
@@ -75,7 +75,7 @@ test "a damaged save gives a new game, and full storage doesn't stop play" {
   put_save(tab, `{"plaza":"noon","rival":"friend","moves":["wait"]}`)
   tab.visit("/")
   tab.set_storage_full(true)
-  walk(tab, "Otto", "c3")
+  go(tab, "Otto", "c3")
   wait(2s)
   expect stands(tab, "Otto c3")
   expect status(tab).starts_with("Click! The Red Hats got the Tower, and move next.")
@@ -97,7 +97,7 @@ test "a save that can't be read is owned up to until the first move, and its tex
   expect owns_up(tab)
   expect stands(tab, "Noon on the Campo") and stands(tab, "Rosa b1, Pip d2, Otto c1")
   expect tab.texts(css(".tour.blue header small")) == ["dawdling"]
-  walk(tab, "Otto", "c3")
+  go(tab, "Otto", "c3")
   expect not owns_up(tab)
   tab.reload()
   expect not owns_up(tab) and stands(tab, "Otto c3")

@@ -4,7 +4,7 @@ import ../art/overlook { stone_size }
 import ../art/people { face_of, face_radius }
 import ../crowd { everyone }
 import ../driving {
-  board_canvas, board_color, open_game, point_at_stone, put_save, reserves, stands, status, walk,
+  board_canvas, board_color, go, open_game, point_at_stone, put_save, reserves, stands, status,
 }
 import ../game { Game }
 import ../helpers { drawn_outing, played, stone }
@@ -45,7 +45,7 @@ test "Otto wears a red hat, and Vera a blue cap" {
 test "a walker is drawn on the new stone, and the shot's stones are tinted" {
   tab = open_game("")
   expect board_color(tab, (390.0, 375.0)) == "#e2cda4"
-  walk(tab, "Otto", "c3")
+  go(tab, "Otto", "c3")
   wait(1s)
   expect board_color(tab, (267.0, 536.0)) != "#d9402e"
   expect board_color(tab, (304.0, 394.0)) == "#d9402e"

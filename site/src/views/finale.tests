@@ -1,6 +1,6 @@
 import test_tabs { BrowserTab, css, wait }
-import ../driving { color_in, open_game, status, walk }
-import ../openings { nearly_won }
+import ../driving { color_in, go, open_game, status }
+import ../openings { blue_win, nearly_won }
 import ../plazas { Plaza }
 import ../png { Picture, read_png }
 
@@ -8,7 +8,7 @@ with test_tabs
 
 test "the third photograph ends the game, and opens the album" {
   tab = open_game(nearly_won)
-  walk(tab, "Mimi", "h4")
+  go(tab, "Mimi", "h4")
   expect tab.texts(css(".score")) == ["3 of 3", "1 of 3"]
   expect tab.count(css(".stone")) == 0 and tab.is_disabled("Hint")
   wait(3s)
@@ -30,7 +30,7 @@ test "undoing the last move takes back the win, and the album stays shut" {
 
 test "an album that's opened and closed at once stays closed" {
   tab = open_game(nearly_won)
-  walk(tab, "Mimi", "h4")
+  go(tab, "Mimi", "h4")
   tab.click("Open the album")
   tab.click("Close")
   wait(3s)
@@ -42,7 +42,7 @@ test "the album opens once for each win, however it's opened and closed" {
   tab = open_game(nearly_won)
   for is_early in [true, false] {
     for way_out in ["Close", "escape", "Play again"] {
-      walk(tab, "Mimi", "h4")
+      go(tab, "Mimi", "h4")
       if is_early { tab.click("Open the album") } else { wait(3s) }
       expect tab.is_visible("Save postcard")
       if way_out == "escape" { tab.press(way_out) } else { tab.click(way_out) }
@@ -97,8 +97,6 @@ fn expect_same_print(tab: BrowserTab, card: Picture, index: Int) {
 
 test "the postcard is the winner's, and has their three photographs in order" {
   set_time_limit(120s)
-  blue_win =
-    "Pip d3, Mimi g3, Otto b2, Hugo f3, Rosa c2, Vera e3, Pip d1, Mimi g2, Rosa d3, Vera g5, Pip c2"
   (plaza, game, border, prints) = each(
     (
       Plaza.noon,

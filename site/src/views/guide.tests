@@ -1,5 +1,5 @@
 import test_tabs { BrowserTab, css, wait }
-import ../driving { open_game, stands, status, walk }
+import ../driving { go, open_game, stands, status }
 import ../openings { nearly_won, one_way_out }
 import ../plazas { Plaza }
 
@@ -124,10 +124,10 @@ test "of two ready shots, the guide names the taller, and then the one that's le
   )
   expect status(tab)
     == "Red Hats to move. The Blue Caps have the Obelisk lined up. No move stops them."
-  walk(tab, "Otto", "b1")
+  go(tab, "Otto", "b1")
   expect tab.texts(css(".tour.blue .print")) == ["Obelisk"]
   expect tab.texts(css(".score")) == ["1 of 3", "1 of 3"]
-  walk(tab, "Mimi", "e2")
+  go(tab, "Mimi", "e2")
   expect status(tab)
     == "Red Hats to move. The Blue Caps have the Statue lined up. Step into the shot!"
 }
@@ -146,7 +146,7 @@ test "when only a photobomb stops a shot, the guide says so and lists each one b
   tab = open_game("Pip d3")
   tab.hover(css(".find", text: "Vera to g3 Tower"))
   expect status(tab).ends_with("Vera to g3 lines up the Tower. Only their photobomb stops you.")
-  walk(tab, "Vera", "g3")
+  go(tab, "Vera", "g3")
   tab.hover("Undo")
   expect status(tab)
     == "Red Hats to move. The Blue Caps have the Tower lined up. Only your photobomb stops them."
@@ -230,7 +230,7 @@ test "on a phone, a new list starts at its best find, however far the last was s
   tab.resize(340, 640)
   swipe_finds(tab)
   expect not is_in_view(tab, ".find:first-child", 640.0)
-  walk(tab, "Otto", "e4")
+  go(tab, "Otto", "e4")
   wait(200ms)
   expect stands(tab, "Otto e4") and tab.overflows_horizontally(css(".finds"))
   expect is_in_view(tab, ".find:first-child", 640.0)

@@ -1,5 +1,5 @@
 import test_tabs { BoundingBox, BrowserTab, css, wait }
-import ../driving { is_eating, open_game, open_save, put_save, save_of, status, walk }
+import ../driving { go, is_eating, open_game, open_save, put_save, save_of, status }
 import ../helpers { dawdling }
 import ../opponent { Skill }
 import ../outing { Rival }
@@ -11,7 +11,7 @@ test "the gelato goes when the game is over" {
   opening = "Pip d1, Vera g3, Otto d2, Mimi g2, Rosa b2, Vera h4, Otto e3, Hugo f1"
   tab = open_game(opening, rival: dawdling)
   expect is_eating(tab)
-  walk(tab, "Rosa", "a1")
+  go(tab, "Rosa", "a1")
   wait(3s)
   tab.click("Close")
   expect status(tab).starts_with("The Blue Caps get the album!") and not is_eating(tab)
