@@ -162,6 +162,7 @@ fn choices_in(game: Game) -> List<Move> {
   legal = game.moves()
   var moves = List<Move>(), safe_moves = List<Move>()
   for tried, move in legal {
+    // Whatever is kept may be chosen, and the safe moves are among those.
     invariant every kept in moves { game.is_legal(kept) and not rulebook.is_wasteful(game, kept) }
     invariant every kept in safe_moves { moves.has(kept) and is_safe(game, kept) }
 
